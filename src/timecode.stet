@@ -1,0 +1,68 @@
+// Times on a tape, the frames that they fall in, and how both are written.
+
+// Milliseconds from the start of a tape. The limit, some 31 years, only keeps arithmetic in range.
+pub type Millis = Int where 0 <= it <= 1_000_000_000_000
+
+// A rate shows exactly `frames` frames every `millis` milliseconds, and its timecode calls that a
+// second. A drop-frame timecode keeps up with the clock by skipping `dropped` frame numbers at the
+// start of each minute, except every tenth.
+pub table Rate | title: Str | frames: Int | millis: Int | dropped: Int {
+  fps_23_976   | "23.976"   | 24          | 1001        | 0
+  fps_24       | "24"       | 24          | 1000        | 0
+  fps_25       | "25"       | 25          | 1000        | 0
+  fps_29_97    | "29.97"    | 30          | 1001        | 2
+  fps_30       | "30"       | 30          | 1000        | 0
+  fps_50       | "50"       | 50          | 1000        | 0
+  fps_59_94    | "59.94"    | 60          | 1001        | 4
+  fps_60       | "60"       | 60          | 1000        | 0
+}
+
+// These compare the instant at which a frame begins with a time, exactly.
+pub spec fn Rate.begins_by(self, frame: Int, time: Int) -> Bool {
+  frame * @millis <= time * @frames
+}
+
+pub spec fn Rate.begins_from(self, frame: Int, time: Int) -> Bool {
+  frame * @millis >= time * @frames
+}
+
+// Returns the last frame that begins at or before this time.
+pub fn Rate.round_down(self, time: Size) -> Size {
+  claim @begins_by(result, time) and not @begins_by(result + 1, time)
+
+  time * @frames / @millis
+}
+
+// Returns the first frame that begins at or after this time.
+pub fn Rate.round_up(self, time: Size) -> Size {
+  claim @begins_from(result, time) and not @begins_from(result - 1, time)
+
+  (time * @frames).ceil_div(@millis)
+}
+
+// Writes a frame as hours:minutes:seconds:frames, with a semicolon last if it's drop-frame.
+pub fn Rate.timecode(self, frame: Size) -> Text {
+  number = frame + @numbers_skipped(frame)
+  seconds = number / @frames
+  parts = [seconds / 3600, seconds / 60 % 60, seconds % 60].map(part => part.zero_pad(2))
+  separator = if @dropped > 0 { ";" } else { ":" }
+  "{parts.join(":")}{separator}{(number % @frames).zero_pad(2)}"
+}
+
+fn Rate.numbers_skipped(self, frame: Size) -> Int {
+  short_minute = 60 * @frames - @dropped
+  ten_minutes = 10 * short_minute + @dropped
+  short_minutes_begun = max(frame % ten_minutes - @dropped, 0) / short_minute
+  @dropped * (9 * (frame / ten_minutes) + short_minutes_begun)
+}
+
+// Returns the millisecond in which a frame begins.
+pub fn Rate.time_of(self, frame: Size) -> Size { frame * @millis / @frames }
+
+// Writes a time as a player shows it, such as 1:02:03.
+pub fn clock(time: Size) -> Text {
+  seconds = time / 1000
+  "{seconds / 3600}:{(seconds / 60 % 60).zero_pad(2)}:{(seconds % 60).zero_pad(2)}"
+}
+
+pub fn exact_clock(time: Size) -> Text { "{clock(time)}.{(time % 1000).zero_pad(3)}" }
