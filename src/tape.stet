@@ -1,0 +1,63 @@
+// A tape's transcript, as the pieces that can be kept or deleted: its words, and its pauses.
+import ./timecode { Millis }
+
+// A shorter silence is just the gap between two words.
+const shortest_pause = 700
+
+pub data Word { text: Text, start: Millis, end: Millis } where start <= end
+
+pub type Sound = word(Text) | pause
+
+// Words overlap when people talk at once, so the word before a token needn't be the last to end.
+// `heard_until` is when all the words before it have ended.
+pub data Token { sound: Sound, start: Millis, end: Millis, heard_until: Millis } where start <= end
+
+pub type Tape { pub readonly name: Text, pub readonly tokens: List<Token> }
+  claim is_in_order(@tokens)
+
+pub spec fn is_in_order(tokens: [Token]) -> Bool {
+  every later in 0..tokens.size {
+    every earlier in 0..later { comes_before(tokens[earlier], tokens[later]) }
+  }
+}
+
+pub spec fn comes_before(earlier: Token, later: Token) -> Bool {
+  match earlier.sound {
+    :word(_) => earlier.start <= later.start and earlier.end <= later.heard_until
+    :pause => earlier.end <= later.start
+  }
+}
+
+// The words may be in any order.
+pub fn Tape.new(name: Str, take words: List<Word>) -> Tape {
+  words.sort_by(word => word.start)
+  Tape { name, tokens: with_pauses(words) }
+}
+
+fn with_pauses(words: [Word]) -> List<Token> {
+  proved require every later in 0..words.size {
+    every earlier in 0..later { words[earlier].start <= words[later].start }
+  }
+
+  claim is_in_order(result)
+
+  var tokens = List<Token>(), heard_until: Millis = 0
+  for index, word in words {
+    invariant is_in_order(tokens)
+    invariant every token in tokens {
+      index > 0
+        and token.start <= words[index - 1].start
+        and token.end <= heard_until
+        and (token.sound is not :pause or token.end <= words[index - 1].start)
+    }
+
+    if index > 0 and word.start - heard_until >= shortest_pause {
+      tokens.push(Token { sound: :pause, start: heard_until, end: word.start, heard_until })
+    }
+
+    tokens.push(Token { sound: :word(word.text), start: word.start, end: word.end, heard_until })
+    heard_until = max(heard_until, word.end)
+  }
+
+  tokens
+}
