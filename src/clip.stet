@@ -1,0 +1,104 @@
+// Finds the frames that a stretch of one tape plays. From the clip's point of view, every other
+// word on that tape is deleted.
+import ./tape { Tape, Token }
+import ./timecode { Millis, Rate }
+
+// `padding` is the silence that's kept on each side of a clip, where there's room.
+pub data Settings { rate: Rate = :fps_25, padding: Millis = 200 }
+
+// `start` is the first frame that's played, and `stop` is the first that isn't.
+pub data Frames { start: Size, stop: Size } where start <= stop
+
+pub fn Frames.count(self) -> Size { @stop - @start }
+
+// Returns the frames for the tokens `from..to`. There are none if a very short word has no whole
+// frame to itself between its neighbors.
+pub fn frames(tape: Tape, from: Size, to: Size, settings: Settings) -> Frames {
+  require from < to <= tape.tokens.size
+
+  claim spares_deleted_words(result, tape, from, to, settings.rate)
+  claim plays_kept_words(result, tape, from, to, settings.rate)
+
+  rate = settings.rate
+  kept_start = tape.tokens[from].start
+  kept_end = latest_end(tape.tokens[from..to])
+
+  // Padding rounds outward, and the limits on it round inward.
+  padded_start = rate.round_down(max(kept_start - settings.padding, 0))
+  padded_stop = rate.round_up(kept_end + settings.padding)
+  start = max(padded_start, rate.round_up(silence_begins(tape, from)))
+  latest_stop = if is_spoken_over(tape, from, kept_end) {
+    rate.round_down(kept_end)
+  } else if tape.tokens.get(to) is some(next) {
+    rate.round_down(max(silence_ends(next), kept_end))
+  } else {
+    rate.round_up(kept_end)  // This is the last frame that the tape is known to have.
+  }
+
+  Frames { start, stop: max(start, min(padded_stop, latest_stop)) }
+}
+
+// A clip reaches a deleted word only where a kept word is still being spoken, so never by padding.
+pub spec fn spares_deleted_words(clip: Frames, tape: Tape, from: Int, to: Int, rate: Rate) -> Bool {
+  has_no_lead = rate.begins_from(clip.start, tape.tokens[from].start)
+  has_no_tail = any kept in tape.tokens[from..to] { rate.begins_by(clip.stop, kept.end) }
+  clip.start == clip.stop or every index, deleted in tape.tokens {
+    if deleted.sound is :pause {
+      true
+    } else if index < from {
+      is_outlasted = any kept in tape.tokens[from..to] { deleted.end <= kept.end }
+      (has_no_lead or rate.begins_from(clip.start, deleted.end)) and (has_no_tail or is_outlasted)
+    } else {
+      index < to or has_no_tail or rate.begins_by(clip.stop, deleted.start)
+    }
+  }
+}
+
+// One more frame at each end would more than cover every kept word and pause.
+pub spec fn plays_kept_words(clip: Frames, tape: Tape, from: Int, to: Int, rate: Rate) -> Bool {
+  every kept in tape.tokens[from..to] {
+    not rate.begins_from(clip.start - 1, kept.start) and not rate.begins_by(clip.stop + 1, kept.end)
+  }
+}
+
+// Returns whether a deleted word overlaps the tokens `from..to`, so that no cut could remove it.
+pub fn has_crosstalk(tape: Tape, from: Size, to: Size) -> Bool {
+  require from < to <= tape.tokens.size
+
+  is_spoken_over(tape, from, tape.tokens[from].start)
+    or tape.tokens.get(to) is some(next) and next.start < latest_end(tape.tokens[from..to])
+}
+
+// Returns whether a word before the token `from` is still being spoken at this time.
+fn is_spoken_over(tape: Tape, from: Size, time: Millis) -> Bool {
+  tape.tokens[from].heard_until > time
+}
+
+fn latest_end(tokens: [Token]) -> Millis {
+  require tokens.size > 0
+
+  claim every token in tokens { token.end <= result }
+  claim any token in tokens { token.end == result }
+
+  last = tokens.max_by(token => token.end) else panic("there's at least one token")
+  last.end
+}
+
+// Returns how far back padding may reach from the token `from`.
+fn silence_begins(tape: Tape, from: Size) -> Millis {
+  first = tape.tokens[from]
+  previous_end = min(first.heard_until, first.start)
+  if from > 0 and tape.tokens[from - 1].sound is :pause {
+    halfway(previous_end, first.start)
+  } else {
+    previous_end
+  }
+}
+
+// Returns how far padding may reach toward the token that follows a clip.
+fn silence_ends(next: Token) -> Millis {
+  if next.sound is :pause { halfway(next.start, next.end) } else { next.start }
+}
+
+// The clips on both sides of a deleted pause get half of it each, so they never repeat a frame.
+fn halfway(start: Millis, end: Millis) -> Millis { (start + end) / 2 }

@@ -1,0 +1,65 @@
+import ./helpers { timed_tape }
+
+// By default a frame is 40 ms, and the padding is five frames.
+fn second_token(times: [(Millis, Millis)]) -> (Int, Int) {
+  clip = frames(timed_tape(times), 1, 2, Settings {})
+  (clip.start, clip.stop)
+}
+
+test "a word with room around it gets all of its padding" {
+  expect second_token([(0, 400), (1000, 1400), (2000, 2400)]) == (20, 40)
+}
+
+test "padding stops at the last whole frame before a deleted word" {
+  expect second_token([(0, 890), (1000, 1400), (1490, 2400)]) == (23, 37)
+}
+
+test "a frame that's shared with a deleted word is left out" {
+  expect second_token([(0, 1010), (1010, 1430), (1430, 2400)]) == (26, 35)
+  expect second_token([(0, 1010), (1010, 1030), (1030, 2400)]) == (26, 26)
+}
+
+test "padding stays between the start of the tape and its last word" {
+  expect frames(timed_tape([(100, 410)]), 0, 1, Settings {}) == Frames { start: 0, stop: 11 }
+}
+
+test "the two sides of a deleted pause don't overlap, however much padding there is" {
+  tape = timed_tape([(0, 400), (1400, 2000)])
+  settings = Settings { padding: 5000 }
+  expect frames(tape, 0, 1, settings).stop == 22 and frames(tape, 2, 3, settings).start == 23
+}
+
+test "a pause by itself plays its silence and no more" {
+  expect second_token([(0, 410), (1410, 2000)]) == (11, 35)
+}
+
+test "a word that's spoken over is kept whole, and flagged" {
+  expect second_token([(0, 3000), (1000, 1400)]) == (25, 35)
+  expect second_token([(0, 400), (1000, 1400), (1200, 2000)]) == (20, 35)
+  expect has_crosstalk(timed_tape([(0, 3000), (1000, 1400)]), 1, 2)
+  expect has_crosstalk(timed_tape([(0, 3000), (1000, 1400)]), 0, 1)
+  expect not has_crosstalk(timed_tape([(0, 1000), (1000, 1400), (1400, 1500)]), 1, 2)
+}
+
+// The model asks of each frame in turn whether it's wanted, and whether it's clear of deleted
+// words.
+test "a clip is every wanted frame that no deleted word touches" (
+  steps: [(u8, u8); 4],
+  padding: u8,
+  rate: Rate,
+) {
+  var times = List<(Millis, Millis)>(), now = 0
+  for (gap, length) in steps {
+    times.push((now + gap, now + gap + length + 1))
+    now += Int(gap) + length + 1
+  }
+
+  clip = frames(timed_tape(times), 1, 3, Settings { rate, padding: Int(padding) })
+  for frame in 0..150 {
+    (begins, ends) = (frame * rate.millis, (frame + 1) * rate.millis)
+    is_wanted =
+      ends > (times[1].0 - padding) * rate.frames and begins < (times[2].1 + padding) * rate.frames
+    is_clear = begins >= times[0].1 * rate.frames and ends <= times[3].0 * rate.frames
+    expect (clip.start <= frame < clip.stop) == (is_wanted and is_clear)
+  }
+}
