@@ -1,0 +1,85 @@
+// The film as its maker has written it, and the changes that can be made to it.
+import ./clip { Settings }
+import ./cuts { Cut, Item, Place }
+import ./tape { Tape, Token }
+
+// Corrections are kept beside the transcripts, where the code that cuts can't see them.
+pub data Film {
+  tapes: Frozen<List<Tape>>,
+  items: List<Item> = [],
+  corrections: Map<Place, Text> = Map(),
+  settings: Settings = Settings {},
+}
+
+// Replaces the items `from..to`.
+pub data Splice { from: Size, to: Size, items: List<Item> = [] }
+
+// A correction of none brings back the transcript's own word.
+pub type Change = splice(Splice) | correct(Place, Text?) | configure(Settings)
+
+pub fn Film.new(take tapes: List<Tape>) -> Film { Film { tapes: Frozen.of(tapes) } }
+
+pub fn Film.cuts(self) -> List<Cut> { cuts.list(@items, @tapes.value, @settings) }
+
+// Returns the change that undoes this one.
+pub fn Film.apply(edit self, change: Change) -> Change {
+  match change {
+    :splice(splice) => {
+      removed = copy @items[splice.from..splice.to]
+      @items = @items[..splice.from] + splice.items + @items[splice.to..]
+      :splice(Splice { from: splice.from, to: splice.from + splice.items.size, items: removed })
+    }
+    :correct(place, text) => {
+      previous = @corrections.swap_remove(place)
+      if text is some(corrected) { @corrections[place] = corrected }
+      :correct(place, previous)
+    }
+    :configure(settings) => :configure(replace(edit @settings, settings))
+  }
+}
+
+// These two state rules about `apply` for the prover. The program never calls them.
+pub fn correcting_keeps_the_cut(before: Film, place: Place, text: Text?) -> Bool {
+  claim result
+
+  var after = copy before
+  _ = after.apply(:correct(place, text))
+  after.cuts() == before.cuts()
+}
+
+pub fn undoing_restores_the_film(before: Film, change: Change) -> Bool {
+  claim result
+
+  var after = copy before
+  undo = after.apply(change)
+  _ = after.apply(undo)
+  after == before
+}
+
+pub fn Film.token(self, place: Place) -> read Token { @tapes.value[place.tape].tokens[place.token] }
+
+// Returns the word as it has been corrected, or none for a pause.
+pub fn Film.word(self, place: Place) -> Text? {
+  :word(heard) = @token(place).sound else return none
+  @corrections.get(place) else heard
+}
+
+// Returns an item as it's written in the text. A blank word still has footage, so it gets a mark.
+pub fn Film.text_of(self, item: Item) -> Text {
+  match item {
+    :card(text) => text
+    :footage(place) => {
+      word = @word(place) else return pause_text(@token(place))
+      if word.is_empty() { "_" } else { word }
+    }
+  }
+}
+
+fn pause_text(pause: Token) -> Text {
+  tenths = (pause.end - pause.start + 50) / 100
+  "[{tenths / 10}.{tenths % 10}s]"
+}
+
+pub fn Film.text_between(self, from: Size, to: Size) -> Text {
+  @items[from..to].map(item => @text_of(item)).join(" ")
+}
