@@ -1,0 +1,86 @@
+// Reads a transcript that has a start and an end for each word.
+import csv
+import json
+import ./prose
+import ./tape { Word }
+import ./timecode { Millis }
+
+pub type Format = csv | json
+
+pub data Unreadable { reason: Text }
+
+pub fn parse(format: Format, text: Str) -> List<Word> {
+  match format {
+    :csv => from_csv(text) catch csv.ParseError(e) { fail Unreadable { reason: "{e}" } }
+    :json => from_json(text) catch json.Error(e) { fail Unreadable { reason: "{e}" } }
+  }
+}
+
+fn from_csv(text: Str) -> List<Word> {
+  var rows = csv.named_reader(text, csv.guess_separator(text)), words = List<Word>()
+  rows.rename_columns(name => name.trim().lower_ascii())
+  start = column(rows, "start")
+  end = column(rows, "end")
+  word = column(rows, "word")
+  while rows.next() {
+    words.push(timed_word(rows.row[word], rows.row[start], rows.row[end]) catch e {
+      fail Unreadable { reason: "line {rows.line}: {e.message}" }
+    })
+  }
+
+  words
+}
+
+fn column(rows: csv.Reader, name: Str) -> Size {
+  rows.names.find_where(each => each == name)
+    else fail Unreadable { reason: "the first line must name the columns start, end and word" }
+}
+
+// Whisper puts its words at the top level, or else inside each segment.
+fn from_json(text: Str) -> List<Word> {
+  document = json.parse(text)
+  var words = List<Word>()
+  if document.at("words").has_value() {
+    add_json_words(edit words, document.root())
+  } else {
+    for segment in document.at("segments").items() { add_json_words(edit words, segment) }
+  }
+
+  words
+}
+
+fn add_json_words(edit words: List<Word>, parent: json.Node) {
+  for entry in parent.at("words").items() {
+    (start, end) = (entry.at("start").as_written(), entry.at("end").as_written())
+    words.push(timed_word(entry.at("word").text(), start, end) catch BadTime(e) {
+      fail Unreadable { reason: "word {words.size + 1}: {e.message}" }
+    })
+  }
+}
+
+table BadTime | message: Str {
+  not_a_time  | "a time must be written as 62.5 or 0:01:02.5"
+  backward    | "the word ends before it starts"
+}
+
+fn timed_word(text: Str, start_text: Str, end_text: Str) -> Word {
+  start = parse_time(start_text) else fail BadTime.not_a_time
+  end = parse_time(end_text) else fail BadTime.not_a_time
+  if end < start { fail BadTime.backward }
+  Word { text: prose.tidy(text), start, end }
+}
+
+// Reads seconds, which may follow minutes and hours, to the nearest millisecond.
+fn parse_time(text: Str) -> Millis? {
+  if text.count(":") > 2 { return none }
+
+  var seconds = 0.0, is_first = true
+  for part in text.trim().split(':') {
+    value = try part.to_float()
+    if part.starts_with("-") or (value >= 60.0 and not is_first) { return none }
+    seconds = seconds * 60.0 + value
+    is_first = false
+  }
+
+  Millis.of(try (seconds * 1000.0).round().to_int())
+}

@@ -1,0 +1,37 @@
+fn hello() -> List<Word> { [Word { text: "Hello,", start: 1240, end: 62_500 }] }
+
+fn refusal(format: Format, text: Str) -> Text {
+  _ = parse(format, text) catch e { return e.reason }
+  "accepted"
+}
+
+test "CSV columns are found by name" {
+  expect parse(:csv, "start,end,word\n1.24,62.5,\"Hello,\"\n") == hello()
+  expect parse(:csv, "\u{feff}Word\tWho\tEnd\t Start\r\nHello,\tAnn\t0:01:02.5\t0:01.24\r\n")
+    == hello()
+  expect parse(:csv, "start,end,word\n").is_empty()
+}
+
+test "both of Whisper's layouts are read" {
+  words = `{"words": [{"word": " Hello,", "start": 1.2399999999, "end": 62.5, "probability": 0.9}]}`
+  expect parse(:json, words) == hello()
+  expect parse(:json, `{"segments": [` + words + "," + words + "]}") == hello() + hello()
+}
+
+test "a time that's missing or impossible is refused" {
+  expect parse_time(each("", "soon", "-1", "-0:01", "1:60", "1:2:3:4", "1e30", "nan", "inf"))
+    is none
+}
+
+test "a refusal says where the mistake is" {
+  expect refusal(:csv, "start,end,word\n1,2,a\n4,3,b\n") == "line 3: the word ends before it starts"
+  expect refusal(:csv, "1,2,a\n") == "the first line must name the columns start, end and word"
+  expect refusal(:csv, "start,end,word\n1,2\n").contains("line 2")
+  expect refusal(:json, `{"segments": [{"text": "no word times"}]}`).contains("segments[0].words")
+  expect refusal(:json, `{"words": [{"word": "1994"}]}`).contains("words[0].start")
+}
+
+test "no text makes a reader panic" (format: Format, text: Text) {
+  _ = refusal(format, text)
+  _ = refusal(:csv, "start,end,word\n{text},{text},a")
+}
