@@ -1,0 +1,30 @@
+import ./helpers { family_tapes, timed_tape }
+
+test "the sheet lists each card and clip, under their total" {
+  tapes = family_tapes() + [helpers.spoken_tape("toast", "a b c d e f g h i j k l")]
+  items = [cuts.Item.card("Thirty years")] + cuts.passage(0, 4, 8) + cuts.passage(2, 0, 12)
+  expect write(Film { ..Film.new(tapes), items }) == """
+    Running time 00:00:15:05 (380 frames, 2 clips, 1 title card)
+    Times are hours:minutes:seconds:frames at 25 fps, from the start of each tape.
+    A clip plays up to its stop time, and doesn't include that frame.
+
+       1  TITLE CARD
+          "Thirty years"
+
+       2  beach  00:00:03:20 to 00:00:07:15  95 frames
+          by the clock, 0:00:03.800 to 0:00:07.600
+          "the pier. [1.6s] It"
+
+       3  toast  00:00:00:00 to 00:00:11:10  285 frames
+          by the clock, 0:00:00.000 to 0:00:11.400
+          "a b c d e ... h i j k l"
+
+    """
+}
+
+test "a clip that can't be cut cleanly is marked" {
+  tapes = [timed_tape([(0, 1010), (1010, 1030), (1030, 2000), (1900, 2500)])]
+  sheet = write(Film { ..Film.new(tapes), items: cuts.passage(0, 1, 2) + cuts.passage(0, 3, 4) })
+  expect sheet.contains("CHECK: too short to fill a frame\n\n   2")
+  expect sheet.ends_with("CHECK: a deleted word is spoken over it\n")
+}
