@@ -1,0 +1,120 @@
+// The saved form of a film. It names its tapes, so others can be added to the folder later.
+import codec
+import json { Json }
+import sha256
+import ./clip { Settings }
+import ./cuts { Item, Place }
+import ./film { Film }
+import ./prose
+import ./tape { Tape }
+import ./timecode { Millis, Rate }
+
+data Saved {
+  fps: Text,
+  padding_ms: Millis,
+  // Words are saved by position, so this has a fingerprint of the times on each tape that's used.
+  tapes: Map<Text, Text>,
+  film: List<Piece>,
+  corrections: List<Correction>,
+}
+
+Saved is Json { is_saved = true }
+
+type Piece = passage(Passage) | card(Text)
+data Passage { tape: Text, from: Size, to: Size } where from < to
+data Correction { tape: Text, token: Size, text: Text }
+
+pub data Unusable { reason: Text }
+
+pub fn encode(film: Film) -> Text {
+  tapes = film.tapes.value
+  var used = Set<Size>(), pieces = List<Piece>(), corrections = List<Correction>()
+  for cut in film.cuts() {
+    match film.items[cut.from] {
+      :card(text) => pieces.push(:card(text))
+      :footage(first) => {
+        used.add(first.tape)
+        to = first.token + cut.to - cut.from
+        pieces.push(:passage(Passage { tape: tapes[first.tape].name, from: first.token, to }))
+      }
+    }
+  }
+
+  for place, text in film.corrections {
+    used.add(place.tape)
+    corrections.push(Correction { tape: tapes[place.tape].name, token: place.token, text })
+  }
+
+  saved = Saved {
+    fps: film.settings.rate.title,
+    padding_ms: film.settings.padding,
+    tapes: Map.of(used.keys(), index => (tapes[index].name, fingerprint(tapes[index]))),
+    film: pieces,
+    corrections,
+  }
+
+  json.pretty(json.encode(saved)) + "\n"
+}
+
+pub fn decode(contents: [u8], take tapes: List<Tape>) -> Film {
+  saved = json.decode_saved<Saved>(contents) catch e { fail Unusable { reason: "{e}" } }
+  rate = Rate.all.first_where(each => each.title == saved.fps)
+    else fail Unusable { reason: "{saved.fps} isn't a frame rate" }
+  positions = match_tapes(saved.tapes, tapes)
+
+  var film = Film.new(tapes)
+  film.settings = Settings { rate, padding: saved.padding_ms }
+  for piece in saved.film {
+    match piece {
+      :card(text) => film.items.push(:card(prose.tidy(text)))
+      :passage(passage) => {
+        last = find_place(film, positions, passage.tape, passage.to - 1)
+        film.items.append(cuts.passage(last.tape, passage.from, passage.to))
+      }
+    }
+  }
+
+  for correction in saved.corrections {
+    place = find_place(film, positions, correction.tape, correction.token)
+    film.corrections[place] = prose.tidy(correction.text)
+  }
+
+  film
+}
+
+// Returns where each tape that the film uses is found now.
+fn match_tapes(fingerprints: Map<Text, Text>, tapes: [Tape]) -> Map<Text, Size> {
+  var positions = Map<Text, Size>()
+  for name, expected in fingerprints {
+    position = tapes.find_where(each => each.name == name)
+      else fail Unusable { reason: "it uses the tape {name}, whose transcript is missing" }
+    if fingerprint(tapes[position]) != expected {
+      fail Unusable {
+        reason: "the times in the transcript of {name} have changed, so put the old one back",
+      }
+    }
+
+    positions[name] = position
+  }
+
+  positions
+}
+
+fn find_place(film: Film, positions: Map<Text, Size>, name: Str, token: Size) -> Place {
+  if positions.get(name) is some(position) and token < film.tapes.value[position].tokens.size {
+    return Place { tape: position, token }
+  }
+
+  fail Unusable { reason: "it uses a word that isn't on the tape {name}" }
+}
+
+// This leaves out the spelling, which can safely be changed in the transcript.
+fn fingerprint(source: Tape) -> Text {
+  var times = List<u8>()
+  for token in source.tokens {
+    times.put_le64(u64(token.start))
+    times.put_le64(u64(token.end))
+  }
+
+  codec.hex(sha256.sha256(times))
+}
