@@ -10,3 +10,10 @@ pub fn tidy(text: Str) -> Text {
 }
 
 expect tidy(" Aunt\r\n\tBéa\x1b ") == "Aunt Béa"
+
+pub fn ends_sentence(word: Str) -> Bool {
+  bare = unicode.trim_where(word, char => char is '"' | '\'' | ')' | '”' | '’' | '»')
+  [".", "?", "!", "…", "。"].any(mark => bare.ends_with(mark))
+}
+
+expect ends_sentence("no!”") and not ends_sentence("well,")

@@ -1,0 +1,220 @@
+// What the user can do to a film: move about, select, cut, paste and undo. It knows nothing about
+// keys or the screen.
+import ./cuts { Item, Place }
+import ./film { Change, Film, Splice }
+import ./prose
+import ./tape { Tape }
+
+pub type Pane = tape | film
+
+pub type Editor {
+  pub readonly film: Film,
+  // This goes up whenever the film changes.
+  pub readonly revision: Size = 0,
+  pub readonly focus: Pane = :tape,
+  pub readonly tape_cursor: Place = Place { tape: 0, token: 0 },
+  // The film's cursor can also be just past its last item.
+  film_cursor: Size,
+  // The other end of the selection, in the pane that has the focus.
+  pub readonly anchor: Size? = none,
+  pub notice: Text = "",
+  // The screen's library copies the editor for each key, so what can grow large is frozen.
+  clipboard: Frozen<List<Item>>? = none,
+  undos: List<Frozen<Change>> = [],
+  redos: List<Frozen<Change>> = [],
+}
+
+pub fn Editor.new(take film: Film) -> Editor {
+  require film.tapes.value.size > 0
+
+  Editor { film_cursor: film.items.size, film }
+}
+
+pub fn Editor.open_tape(self) -> read Tape { @film.tapes.value[@tape_cursor.tape] }
+
+pub fn Editor.item_count(self, pane: Pane) -> Size {
+  match pane {
+    :tape => @open_tape().tokens.size
+    :film => @film.items.size
+  }
+}
+
+pub fn Editor.item(self, pane: Pane, index: Size) -> Item? {
+  if index >= @item_count(pane) { return none }
+  match pane {
+    :tape => Item.footage(Place { tape: @tape_cursor.tape, token: index })
+    :film => @film.items[index]
+  }
+}
+
+pub fn Editor.cursor(self, pane: Pane) -> Size {
+  match pane {
+    :tape => @tape_cursor.token
+    :film => @film_cursor
+  }
+}
+
+// The cursor stops at either end of its text.
+pub fn Editor.move_to(edit self, index: Int) {
+  match @focus {
+    :tape => @tape_cursor.token = max(min(index, @item_count(:tape) - 1), 0)
+    :film => @film_cursor = index.clamp(0, @item_count(:film))
+  }
+}
+
+pub fn Editor.move_by(edit self, step: Int) { @move_to(@cursor(@focus) + step) }
+
+pub fn Editor.switch_pane(edit self) {
+  @anchor = none
+  @focus = if @focus is :tape { :film } else { :tape }
+}
+
+// Returns the selected range. Without a selection, that's the item under the cursor, if any.
+pub fn Editor.selection(self) -> (Size, Size) {
+  cursor = @cursor(@focus)
+  anchor = @anchor else cursor
+  (min(anchor, cursor), min(max(anchor, cursor) + 1, @item_count(@focus)))
+}
+
+pub fn Editor.toggle_selection(edit self) {
+  @anchor = if @anchor is none { @cursor(@focus) } else { none }
+}
+
+pub fn Editor.clear_selection(edit self) { @anchor = none }
+
+// Selects the sentence around the cursor, or extends the selection to the next end of a sentence.
+pub fn Editor.select_sentence(edit self) {
+  var (from, to) = @selection()
+  if @anchor is none {
+    while from > 0 and not @ends_sentence(from - 1) { from -= 1 }
+
+    // The pause before a sentence isn't part of it.
+    if @is_pause(from) { (from, to) = (from + 1, max(to, from + 2)) }
+  } else {
+    to += 1
+  }
+
+  while to < @item_count(@focus) and not @ends_sentence(to - 1) { to += 1 }
+  @anchor = from
+  @move_to(to - 1)
+}
+
+fn Editor.ends_sentence(self, index: Size) -> Bool {
+  @item(@focus, index) is some(item)
+    and (item is :card(_) or prose.ends_sentence(@film.text_of(item)))
+}
+
+fn Editor.is_pause(self, index: Size) -> Bool {
+  @item(@focus, index) is some(:footage(place)) and @film.token(place).sound is :pause
+}
+
+fn Editor.take_selection(edit self) -> List<Item> {
+  (from, to) = @selection()
+  @anchor = none
+  match @focus {
+    :tape => cuts.passage(@tape_cursor.tape, from, to)
+    :film => copy @film.items[from..to]
+  }
+}
+
+// Adds what's selected on the tape to the end of the film, and moves on past it.
+pub fn Editor.add_to_film(edit self) {
+  require @focus is :tape
+
+  (_, to) = @selection()
+  items = @take_selection()
+  @splice(@film.items.size, @film.items.size, items)
+  @move_to(to)
+}
+
+pub fn Editor.copy_selection(edit self) {
+  items = @take_selection()
+  if items.is_empty() { return }
+  @clipboard = Frozen.of(items)
+  @notice = "Copied. Press p in the film to paste."
+}
+
+pub fn Editor.cut_selection(edit self) {
+  require @focus is :film
+
+  (from, to) = @selection()
+  if from < to { @clipboard = Frozen.of(@take_selection()) }
+  @splice(from, to, [])
+}
+
+pub fn Editor.delete_selection(edit self) {
+  require @focus is :film
+
+  (from, to) = @selection()
+  @splice(from, to, [])
+}
+
+pub fn Editor.delete_backward(edit self) {
+  require @focus is :film
+
+  if @anchor is not none { return @delete_selection() }
+  if @film_cursor > 0 { @splice(@film_cursor - 1, @film_cursor, []) }
+}
+
+// Pastes over the selection, or else before the cursor.
+pub fn Editor.paste(edit self) {
+  require @focus is :film
+
+  items = @clipboard else {
+    @notice = "Nothing has been cut or copied yet."
+    return
+  }
+
+  (from, to) = if @anchor is none { (@film_cursor, @film_cursor) } else { @selection() }
+  @splice(from, to, items.value)
+}
+
+fn Editor.splice(edit self, from: Size, to: Size, take items: List<Item>) {
+  @anchor = none
+  if from < to or not items.is_empty() { @perform(:splice(Splice { from, to, items })) }
+}
+
+fn Editor.perform(edit self, change: Change) {
+  undo = @apply(change)
+  @undos.push(undo)
+  @redos.clear()
+}
+
+pub fn Editor.undo(edit self) {
+  change = @undos.pop() else {
+    @notice = "There's nothing to undo."
+    return
+  }
+
+  redo = @apply(change.value)
+  @redos.push(redo)
+  if change.value is :splice(splice) { @film_cursor = splice.from }
+  @notice = "Undid {describe(change.value)}."
+}
+
+pub fn Editor.redo(edit self) {
+  change = @redos.pop() else {
+    @notice = "There's nothing to redo."
+    return
+  }
+
+  undo = @apply(change.value)
+  @undos.push(undo)
+  @notice = "Redid {describe(change.value)}."
+}
+
+fn describe(change: Change) -> Text {
+  match change {
+    :splice(_) => "an edit"
+    :correct(_, _) => "a correction"
+    :configure(_) => "a setting"
+  }
+}
+
+// Every change to the film goes through here. Returns the change that undoes it.
+fn Editor.apply(edit self, change: Change) -> Frozen<Change> {
+  @revision += 1
+  @anchor = none
+  if change is :splice(splice) { @film_cursor = splice.from + splice.items.size }
+  Frozen.of(@film.apply(change))
+}
