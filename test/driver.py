@@ -1,0 +1,38 @@
+"""Runs the built program, $PROGRAM, on a pseudo-terminal."""
+import fcntl
+import os
+import pty
+import select
+import struct
+import subprocess
+import termios
+
+
+class Papercut:
+    def __init__(self, *arguments):
+        self.keyboard, terminal = pty.openpty()
+        fcntl.ioctl(terminal, termios.TIOCSWINSZ, struct.pack("4H", 24, 80, 0, 0))
+        command = [os.environ["PROGRAM"], *arguments]
+        self.process = subprocess.Popen(command, stdin=terminal, stdout=terminal)
+        os.close(terminal)
+        screen = b""
+        while b"Running" not in screen:
+            output = self._read()
+            assert output, f"it ended after showing {screen}"
+            screen += output
+
+    def _read(self):
+        if not select.select([self.keyboard], [], [], 120)[0]:
+            self.process.kill()
+            raise TimeoutError("the program stopped answering")
+        try:
+            return os.read(self.keyboard, 65536)
+        except OSError:
+            return b""  # On Linux, this is how a read says that the program has ended.
+
+    def finish(self, keys):
+        """Types the keys, which should end the program, and returns its exit code."""
+        os.write(self.keyboard, keys.encode())
+        while self._read():
+            pass
+        return self.process.wait()
