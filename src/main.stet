@@ -1,6 +1,6 @@
-// papercut TAPES
+// papercut TAPES FILM
 //
-// Cuts a film by editing the transcripts of its tapes.
+// Cuts a film by editing the transcripts of its tapes. The film is saved as it changes.
 import cli
 import io
 import screen_io { ScreenIo }
@@ -8,25 +8,44 @@ import system
 import terminal
 import extra/term_ui as ui
 import ./editor { Editor }
-import ./film { Film }
+import ./film_file
 import ./storage
 import ./view { App }
 
 // Cuts a film by editing the transcripts of its tapes.
 data Options {
   tapes: cli.File,  // a folder with a .csv or .json transcript for each tape
+  film: cli.File,   // a folder for the film and its list of cuts, made if it's missing
 }
 
-Options is cli.Cli { tapes as "TAPES" }
+Options is cli.Cli { tapes as "TAPES", film as "FILM" }
 
 // How long the program has to finish after a signal such as SIGTERM.
 const time_to_stop = 5s
+const save_interval = 500ms
 
-fn run_on_screen(edit app: App) -> ui.Ending {
+// Nothing counts as saved at first, since a crash may have left cuts.txt behind the film.
+type State { app: App, saved_revision: Size? = none }
+
+fn save_changes(folder: Path, edit state: State) {
+  if state.saved_revision == state.app.editor.revision { return }
+  storage.save(folder, state.app.editor.film)
+  state.saved_revision = state.app.editor.revision
+  state.app.save_problem = none
+}
+
+fn autosave(folder: Path, edit state: State) {
+  if state.saved_revision != state.app.editor.revision and ui.every("save", save_interval) {
+    save_changes(folder, edit state) catch e { state.app.save_problem = "{e}" }
+  }
+}
+
+fn run_on_screen(folder: Path, edit state: State) -> ui.Ending {
   options = ui.Options { uses_mouse: false, uses_alt: false }
   (ending, received) = terminal.full_screen(time_to_stop, screen => with ScreenIo = screen.io() {
-    ui.run(edit app, options, (edit draft, edit provider) => with ui.View = edit provider {
-      view.show(edit draft)
+    ui.run(edit state, options, (edit draft, edit provider) => with ui.View = edit provider {
+      view.show(edit draft.app)
+      autosave(folder, edit draft)
     })
   })
 
@@ -37,20 +56,29 @@ fn run_on_screen(edit app: App) -> ui.Ending {
 
 fn main() -> u8 {
   options = cli.read<Options>("papercut") catch e { return cli.report(e) }
-  tapes = storage.read_tapes(options.tapes.path()) catch e {
+  folder = options.film.path()
+  (film, _lock) = storage.open(options.tapes.path(), folder) catch e {
     return match e {
       storage.CantOpen(problem) => io.report(1, "papercut: {system.unquoted_line(problem.message)}")
       io.Error(problem) => io.report(1, "papercut: {problem}")
     }
   }
 
-  var app = App { editor: Editor.new(Film.new(tapes)) }
-  ending = run_on_screen(edit app) catch e {
+  var state = State { app: App { editor: Editor.new(film) } }
+  ending = run_on_screen(folder, edit state) catch e {
     return io.report(1, "papercut: can't use the terminal: {e}")
   }
 
+  save_changes(folder, edit state) catch e {
+    Console.print(film_file.encode(state.app.editor.film))
+    return io.report(1, "papercut: can't save, so film.json is printed above: {e}")
+  }
+
   match ending {
-    :quit => 0
+    :quit => {
+      Console.print("The list of cuts is in {folder.display().trim_suffix("/")}/cuts.txt")
+      0
+    }
     :interrupted => 130  // as a shell reports Ctrl-C
   }
 }

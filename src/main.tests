@@ -1,9 +1,11 @@
 // These tests run the real main on a simulated machine.
 import extra/tui
-import server/scenarios { HostProcess, becomes_true, run_command, start_command, write_file }
+import server/scenarios {
+  HostProcess, becomes_true, main_host, read_file, run_command, start_command, wait, write_file,
+}
 
 const beach = "start,end,word\n1,1.4,We\n2,2.4,met.\n3,3.4,Rain.\n"
-const arguments = "tapes"
+const arguments = "tapes film"
 
 fn with_tapes(scene: fn()) {
   scenarios.run(main, autostart: false, files: [("tapes/beach.csv", beach)], scene)
@@ -62,5 +64,82 @@ test "Ctrl-C isn't a success" with scenarios {
 test "it says so if there's no terminal" with scenarios {
   with_tapes(() => {
     expect run_command(arguments).stderr.contains("can't use the terminal")
+  })
+}
+
+fn cut_sheet_has(text: Str) -> Bool {
+  read_file("film/cuts.txt") is some(sheet) and sheet.contains(text)
+}
+
+test "the last edit is saved however the program is told to stop" with scenarios {
+  ending = each("q", "\x03", "terminate", "hang up")
+  with_tapes(() => {
+    app = start()
+    press(app, "s\r", "1 clip")
+    match ending {
+      "terminate" => app.signal(:term)
+      "hang up" => app.signal(:hup)
+      else => app.type_text(ending)
+    }
+
+    expect app.wait_for_exit(10s) is not none
+    expect cut_sheet_has("beach  00:00:00:20 to 00:00:02:15  45 frames")
+    press(start(), "", "(45 frames, 1 clip")
+  })
+}
+
+test "a film can be open in only one window" with scenarios {
+  with_tapes(() => {
+    apps = [start(), start()]
+    wait(1s)
+    refused = apps.filter(app => app.exit_code() == 1)
+    expect refused.size == 1 and refused[0].terminal_output().contains("already open")
+  })
+}
+
+test "files that can't be opened as a film are left alone" with scenarios {
+  name = each("film/film.json", "film/cuts.txt")
+  with_tapes(() => {
+    write_file(name, "shopping list")
+    expect start().wait_for_exit(10s) == 1 and read_file(name) == "shopping list"
+    expect run_command("tapes tapes").stderr.contains("a folder of its own")
+  })
+}
+
+test "a full disk is reported, and the save is tried again" with scenarios {
+  with_tapes(() => {
+    app = start()
+    press(app, "", "Running time")
+    main_host().edit_disk(disk => disk.free_bytes = 0)
+    press(app, "s\r", "NOT SAVED")
+    main_host().edit_disk(disk => disk.free_bytes = 1 << 20)
+    expect becomes_true(5s, () => cut_sheet_has("1 clip") and not screen(app).contains("NOT SAVED"))
+
+    main_host().edit_disk(disk => disk.free_bytes = 0)
+    press(app, "\r", "NOT SAVED")
+    expect quit(app) == 1 and app.terminal_output().contains(`"to": 3`)
+  })
+}
+
+test "after a crash or a failing disk, the film is whole and the cuts match it" with scenarios {
+  with_tapes(() => {
+    first = start()
+    press(first, "s\r", "45 frames")
+    expect quit(first) == 0
+
+    var exit_code: Int? = none
+    simulate(() => {
+      app = start()
+      wait(1s)
+      app.type_text("\r")
+      exit_code = quit(app)
+      if exit_code is none { app.signal(:kill) }
+    })
+
+    last = start()
+    press(last, "", "Running time")
+    has_edit = screen(last).contains("(65 frames")
+    expect has_edit or (exit_code != 0 and screen(last).contains("(45 frames"))
+    expect quit(last) == 0 and cut_sheet_has(if has_edit { "(65 frames" } else { "(45 frames" })
   })
 }

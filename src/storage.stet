@@ -1,13 +1,51 @@
-// The files: a folder of transcripts, which is only read.
+// The files: a folder of transcripts, which is only read, and the film's own folder.
 import io
+import ./cut_sheet
+import ./film { Film }
+import ./film_file
 import ./prose
 import ./tape { Tape }
 import ./transcript { Format }
 
 pub data CantOpen { message: Text }
 
+// Opens the film in this folder, or begins one. The lock keeps a second copy of the program out.
+pub fn open(transcripts: Path, folder: Path) -> (Film, io.Lock) {
+  tapes = read_tapes(transcripts)
+  if io.is_same_file(transcripts, folder) {
+    fail CantOpen { message: "the film needs a folder of its own, apart from the transcripts" }
+  }
+
+  io.make_folders(folder)
+  lock = io.lock("{folder}/", 0s) catch io.Error { reason: :busy, .. } {
+    fail CantOpen { message: "this film is already open in another window" }
+  }
+
+  (read_film(folder, tapes), lock)
+}
+
+// The film goes first, since the list of cuts can be made again from it.
+pub fn save(folder: Path, film: Film) {
+  io.save("{folder}/film.json", film_file.encode(film))
+  io.save("{folder}/cuts.txt", cut_sheet.write(film))
+}
+
+fn read_film(folder: Path, take tapes: List<Tape>) -> Film {
+  contents = io.read("{folder}/film.json") catch io.Error { reason: :missing, .. } {
+    if io.exists("{folder}/cuts.txt") {
+      fail CantOpen { message: "film.json is missing, and a new film would overwrite cuts.txt" }
+    }
+
+    return Film.new(tapes)
+  }
+
+  film_file.decode(contents, tapes) catch e {
+    fail CantOpen { message: "can't open film.json: {e.reason}" }
+  }
+}
+
 // A tape is named after its transcript. Hidden files and other kinds of file are passed over.
-pub fn read_tapes(folder: Path) -> List<Tape> {
+fn read_tapes(folder: Path) -> List<Tape> {
   var tapes = List<Tape>(), names = Set<Text>()
   for file_name in io.list_names(folder) {
     (stem, some(extension)) = file_name.cut_last('.') else continue

@@ -5,7 +5,7 @@ import ./cut_sheet
 import ./editor { Editor }
 import ./panes
 
-pub data App { editor: Editor }
+pub data App { editor: Editor, save_problem: Text? = none }
 
 // This runs again after every key or timer, so it changes the state only inside a handler.
 pub fn show(edit app: App) {
@@ -16,6 +16,10 @@ pub fn show(edit app: App) {
   })
 
   header(app.editor)
+  if app.save_problem is some(problem) {
+    ui.text("NOT SAVED: {problem}", style: Style { color: :red, bold: true })
+  }
+
   panes.show(edit app.editor)
   ui.label(app.editor.notice, style: Style { color: :yellow })
   editing_keys(edit app)
