@@ -169,6 +169,30 @@ pub fn Editor.paste(edit self) {
   @splice(from, to, items.value)
 }
 
+// Adds a title card before the film's cursor. From the tape it goes at the end, as passages do.
+pub fn Editor.add_card(edit self, typed: Str) {
+  claim every item in @film.items { item is :card(_) or (old @film.items).has(item) }
+
+  text = prose.tidy(typed)
+  at = if @focus is :film { @film_cursor } else { @film.items.size }
+  if not text.is_empty() { @splice(at, at, [:card(text)]) }
+}
+
+pub fn Editor.card_at_cursor(self) -> Text? {
+  some(:card(text)) = @item(@focus, @cursor(@focus)) else return none
+  text
+}
+
+// A card that's left blank is removed.
+pub fn Editor.reword_card(edit self, typed: Str) {
+  require @card_at_cursor() is not none
+
+  claim every item in @film.items { item is :card(_) or (old @film.items).has(item) }
+
+  text = prose.tidy(typed)
+  @splice(@film_cursor, @film_cursor + 1, if text.is_empty() { [] } else { [:card(text)] })
+}
+
 fn Editor.splice(edit self, from: Size, to: Size, take items: List<Item>) {
   @anchor = none
   if from < to or not items.is_empty() { @perform(:splice(Splice { from, to, items })) }

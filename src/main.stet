@@ -7,10 +7,11 @@ import screen_io { ScreenIo }
 import system
 import terminal
 import extra/term_ui as ui
+import ./app { App }
 import ./editor { Editor }
 import ./film_file
 import ./storage
-import ./view { App }
+import ./view
 
 // Cuts a film by editing the transcripts of its tapes.
 data Options {

@@ -1,11 +1,12 @@
 // What the screen shows, and what each key does.
 import extra/term_ui as ui
 import extra/tui { Style }
+import ./app { App }
 import ./cut_sheet
 import ./editor { Editor }
 import ./panes
-
-pub data App { editor: Editor, save_problem: Text? = none }
+import ./prompts
+import ./prose
 
 // This runs again after every key or timer, so it changes the state only inside a handler.
 pub fn show(edit app: App) {
@@ -22,7 +23,11 @@ pub fn show(edit app: App) {
 
   panes.show(edit app.editor)
   ui.label(app.editor.notice, style: Style { color: :yellow })
-  editing_keys(edit app)
+  match app.mode {
+    :editing => editing_keys(edit app)
+    :new_card | :rewording_card => prompts.title_card(edit app)
+  }
+
   ui.key_help()
 }
 
@@ -43,6 +48,7 @@ fn editing_keys(edit app: App) {
     :film => film_keys(edit app.editor)
   }
 
+  card_keys(edit app)
   if ui.is_pressed(:char('y')) { app.editor.copy_selection() }
   if ui.is_pressed(:char('u'), help: "undo") { app.editor.undo() }
   if ui.is_pressed(:char('r')) { app.editor.redo() }
@@ -70,4 +76,18 @@ fn film_keys(edit editor: Editor) {
   if ui.is_pressed(:backspace) { editor.delete_backward() }
   if ui.is_pressed(:char('x'), help: "cut") { editor.cut_selection() }
   if ui.is_pressed(:char('p'), help: "paste") { editor.paste() }
+}
+
+fn card_keys(edit app: App) {
+  if ui.is_pressed(:char('t'), help: "title") { app.begin(:new_card) }
+  if app.editor.card_at_cursor() is some(text) and ui.is_pressed(:enter) {
+    app.begin(:rewording_card, text)
+  }
+
+  // Text from another program has no footage, and mustn't be taken for commands.
+  ui.on_event(event => {
+    :paste(text) = event else return false
+    app.begin(:new_card, prose.tidy(text))
+    true
+  })
 }

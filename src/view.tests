@@ -48,3 +48,19 @@ test "the tape's own text can't be deleted" {
 test "a screen of any size can be drawn" (columns: u8, rows: u8) {
   _ = press("{whole_beach}{down}d", (Int(columns), Int(rows)))
 }
+
+test "typed words make a title card, even if they were also spoken" {
+  screen = press("tWe met\r")
+  expect screen.shows("1 title card") and screen.shows("(0 frames, 0 clips, 1 title card)")
+  expect press("{whole_beach}{right}tquite so\r").script().starts_with("We quite so met")
+}
+
+test "a card can be reworded, blanked or abandoned" {
+  expect press("t1994\r\t{home}\r\x7f5\r").script() == "1995"
+  expect press("t1994\r\t{home}\r\x15\r").script() == ""
+  expect press("t1994\x1b").script() == "" and press("t  \r").script() == ""
+}
+
+test "text that's pasted from outside is offered as a card" {
+  expect press("\x1b[200~Dad\rand Mum\x1b[201~\r").app.editor.film.items == [:card("Dad and Mum")]
+}
