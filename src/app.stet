@@ -1,7 +1,7 @@
 // The state of the screen: the editor, and what the keys are doing at the moment.
 import ./editor { Editor }
 
-pub type Mode = editing | new_card | rewording_card
+pub type Mode = editing | new_card | rewording_card | correcting
 
 pub data App {
   editor: Editor,

@@ -193,6 +193,34 @@ pub fn Editor.reword_card(edit self, typed: Str) {
   @splice(@film_cursor, @film_cursor + 1, if text.is_empty() { [] } else { [:card(text)] })
 }
 
+// Pauses and title cards weren't heard, so they can't be corrected.
+pub fn Editor.word_at_cursor(self) -> Text? { @word_at(@cursor(@focus)) }
+
+fn Editor.word_at(self, index: Size) -> Text? {
+  some(:footage(place)) = @item(@focus, index) else return none
+  @film.word(place)
+}
+
+// Moves to the next spoken word, or the previous one if `step` is -1.
+pub fn Editor.move_to_word(edit self, step: Int) {
+  var index = @cursor(@focus) + step
+  while 0 <= index < @item_count(@focus) {
+    if @word_at(index) is not none { return @move_to(index) }
+    index += step
+  }
+}
+
+pub fn Editor.correct_word(edit self, typed: Str) {
+  claim @film.cuts() == (old @film).cuts()
+
+  some(:footage(place)) = @item(@focus, @cursor(@focus)) else return
+  :word(heard) = @film.token(place).sound else return
+  text = prose.tidy(typed)
+  if @film.word(place) != text {
+    @perform(:correct(place, if text == heard { none } else { text }))
+  }
+}
+
 fn Editor.splice(edit self, from: Size, to: Size, take items: List<Item>) {
   @anchor = none
   if from < to or not items.is_empty() { @perform(:splice(Splice { from, to, items })) }

@@ -4,7 +4,7 @@ import extra/tui { Color, Style }
 import ./app { App }
 
 pub fn title_card(edit app: App) {
-  if not ask(edit app, "TITLE CARD", :magenta) { return }
+  if not ask(edit app, "TITLE CARD", :magenta, "Type its words, and press Enter.") { return }
   if app.mode is :new_card {
     app.editor.add_card(app.draft)
   } else {
@@ -14,12 +14,37 @@ pub fn title_card(edit app: App) {
   app.begin(:editing)
 }
 
+// No key in this mode can change the cut. Up and Down belong to the pane, and drop the draft.
+pub fn correction(edit app: App) {
+  word = app.editor.word_at_cursor()
+  if ui.has_changed("cursor", "{app.editor.cursor(app.editor.focus)}") { app.draft = word else "" }
+
+  hint = if word is none {
+    "Only spoken words can be corrected."
+  } else {
+    "A blank word keeps its footage."
+  }
+
+  if ask(edit app, "CORRECTING", :yellow, hint) or ui.is_pressed(:tab, help: "accept, next word") {
+    accept_correction(edit app, 1)
+  }
+
+  if ui.is_pressed(:tab, mods: :shift, help: "accept, previous word") {
+    accept_correction(edit app, -1)
+  }
+}
+
+fn accept_correction(edit app: App, step: Int) {
+  app.editor.correct_word(app.draft)
+  app.editor.move_to_word(step)
+}
+
 // Shows the line that edits the draft, and returns true at Enter.
-fn ask(edit app: App, title: Str, color: Color) -> Bool {
+fn ask(edit app: App, title: Str, color: Color, hint: Str) -> Bool {
   var is_entered = false
   ui.row(gap: 1, () => {
     ui.label(" {title} ", style: Style { color, bold: true, reverse: true })
-    is_entered = ui.text_input("draft", edit app.draft)
+    is_entered = ui.text_input("draft", edit app.draft, placeholder: hint)
   })
 
   if ui.is_pressed(:escape, help: "back") { app.begin(:editing) }

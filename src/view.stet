@@ -26,6 +26,7 @@ pub fn show(edit app: App) {
   match app.mode {
     :editing => editing_keys(edit app)
     :new_card | :rewording_card => prompts.title_card(edit app)
+    :correcting => prompts.correction(edit app)
   }
 
   ui.key_help()
@@ -49,6 +50,11 @@ fn editing_keys(edit app: App) {
   }
 
   card_keys(edit app)
+  if ui.is_pressed(:char('c'), help: "correct") {
+    app.editor.clear_selection()
+    app.begin(:correcting, app.editor.word_at_cursor() else "")
+  }
+
   if ui.is_pressed(:char('y')) { app.editor.copy_selection() }
   if ui.is_pressed(:char('u'), help: "undo") { app.editor.undo() }
   if ui.is_pressed(:char('r')) { app.editor.redo() }

@@ -64,3 +64,34 @@ test "a card can be reworded, blanked or abandoned" {
 test "text that's pasted from outside is offered as a card" {
   expect press("\x1b[200~Dad\rand Mum\x1b[201~\r").app.editor.film.items == [:card("Dad and Mum")]
 }
+
+test "a correction shows in both panes, moves to the next word, and can be undone" {
+  screen = press("{whole_beach}c\x15They\r!\r\x1b")
+  expect screen.frame.text().count("They met! um") == 2 and screen.shows("(235 frames, 1 clip,")
+  expect press("{whole_beach}c\x15They\r!\r\x1bu").script().starts_with("They met um")
+}
+
+test "correcting steps over a pause, and a draft never lands on another word" {
+  expect press("c\t\t\t\t\t\t").app.draft == "It" and press("c\t\t\x1b[Z").app.draft == "met"
+  expect press("cxyz{down}\r").app.editor.revision == 0
+}
+
+test "no keys change the cut while correcting" (choices: List<u8>) {
+  keys: List<Text> = [
+    "d",
+    "x",
+    "u",
+    "p",
+    " ",
+    "\r",
+    "\t",
+    "\x7f",
+    "\x15",
+    "\x1b[3~",
+    "\x1b[Z",
+    down,
+  ]
+  typed = choices.map(choice => keys[choice % keys.size]).join("")
+  expect press("{whole_beach}c{typed}").app.editor.film.cuts()
+    == press(whole_beach).app.editor.film.cuts()
+}
