@@ -3,6 +3,7 @@
 import ./cuts { Item, Place }
 import ./film { Change, Film, Splice }
 import ./prose
+import ./search { Direction }
 import ./tape { Tape }
 
 pub type Pane = tape | film
@@ -67,6 +68,35 @@ pub fn Editor.move_by(edit self, step: Int) { @move_to(@cursor(@focus) + step) }
 pub fn Editor.switch_pane(edit self) {
   @anchor = none
   @focus = if @focus is :tape { :film } else { :tape }
+}
+
+pub fn Editor.go_to(edit self, place: Place) {
+  if @focus is :film or place.tape != @tape_cursor.tape { @anchor = none }
+  @focus = :tape
+  @tape_cursor = place
+}
+
+pub fn Editor.show_on_tape(edit self) {
+  if @item(:film, @film_cursor) is some(:footage(place)) { @go_to(place) }
+}
+
+pub fn Editor.find(edit self, phrase: Str, direction: Direction) {
+  match @focus {
+    :tape => {
+      if search.in_tapes(@film, @tape_cursor, phrase, direction) is some(place) {
+        return @go_to(place)
+      }
+
+      @notice = "No tape has \"{phrase}\"."
+    }
+    :film => {
+      if search.in_film(@film, @film_cursor, phrase, direction) is some(index) {
+        return @move_to(index)
+      }
+
+      @notice = "The film doesn't have \"{phrase}\". Press Tab and n to search the tapes."
+    }
+  }
 }
 
 // Returns the selected range. Without a selection, that's the item under the cursor, if any.

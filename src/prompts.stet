@@ -39,6 +39,14 @@ fn accept_correction(edit app: App, step: Int) {
   app.editor.move_to_word(step)
 }
 
+pub fn search(edit app: App) {
+  hint = if app.editor.focus is :tape { "words on any tape" } else { "words in the film" }
+  if not ask(edit app, "FIND", :cyan, hint) { return }
+  if not app.draft.is_blank() { app.last_search = app.draft }
+  app.begin(:editing)
+  app.search_again(:forward)
+}
+
 // Shows the line that edits the draft, and returns true at Enter.
 fn ask(edit app: App, title: Str, color: Color, hint: Str) -> Bool {
   var is_entered = false

@@ -3,6 +3,7 @@ import extra/term_ui as ui
 import extra/tui { Style }
 import ./app { App }
 import ./cut_sheet
+import ./dialogs
 import ./editor { Editor }
 import ./panes
 import ./prompts
@@ -27,6 +28,8 @@ pub fn show(edit app: App) {
     :editing => editing_keys(edit app)
     :new_card | :rewording_card => prompts.title_card(edit app)
     :correcting => prompts.correction(edit app)
+    :searching => prompts.search(edit app)
+    :choosing_tape(selected) => dialogs.choose_tape(edit app, selected)
   }
 
   ui.key_help()
@@ -49,6 +52,7 @@ fn editing_keys(edit app: App) {
     :film => film_keys(edit app.editor)
   }
 
+  finding_keys(edit app)
   card_keys(edit app)
   if ui.is_pressed(:char('c'), help: "correct") {
     app.editor.clear_selection()
@@ -82,6 +86,19 @@ fn film_keys(edit editor: Editor) {
   if ui.is_pressed(:backspace) { editor.delete_backward() }
   if ui.is_pressed(:char('x'), help: "cut") { editor.cut_selection() }
   if ui.is_pressed(:char('p'), help: "paste") { editor.paste() }
+  if ui.is_pressed(:char('g')) { editor.show_on_tape() }
+}
+
+fn finding_keys(edit app: App) {
+  // The film's line of help has no room for these.
+  is_on_tape = app.editor.focus is :tape
+  if ui.is_pressed(:char('o'), help: if is_on_tape { "open" } else { "" }) {
+    app.begin(:choosing_tape(app.editor.tape_cursor.tape))
+  }
+
+  if ui.is_pressed(:char('/'), help: if is_on_tape { "find" } else { "" }) { app.begin(:searching) }
+  if ui.is_pressed(:char('n')) { app.search_again(:forward) }
+  if ui.is_pressed(:char('N')) { app.search_again(:backward) }
 }
 
 fn card_keys(edit app: App) {

@@ -95,3 +95,11 @@ test "no keys change the cut while correcting" (choices: List<u8>) {
   expect press("{whole_beach}c{typed}").app.editor.film.cuts()
     == press(whole_beach).app.editor.film.cuts()
 }
+
+test "another tape is reached from the list, by a search or from a word in the film" {
+  expect press("o{down}\rs\r").script() == "To Ann and Joe!"
+  expect press("o{down}\x1b").shows("Tape: beach")
+  expect press("/met\rns\r").script() == "They met at last."
+  expect press("/zebra\r").shows(`No tape has "zebra".`)
+  expect press("s\ro{down}\r\t/pier\rg{right}\r").script() == "We met um at the pier. [1.6s]"
+}

@@ -1,0 +1,26 @@
+import ./helpers { family_tapes }
+
+fn find(phrase: Str, from: (Size, Size), direction: Direction = :forward) -> (Size, Size)? {
+  cursor = Place { tape: from.0, token: from.1 }
+  found = try in_tapes(Film.new(family_tapes()), cursor, phrase, direction)
+  (found.tape, found.token)
+}
+
+test "a phrase is found across punctuation and pauses, but not across tapes" {
+  expect find("PIER it was rain", (0, 0)) == (0, 5)
+  expect find(each("raining to", "", "?", "6s"), (0, 0)) is none
+}
+
+test "a search goes round all the tapes, either way" {
+  expect find("met", (0, 1)) == (1, 5) and find("met", (1, 5)) == (0, 1)
+  expect find("at", (1, 6), :backward) == (0, 3) and find("at", (0, 3), :backward) == (1, 6)
+  expect find("pier", (0, 5)) == (0, 5)
+}
+
+test "corrections and title cards are searched" {
+  var film = Film { ..Film.new(family_tapes()), items: cuts.passage(1, 0, 4) }
+  film.items.push(:card("For Zoë"))
+  film.corrections[Place { tape: 1, token: 3 }] = "dear Zoë!"
+  expect in_film(film, 0, "ZOË", :forward) == 3 and in_film(film, 3, "zoë", :forward) == 4
+  expect in_film(film, 4, "zoë", :forward) == 3 and in_film(film, 0, "joe", :forward) is none
+}
