@@ -2,7 +2,14 @@
 import ./editor { Editor }
 import ./search { Direction }
 
-pub type Mode = editing | new_card | rewording_card | correcting | searching | choosing_tape(Size)
+pub type Mode =
+  | editing
+  | new_card
+  | rewording_card
+  | correcting
+  | searching
+  | choosing_tape(Size)
+  | help
 
 pub data App {
   editor: Editor,

@@ -35,3 +35,30 @@ pub fn choose_tape(edit app: App, selected: Size) {
     if ui.is_pressed(:escape, help: "back") { app.begin(:editing) }
   })
 }
+
+const keys = """
+  Arrows, PgUp, PgDn, Home, End   move
+  Tab      switch between the tape and the film
+  Space    start or drop a selection
+  s        select the sentence, or one more
+  Enter    on the tape, add to the end of the film
+  o        open another tape
+  / n N    find words, then the next or the previous match
+  d Bksp   delete words or a [1.5s] pause from the film
+  x y p    cut, copy, and paste into the film
+  g        go from a word in the film to its place on the tape
+  t        type a title card (Enter on a card rewords it)
+  c        correct misheard words, which leaves the cut alone
+  u r      undo and redo
+  + -      more or less padding around each clip
+  F        the next frame rate
+  q        quit (the film and cuts.txt are saved as you work)
+  """
+
+pub fn help(edit app: App) {
+  ui.dialog("help", "Keys", width: :fixed(66), () => {
+    ui.text(keys)
+    if ui.is_pressed(:escape, help: "back") or ui.is_pressed(:char('?')) { app.begin(:editing) }
+    if ui.is_pressed(:char('q')) { ui.quit() }
+  })
+}

@@ -1,10 +1,12 @@
 // What the user can do to a film: move about, select, cut, paste and undo. It knows nothing about
 // keys or the screen.
+import ./clip { Settings }
 import ./cuts { Item, Place }
 import ./film { Change, Film, Splice }
 import ./prose
 import ./search { Direction }
 import ./tape { Tape }
+import ./timecode { Millis, Rate }
 
 pub type Pane = tape | film
 
@@ -249,6 +251,17 @@ pub fn Editor.correct_word(edit self, typed: Str) {
   if @film.word(place) != text {
     @perform(:correct(place, if text == heard { none } else { text }))
   }
+}
+
+pub fn Editor.adjust_padding(edit self, step: Int) {
+  padding = Millis.of(@film.settings.padding + step) else return
+  @perform(:configure(Settings { ..@film.settings, padding }))
+}
+
+pub fn Editor.use_next_rate(edit self) {
+  rate = Rate.all[(Int(@film.settings.rate) + 1) % Rate.all.size]
+  @perform(:configure(Settings { ..@film.settings, rate }))
+  @notice = "The film is now cut at {rate.title} frames a second."
 }
 
 fn Editor.splice(edit self, from: Size, to: Size, take items: List<Item>) {

@@ -9,6 +9,8 @@ import ./panes
 import ./prompts
 import ./prose
 
+const padding_step = 50
+
 // This runs again after every key or timer, so it changes the state only inside a handler.
 pub fn show(edit app: App) {
   // A notice stays until the next key.
@@ -30,6 +32,7 @@ pub fn show(edit app: App) {
     :correcting => prompts.correction(edit app)
     :searching => prompts.search(edit app)
     :choosing_tape(selected) => dialogs.choose_tape(edit app, selected)
+    :help => dialogs.help(edit app)
   }
 
   ui.key_help()
@@ -40,11 +43,12 @@ fn header(editor: Editor) {
   ui.row(gap: 2, padding: (1, 0), () => {
     summary = cut_sheet.summary(editor.film.cuts(), rate)
     ui.label("Running time {summary}", style: Style { bold: true }, width: :fill)
-    ui.label("{rate.title} fps", style: Style { dim: true })
+    ui.label("{rate.title} fps, pad {editor.film.settings.padding} ms", style: Style { dim: true })
   })
 }
 
 fn editing_keys(edit app: App) {
+  if ui.is_pressed(:char('?'), help: "keys") { app.begin(:help) }
   if ui.is_pressed(:char('q'), help: "quit") { ui.quit() }
   selection_keys(edit app.editor)
   match app.editor.focus {
@@ -62,6 +66,7 @@ fn editing_keys(edit app: App) {
   if ui.is_pressed(:char('y')) { app.editor.copy_selection() }
   if ui.is_pressed(:char('u'), help: "undo") { app.editor.undo() }
   if ui.is_pressed(:char('r')) { app.editor.redo() }
+  setting_keys(edit app.editor)
 }
 
 fn selection_keys(edit editor: Editor) {
@@ -113,4 +118,10 @@ fn card_keys(edit app: App) {
     app.begin(:new_card, prose.tidy(text))
     true
   })
+}
+
+fn setting_keys(edit editor: Editor) {
+  if ui.is_pressed(:char('+')) { editor.adjust_padding(padding_step) }
+  if ui.is_pressed(:char('-')) { editor.adjust_padding(-padding_step) }
+  if ui.is_pressed(:char('F')) { editor.use_next_rate() }
 }

@@ -1,6 +1,8 @@
 // A Session runs the view with no terminal.
 import ./film { Film }
+import ./film_file
 import ./helpers { family_tapes }
+import ./tape { Tape }
 
 const down = "\x1b[B"
 const right = "\x1b[C"
@@ -11,8 +13,12 @@ const whole_beach = "ss\r\t" + home
 
 data Screen { app: App, frame: tui.Frame }
 
-fn press(keys: Str, size: (Int, Int) = (80, 24)) -> Screen {
-  var app = App { editor: Editor.new(Film.new(family_tapes())) }, session = ui.Session.new(size)
+fn press(
+  keys: Str,
+  size: (Int, Int) = (80, 24),
+  take tapes: List<Tape> = family_tapes(),
+) -> Screen {
+  var app = App { editor: Editor.new(Film.new(tapes)) }, session = ui.Session.new(size)
   session.send_keys(keys, uses_alt: false)
   frame = session.render((edit provider) => with ui.View = edit provider { show(edit app) })
   Screen { app, frame }
@@ -102,4 +108,28 @@ test "another tape is reached from the list, by a search or from a word in the f
   expect press("/met\rns\r").script() == "They met at last."
   expect press("/zebra\r").shows(`No tape has "zebra".`)
   expect press("s\ro{down}\r\t/pier\rg{right}\r").script() == "We met um at the pier. [1.6s]"
+}
+
+test "the padding and the frame rate can be changed" {
+  expect press("s\r-----").shows("(135 frames") and press("s\r-----").shows("pad 0 ms")
+  expect press("s\r++").shows("(143 frames")
+  expect press("s\rF").shows("00:00:05;18 (168 frames") and press("s\rFu").shows("(140 frames")
+}
+
+test "the list of keys fits a small terminal" { expect press("?").shows("saved as you work") }
+
+test "after any keys, the film can be saved, reopened and undone" (choices: List<u8>) {
+  var keys = "  ss\r\r\r\t\tdxyptcuro/nNg+-F?\x7f".char_list().map(char => "{char}")
+  for ending in ["", "[A", "[B", "[C", "[D", "[H", "[F", "[5~", "[6~"] { keys.push("\x1b{ending}") }
+
+  var editor = press(choices.map(choice => keys[choice % keys.size]).join("")).app.editor
+  expect film_file.decode(film_file.encode(editor.film), family_tapes()) == editor.film
+  for _ in choices { editor.undo() }
+  expect editor.film == Film.new(family_tapes())
+}
+
+test "a tape with no words can be browsed" {
+  screen =
+    press("s\rss yc\r\x1b/a\r{down}{right}\tsdxpg", tapes: [helpers.spoken_tape("blank", "")])
+  expect screen.shows("No words on this tape.") and screen.script() == ""
 }
