@@ -1,0 +1,64 @@
+#!/usr/bin/env python3
+"""Cuts a long film from 200 tapes, and checks its sheet against the transcripts' own times."""
+import random
+import re
+import time
+from pathlib import Path
+
+from driver import Papercut
+
+TAPES, WORDS, USED_TAPES, DELETIONS = 200, 10_000, 5, 200
+FRAME_MS, PADDING_MS = 40, 200
+DOWN, RIGHT, HOME, END = "\x1b[B", "\x1b[C", "\x1b[H", "\x1b[F"
+
+# Every tape has the same words, with no gap long enough to be a pause.
+random.seed(30)
+words, now = [], 1000
+for _ in range(WORDS):
+    end = now + random.randint(100, 600)
+    words.append((now, end))
+    now = end + random.choice([0, 0, 15, 90, 500])
+
+transcript = "start,end,word\n" + "".join(
+    f"{start / 1000},{end / 1000},word{index}\n" for index, (start, end) in enumerate(words)
+)
+Path("tapes").mkdir()
+for number in range(TAPES):
+    Path(f"tapes/tape{number:03}.csv").write_text(transcript)
+
+began = time.monotonic()
+program = Papercut("tapes", "film")
+opened = time.monotonic()
+
+# Search every tape in vain, add whole tapes, and delete every fourth word from the start.
+keys = "/zebra\r" + f" {END}\ro{DOWN}\r" * USED_TAPES + f"\t{HOME}" + f"{RIGHT * 3}d" * DELETIONS
+assert program.finish(keys + "q") == 0
+print(f"opened in {opened - began:.1f} s, edited in {time.monotonic() - opened:.1f} s")
+
+
+def clip(tape, first, last):
+    start = (words[first][0] - PADDING_MS) // FRAME_MS
+    while first > 0 and start * FRAME_MS < words[first - 1][1]:
+        start += 1
+    has_next = last + 1 < WORDS
+    stop = start
+    while stop * FRAME_MS < words[last][1] + (PADDING_MS if has_next else 0):
+        stop += 1
+    while has_next and stop * FRAME_MS > words[last + 1][0]:
+        stop -= 1
+    return f"tape{tape:03}", start, stop
+
+
+def frame(timecode):
+    hours, minutes, seconds, frames = map(int, timecode.split(":"))
+    return ((hours * 60 + minutes) * 60 + seconds) * 25 + frames
+
+
+expected = [clip(0, 4 * index, 4 * index + 2) for index in range(DELETIONS)]
+expected.append(clip(0, 4 * DELETIONS, WORDS - 1))
+expected += [clip(tape, 0, WORDS - 1) for tape in range(1, USED_TAPES)]
+
+sheet = Path("film/cuts.txt").read_text()
+listed = re.findall(r"(tape\d+)  (\S+) to (\S+)", sheet)
+assert [(name, frame(start), frame(stop)) for name, start, stop in listed] == expected
+assert frame(sheet.split()[2]) == sum(stop - start for _, start, stop in expected)
