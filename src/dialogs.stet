@@ -6,7 +6,7 @@ import ./timecode
 
 const tape_columns = [
   ui.TableColumn { title: "Tape" },
-  ui.TableColumn { title: "Length", width: :fixed(9), align: :right },
+  ui.TableColumn { title: "Last word", width: :fixed(10), align: :right },
   ui.TableColumn { title: "Clips used", width: :fixed(11), align: :right },
 ]
 

@@ -1,6 +1,6 @@
 // Draws the tape's text and the film's, and handles the keys that depend on how they wrap.
 import extra/term_ui as ui
-import extra/tui { Frame, Run, Style }
+import extra/tui { Color, Frame, Run, Style }
 import ./cut_sheet
 import ./cuts { Cut }
 import ./editor { Editor, Pane }
@@ -15,15 +15,18 @@ const paragraph_words = 50
 
 const muted = Style { dim: true }
 
-pub fn show(edit editor: Editor) {
+// The pane that has the focus gets a border in the accent color.
+pub fn show(edit editor: Editor, accent: Color) {
+  settings = editor.film.settings
+  film_title = "Film: {settings.rate.title} fps, padding {settings.padding} ms"
   ui.row(height: :fill, () => {
-    show_pane(edit editor, :tape, "Tape: {editor.open_tape().name}", :weighted(2))
-    show_pane(edit editor, :film, "Film", :weighted(3))
+    show_pane(edit editor, :tape, "Tape: {editor.open_tape().name}", :weighted(2), accent)
+    show_pane(edit editor, :film, film_title, :weighted(3), accent)
   })
 }
 
-fn show_pane(edit editor: Editor, pane: Pane, title: Str, width: ui.Length) {
-  border = if editor.focus == pane { Style { color: :cyan, bold: true } } else { muted }
+fn show_pane(edit editor: Editor, pane: Pane, title: Str, width: ui.Length, accent: Color) {
+  border = if editor.focus == pane { Style { color: accent, bold: true } } else { muted }
   ui.panel(title, width: width, height: :fill, padding: (1, 0), border_style: border, () => {
     ui.with_size((columns, height) => {
       paragraphs = match pane {

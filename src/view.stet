@@ -4,7 +4,7 @@ import extra/tui { Style }
 import ./app { App }
 import ./cut_sheet
 import ./dialogs
-import ./editor { Editor }
+import ./editor { Editor, Pane }
 import ./panes
 import ./prompts
 import ./prose
@@ -24,7 +24,7 @@ pub fn show(edit app: App) {
     ui.text("NOT SAVED: {problem}", style: Style { color: :red, bold: true })
   }
 
-  panes.show(edit app.editor)
+  panes.show(edit app.editor, if app.mode is :correcting { :yellow } else { :cyan })
   ui.label(app.editor.notice, style: Style { color: :yellow })
   match app.mode {
     :editing => editing_keys(edit app)
@@ -35,36 +35,42 @@ pub fn show(edit app: App) {
     :help => dialogs.help(edit app)
   }
 
-  ui.key_help()
+  if app.mode is not :editing { ui.key_help() }
 }
 
 fn header(editor: Editor) {
-  rate = editor.film.settings.rate
-  ui.row(gap: 2, padding: (1, 0), () => {
-    summary = cut_sheet.summary(editor.film.cuts(), rate)
-    ui.label("Running time {summary}", style: Style { bold: true }, width: :fill)
-    ui.label("{rate.title} fps, pad {editor.film.settings.padding} ms", style: Style { dim: true })
-  })
+  summary = cut_sheet.summary(editor.film.cuts(), editor.film.settings.rate)
+  ui.label(" Running time {summary}", style: Style { bold: true })
+}
+
+table pane_hint(pane: Pane) -> Str {
+  :tape => " Space select  s sentence  Enter add to film  o open tape  / find  Tab film"
+  :film => " Space select  s sentence  d delete  x cut  y copy  p paste  / find  Tab tape"
 }
 
 fn editing_keys(edit app: App) {
-  if ui.is_pressed(:char('?'), help: "keys") { app.begin(:help) }
-  if ui.is_pressed(:char('q'), help: "quit") { ui.quit() }
+  ui.label(pane_hint(app.editor.focus))
+  ui.label(" t title card  c correct  u undo  r redo  ? all keys  q quit", style: Style {
+    dim: true,
+  })
+
+  if ui.is_pressed(:char('?')) { app.begin(:help) }
+  if ui.is_pressed(:char('q')) { ui.quit() }
   selection_keys(edit app.editor)
   match app.editor.focus {
-    :tape => if ui.is_pressed(:enter, help: "add") { app.editor.add_to_film() }
+    :tape => tape_keys(edit app.editor)
     :film => film_keys(edit app.editor)
   }
 
   finding_keys(edit app)
   card_keys(edit app)
-  if ui.is_pressed(:char('c'), help: "correct") {
+  if ui.is_pressed(:char('c')) {
     app.editor.clear_selection()
     app.begin(:correcting, app.editor.word_at_cursor() else "")
   }
 
   if ui.is_pressed(:char('y')) { app.editor.copy_selection() }
-  if ui.is_pressed(:char('u'), help: "undo") { app.editor.undo() }
+  if ui.is_pressed(:char('u')) { app.editor.undo() }
   if ui.is_pressed(:char('r')) { app.editor.redo() }
   setting_keys(edit app.editor)
 }
@@ -74,40 +80,39 @@ fn selection_keys(edit editor: Editor) {
   if ui.is_pressed(:right) { editor.move_by(1) }
   if ui.is_pressed(:home) { editor.move_to(0) }
   if ui.is_pressed(:end) { editor.move_to(editor.item_count(editor.focus)) }
-  if ui.is_pressed(:tab, help: if editor.focus is :tape { "film" } else { "tape" }) {
-    editor.switch_pane()
-  }
-
-  if ui.is_pressed(:char(' '), help: "select") { editor.toggle_selection() }
-  if ui.is_pressed(:char('s'), help: "sentence") { editor.select_sentence() }
+  if ui.is_pressed(:tab) { editor.switch_pane() }
+  if ui.is_pressed(:char(' ')) { editor.toggle_selection() }
+  if ui.is_pressed(:char('s')) { editor.select_sentence() }
   if ui.is_pressed(:escape) { editor.clear_selection() }
 }
 
-fn film_keys(edit editor: Editor) {
-  if ui.is_pressed(:char('d'), help: "delete") or ui.is_pressed(:delete) {
-    editor.delete_selection()
+fn tape_keys(edit editor: Editor) {
+  if ui.is_pressed(:enter) { editor.add_to_film() }
+  for key in "dxp".chars {
+    if ui.is_pressed(:char(key)) {
+      editor.notice = "A tape never changes. Press Tab to edit the film."
+    }
   }
+}
 
+fn film_keys(edit editor: Editor) {
+  if ui.is_pressed(:char('d')) or ui.is_pressed(:delete) { editor.delete_selection() }
   if ui.is_pressed(:backspace) { editor.delete_backward() }
-  if ui.is_pressed(:char('x'), help: "cut") { editor.cut_selection() }
-  if ui.is_pressed(:char('p'), help: "paste") { editor.paste() }
+  if ui.is_pressed(:char('x')) { editor.cut_selection() }
+  if ui.is_pressed(:char('p')) { editor.paste() }
   if ui.is_pressed(:char('g')) { editor.show_on_tape() }
 }
 
 fn finding_keys(edit app: App) {
-  // The film's line of help has no room for these.
-  is_on_tape = app.editor.focus is :tape
-  if ui.is_pressed(:char('o'), help: if is_on_tape { "open" } else { "" }) {
-    app.begin(:choosing_tape(app.editor.tape_cursor.tape))
-  }
+  if ui.is_pressed(:char('o')) { app.begin(:choosing_tape(app.editor.tape_cursor.tape)) }
 
-  if ui.is_pressed(:char('/'), help: if is_on_tape { "find" } else { "" }) { app.begin(:searching) }
+  if ui.is_pressed(:char('/')) { app.begin(:searching) }
   if ui.is_pressed(:char('n')) { app.search_again(:forward) }
   if ui.is_pressed(:char('N')) { app.search_again(:backward) }
 }
 
 fn card_keys(edit app: App) {
-  if ui.is_pressed(:char('t'), help: "title") { app.begin(:new_card) }
+  if ui.is_pressed(:char('t')) { app.begin(:new_card) }
   if app.editor.card_at_cursor() is some(text) and ui.is_pressed(:enter) {
     app.begin(:rewording_card, text)
   }

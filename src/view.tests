@@ -111,7 +111,7 @@ test "another tape is reached from the list, by a search or from a word in the f
 }
 
 test "the padding and the frame rate can be changed" {
-  expect press("s\r-----").shows("(135 frames") and press("s\r-----").shows("pad 0 ms")
+  expect press("s\r-----").shows("(135 frames") and press("s\r-----").shows("padding 0 ms")
   expect press("s\r++").shows("(143 frames")
   expect press("s\rF").shows("00:00:05;18 (168 frames") and press("s\rFu").shows("(140 frames")
 }
@@ -132,4 +132,8 @@ test "a tape with no words can be browsed" {
   screen =
     press("s\rss yc\r\x1b/a\r{down}{right}\tsdxpg", tapes: [helpers.spoken_tape("blank", "")])
   expect screen.shows("No words on this tape.") and screen.script() == ""
+}
+
+test "the header and the hints fit 80 columns" {
+  expect not press(each("t1994\r", whole_beach)).shows("…")
 }
