@@ -5,7 +5,7 @@ import ./cuts { Item, Place }
 import ./film { Change, Film, Splice }
 import ./prose
 import ./search { Direction }
-import ./tape { Tape }
+import ./tape { Tape, Token }
 import ./timecode { Millis, Rate }
 
 pub type Pane = tape | film
@@ -121,7 +121,7 @@ pub fn Editor.select_sentence(edit self) {
     while from > 0 and not @ends_sentence(from - 1) { from -= 1 }
 
     // The pause before a sentence isn't part of it.
-    if @is_pause(from) { (from, to) = (from + 1, max(to, from + 2)) }
+    if @token_at(from)?.sound is some(:pause) { (from, to) = (from + 1, max(to, from + 2)) }
   } else {
     to += 1
   }
@@ -132,12 +132,14 @@ pub fn Editor.select_sentence(edit self) {
 }
 
 fn Editor.ends_sentence(self, index: Size) -> Bool {
-  @item(@focus, index) is some(item)
-    and (item is :card(_) or prose.ends_sentence(@film.text_of(item)))
+  item = @item(@focus, index) else return false
+  if @token_at(index + 1) is some(next) and next.is_long_pause() { return true }
+  item is :card(_) or prose.ends_sentence(@film.text_of(item))
 }
 
-fn Editor.is_pause(self, index: Size) -> Bool {
-  @item(@focus, index) is some(:footage(place)) and @film.token(place).sound is :pause
+fn Editor.token_at(self, index: Size) -> Token? {
+  some(:footage(place)) = @item(@focus, index) else return none
+  @film.token(place)
 }
 
 fn Editor.take_selection(edit self) -> List<Item> {

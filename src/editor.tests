@@ -29,6 +29,14 @@ test "sentences that are selected together keep it" {
   expect editor.script() == "We met um at the pier. [1.6s] It was raining."
 }
 
+test "without punctuation, a sentence lies between long pauses" {
+  var editor = Editor.new(Film.new([helpers.spoken_tape("plain", "a b - - c - d - - e")]))
+  editor.move_to(3)
+  editor.select_sentence()
+  editor.add_to_film()
+  expect editor.script() == "c [1.6s] d"
+}
+
 test "a word that's cut and pasted back heals its clip" {
   var editor = beach_editor()
   editor.move_to(2)

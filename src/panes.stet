@@ -10,7 +10,6 @@ import ./tape { Token }
 import ./timecode
 
 // A tape's paragraph ends at a long pause, or with the first sentence that ends after many words.
-const paragraph_pause = 2000
 const paragraph_words = 50
 
 const muted = Style { dim: true }
@@ -90,7 +89,7 @@ fn paragraph_starts(tokens: [Token]) -> List<Size> {
   for index, token in tokens[..tokens.size - 1] {
     length += 1
     is_last = match token.sound {
-      :pause => token.end - token.start >= paragraph_pause or length >= paragraph_words
+      :pause => token.is_long_pause() or length >= paragraph_words
       :word(text) => length >= paragraph_words and prose.ends_sentence(text)
     }
 

@@ -3,6 +3,7 @@ import ./timecode { Millis }
 
 // A shorter silence is just the gap between two words.
 const shortest_pause = 700
+const shortest_long_pause = 2000
 
 pub data Word { text: Text, start: Millis, end: Millis } where start <= end
 
@@ -11,6 +12,11 @@ pub type Sound = word(Text) | pause
 // Words overlap when people talk at once, so the word before a token needn't be the last to end.
 // `heard_until` is when all the words before it have ended.
 pub data Token { sound: Sound, start: Millis, end: Millis, heard_until: Millis } where start <= end
+
+// A long pause ends a sentence and a paragraph, even in a transcript with no punctuation.
+pub fn Token.is_long_pause(self) -> Bool {
+  @sound is :pause and @end - @start >= shortest_long_pause
+}
 
 pub type Tape { pub readonly name: Text, pub readonly tokens: List<Token> }
   claim is_in_order(@tokens)
