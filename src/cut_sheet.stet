@@ -1,7 +1,7 @@
 // Writes the list of cuts for a person to follow in a video editor.
 import ./cuts { Clip, Cut }
 import ./film { Film }
-import ./timecode { Rate, exact_clock }
+import ./timecode { Rate }
 
 // A long clip is quoted by this many words from each end, which is where the cuts are made.
 const quoted_words = 5
@@ -54,7 +54,7 @@ fn describe_clip(film: Film, cut: Cut, clip: Clip) -> List<Text> {
   length = clip.frames.count().with_noun("frame", "frames")
   var lines: List<Text> = [
     "{film.tapes.value[clip.tape].name}  {rate.timecode(start)} to {rate.timecode(stop)}  {length}",
-    "by the clock, {exact_clock(rate.time_of(start))} to {exact_clock(rate.time_of(stop))}",
+    "by the clock, {rate.clock_range(start, stop)}",
     "\"{quotation(film, cut)}\"",
   ]
 

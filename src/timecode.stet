@@ -56,8 +56,13 @@ fn Rate.numbers_skipped(self, frame: Size) -> Int {
   @dropped * (9 * (frame / ten_minutes) + short_minutes_begun)
 }
 
-// Returns the millisecond in which a frame begins.
-pub fn Rate.time_of(self, frame: Size) -> Size { frame * @millis / @frames }
+// Writes the frames `start..stop` by the clock. The times round inward, since one that's a fraction
+// of a millisecond outside the clip would bring in a whole frame more.
+pub fn Rate.clock_range(self, start: Size, stop: Size) -> Text {
+  begins = (start * @millis).ceil_div(@frames)
+  ends = if stop == start { begins } else { stop * @millis / @frames }
+  "{exact_clock(begins)} to {exact_clock(ends)}"
+}
 
 // Writes a time as a player shows it, such as 1:02:03.
 pub fn clock(time: Size) -> Text {
@@ -65,4 +70,4 @@ pub fn clock(time: Size) -> Text {
   "{seconds / 3600}:{(seconds / 60 % 60).zero_pad(2)}:{(seconds % 60).zero_pad(2)}"
 }
 
-pub fn exact_clock(time: Size) -> Text { "{clock(time)}.{(time % 1000).zero_pad(3)}" }
+fn exact_clock(time: Size) -> Text { "{clock(time)}.{(time % 1000).zero_pad(3)}" }

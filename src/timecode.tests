@@ -7,7 +7,8 @@ test "a time between two frames rounds either way, and one on a frame stays ther
 test "timecodes and clock times" {
   expect Rate.fps_25.timecode(0) == "00:00:00:00"
   expect Rate.fps_25.timecode(93_099) == "01:02:03:24"
-  expect exact_clock(Rate.fps_25.time_of(93_099)) == "1:02:03.960"
+  expect Rate.fps_25.clock_range(0, 93_099) == "0:00:00.000 to 1:02:03.960"
+  expect Rate.fps_29_97.clock_range(1, 2) == "0:00:00.034 to 0:00:00.066"
   expect Rate.fps_29_97.timecode(107_892) == "01:00:00;00"
   expect Rate.fps_59_94.timecode(215_784) == "01:00:00;00"
 }
