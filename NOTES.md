@@ -19,3 +19,23 @@
 5. Words that I type are title cards, and never claim any footage.
 6. Correcting a word never changes the cut.
 7. I don't lose work: any edit can be undone, and a film reopens exactly as I left it or not at all.
+
+## Other rules
+- A silence of 0.7 s or more is a pause. One of 2 s or more also ends a sentence and a paragraph.
+- A new film has 25 fps and 200 ms of padding. Timecodes at 29.97 and 59.94 fps are drop-frame.
+- Padding takes at most half of a deleted pause.
+- A word that was moved elsewhere in the film counts as deleted for the clips that it left.
+- A word with no whole frame to itself makes a clip of no frames, which is listed and flagged.
+- Times are read to the nearest millisecond, and words are put in order of their start.
+- One unreadable transcript, or two for one tape, stops the program from starting, and is named.
+- A film won't open if a transcript that it uses is missing or has new times. New spellings are fine.
+- From the tape, passages and title cards go at the end of the film. In the film, cards and pastes
+  go before the cursor, and a paste replaces a selection.
+- Text that's pasted from another program becomes a title card. A card that's left blank is removed.
+- A correction belongs to the film, and shows wherever that word appears. A word that's corrected to
+  nothing shows as `_`, and keeps its footage. Esc, Up and Down drop a correction not yet accepted.
+- On the tape, words that the film uses are green. Corrected words are in italics.
+- A search ignores case, punctuation and pauses, and matches the beginnings of words.
+- Changes are saved within about half a second. A failed save is shown and tried again, and if the
+  last one fails, the film is printed. Undo goes back to when the film was opened.
+- A film can be open in one window at a time. `cuts.txt` is rewritten at each save.
