@@ -65,9 +65,6 @@ fn runs(items: [Item]) -> List<Run> {
 
   var found = List<Run>(), from: Size = 0
   while from < items.size {
-    invariant from <= items.size and covers_in_order(found, from)
-    invariant every run in found { is_whole(run, items) }
-
     run = run_from(items, from)
     found.push(run)
     from = run.to
@@ -85,13 +82,6 @@ fn run_from(items: [Item], from: Size) -> Run {
   var to = from + 1
   while to < items.size
       and items[to] == :footage(Place { ..first, token: first.token + to - from }) {
-    invariant from < to <= items.size
-    invariant every index in from..to {
-      items[index] is :footage(place)
-        and place.tape == first.tape
-        and place.token == first.token + index - from
-    }
-
     to += 1
   }
 

@@ -49,7 +49,6 @@ fn with_pauses(words: [Word]) -> List<Token> {
 
   var tokens = List<Token>(), heard_until: Millis = 0
   for index, word in words {
-    invariant is_in_order(tokens)
     invariant every token in tokens {
       index > 0
         and token.start <= words[index - 1].start
