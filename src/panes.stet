@@ -1,6 +1,7 @@
 // Draws the tape's text and the film's, and handles the keys that depend on how they wrap.
 import extra/term_ui as ui
-import extra/tui { Color, Frame, Run, Style }
+import extra/tui { Frame, Run, Style }
+import ./app { Mode }
 import ./cut_sheet
 import ./cuts { Cut }
 import ./editor { Editor, Pane }
@@ -14,17 +15,17 @@ const paragraph_words = 50
 
 const muted = Style { dim: true }
 
-// The pane that has the focus gets a border in the accent color.
-pub fn show(edit editor: Editor, accent: Color) {
+pub fn show(edit editor: Editor, mode: Mode) {
   settings = editor.film.settings
   film_title = "Film: {settings.rate.title} fps, padding {settings.padding} ms"
   ui.row(height: :fill, () => {
-    show_pane(edit editor, :tape, "Tape: {editor.open_tape().name}", :weighted(2), accent)
-    show_pane(edit editor, :film, film_title, :weighted(3), accent)
+    show_pane(edit editor, :tape, "Tape: {editor.open_tape().name}", :weighted(2), mode)
+    show_pane(edit editor, :film, film_title, :weighted(3), mode)
   })
 }
 
-fn show_pane(edit editor: Editor, pane: Pane, title: Str, width: ui.Length, accent: Color) {
+fn show_pane(edit editor: Editor, pane: Pane, title: Str, width: ui.Length, mode: Mode) {
+  accent: tui.Color = if mode is :correcting { :yellow } else { :cyan }
   border = if editor.focus == pane { Style { color: accent, bold: true } } else { muted }
   ui.panel(title, width: width, height: :fill, padding: (1, 0), border_style: border, () => {
     ui.with_size((columns, height) => {
@@ -35,7 +36,11 @@ fn show_pane(edit editor: Editor, pane: Pane, title: Str, width: ui.Length, acce
 
       rows = layout.wrap(paragraphs, columns)
       ui.canvas((edit frame) => draw(edit frame, editor, pane, rows))
-      if editor.focus == pane { vertical_keys(edit editor, rows, height) }
+
+      // The cursor has to stay on a title card while that's being reworded.
+      if editor.focus == pane and mode is :editing | :correcting {
+        vertical_keys(edit editor, rows, height)
+      }
     })
   })
 }

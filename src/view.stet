@@ -24,7 +24,7 @@ pub fn show(edit app: App) {
     ui.text("NOT SAVED: {problem}", style: Style { color: :red, bold: true })
   }
 
-  panes.show(edit app.editor, if app.mode is :correcting { :yellow } else { :cyan })
+  panes.show(edit app.editor, app.mode)
   ui.label(app.editor.notice, style: Style { color: :yellow })
   match app.mode {
     :editing => editing_keys(edit app)
@@ -43,6 +43,8 @@ fn header(editor: Editor) {
   ui.label(" Running time {summary}", style: Style { bold: true })
 }
 
+const general_hint = " t title card  c correct  u undo  r redo  ? all keys  q quit"
+
 table pane_hint(pane: Pane) -> Str {
   :tape => " Space select  s sentence  Enter add to film  o open tape  / find  Tab film"
   :film => " Space select  s sentence  d delete  x cut  y copy  p paste  / find  Tab tape"
@@ -50,9 +52,7 @@ table pane_hint(pane: Pane) -> Str {
 
 fn editing_keys(edit app: App) {
   ui.label(pane_hint(app.editor.focus))
-  ui.label(" t title card  c correct  u undo  r redo  ? all keys  q quit", style: Style {
-    dim: true,
-  })
+  ui.label(general_hint, style: Style { dim: true })
 
   if ui.is_pressed(:char('?')) { app.begin(:help) }
   if ui.is_pressed(:char('q')) { ui.quit() }

@@ -67,6 +67,11 @@ test "a card can be reworded, blanked or abandoned" {
   expect press("t1994\x1b").script() == "" and press("t  \r").script() == ""
 }
 
+test "Down doesn't move a card's new words onto something else" {
+  expect press("t1994\r\t{home}\r!{down}\r").script() == "1994!"
+  expect press("t1994\rt2006\r\t{home}\r!{down}\r").script() == "1994! 2006"
+}
+
 test "text that's pasted from outside is offered as a card" {
   expect press("\x1b[200~Dad\rand Mum\x1b[201~\r").app.editor.film.items == [:card("Dad and Mum")]
 }
