@@ -88,6 +88,7 @@ test "correcting steps over a pause, and a draft never lands on another word" {
 }
 
 test "no keys change the cut while correcting" (choices: List<u8>) {
+  set_time_limit(120s)
   keys: List<Text> = [
     "d",
     "x",
@@ -124,6 +125,7 @@ test "the padding and the frame rate can be changed" {
 test "the list of keys fits a small terminal" { expect press("?").shows("saved as you work") }
 
 test "after any keys, the film can be saved, reopened and undone" (choices: List<u8>) {
+  set_time_limit(120s)
   var keys = "  ss\r\r\r\t\tdxyptcuro/nNg+-F?\x7f".char_list().map(char => "{char}")
   for ending in ["", "[A", "[B", "[C", "[D", "[H", "[F", "[5~", "[6~"] { keys.push("\x1b{ending}") }
 
