@@ -26,6 +26,7 @@ pub type Editor {
   undos: List<Frozen<Change>> = [],
   redos: List<Frozen<Change>> = [],
 }
+  claim @film_cursor <= @film.items.size
 
 pub fn Editor.new(take film: Film) -> Editor {
   require film.tapes.value.size > 0
@@ -205,7 +206,9 @@ pub fn Editor.paste(edit self) {
 
 // Adds a title card before the film's cursor. From the tape it goes at the end, as passages do.
 pub fn Editor.add_card(edit self, typed: Str) {
-  claim every item in @film.items { item is :card(_) or (old @film.items).has(item) }
+  spec position = if old @focus == :film { old @film_cursor } else { (old @film).items.size }
+  claim footage_of(@film.items) == footage_of(old @film.items)
+  claim has_typed(old @film, @film, position, 0, prose.tidy(typed))
 
   text = prose.tidy(typed)
   at = if @focus is :film { @film_cursor } else { @film.items.size }
@@ -221,10 +224,24 @@ pub fn Editor.card_at_cursor(self) -> Text? {
 pub fn Editor.reword_card(edit self, typed: Str) {
   require @card_at_cursor() is not none
 
-  claim every item in @film.items { item is :card(_) or (old @film.items).has(item) }
+  claim footage_of(@film.items) == footage_of(old @film.items)
+  claim has_typed(old @film, @film, old @film_cursor, 1, prose.tidy(typed))
 
   text = prose.tidy(typed)
   @splice(@film_cursor, @film_cursor + 1, if text.is_empty() { [] } else { [:card(text)] })
+}
+
+// The film's words and pauses, in order and with their repeats.
+spec fn footage_of(items: [Item]) -> [Item] { items.filter(item => item is :footage(_)) }
+
+// The `replaced` items at `position` have given way to one card, or to none if the text is blank.
+// Nothing else in the film has changed.
+spec fn has_typed(before: Film, after: Film, position: Int, replaced: Int, text: Str) -> Bool {
+  end = position + if text.is_empty() { 0 } else { 1 }
+  after.items[..position] == before.items[..position]
+    and (text.is_empty() or after.items[position] is :card(shown) and shown == text)
+    and after.items[end..] == before.items[position + replaced..]
+    and after == Film { ..before, items: after.items }
 }
 
 // Pauses and title cards weren't heard, so they can't be corrected.
