@@ -18,6 +18,8 @@ pub fn frames(tape: Tape, from: Size, to: Size, settings: Settings) -> Frames {
 
   claim spares_deleted_words(result, tape, from, to, settings.rate)
   claim plays_kept_words(result, tape, from, to, settings.rate)
+  claim is_talked_over(tape, from, to)
+    or not plays_deleted_word(result, tape, from, to, settings.rate)
 
   rate = settings.rate
   kept_start = tape.tokens[from].start
@@ -61,9 +63,31 @@ pub spec fn plays_kept_words(clip: Frames, tape: Tape, from: Int, to: Int, rate:
   }
 }
 
+// Some instant of the clip is an instant of a deleted word.
+pub spec fn plays_deleted_word(clip: Frames, tape: Tape, from: Int, to: Int, rate: Rate) -> Bool {
+  clip.start < clip.stop and any index, deleted in tape.tokens {
+    deleted.sound is :word(_)
+      and (index < from or index >= to)
+      and not rate.begins_from(clip.start, deleted.end)
+      and not rate.begins_by(clip.stop, deleted.start)
+  }
+}
+
+// Of a deleted word and a kept one, the later begins before the earlier has ended.
+pub spec fn is_talked_over(tape: Tape, from: Int, to: Int) -> Bool {
+  any index, deleted in tape.tokens {
+    deleted.sound is :word(_) and any kept in tape.tokens[from..to] {
+      kept.sound is :word(_)
+        and (index < from and kept.start < deleted.end or index >= to and deleted.start < kept.end)
+    }
+  }
+}
+
 // Returns whether a deleted word overlaps the tokens `from..to`, so that no cut could remove it.
 pub fn has_crosstalk(tape: Tape, from: Size, to: Size) -> Bool {
   require from < to <= tape.tokens.size
+
+  claim result == is_talked_over(tape, from, to)
 
   is_spoken_over(tape, from, tape.tokens[from].start)
     or tape.tokens.get(to) is some(next) and next.start < latest_end(tape.tokens[from..to])

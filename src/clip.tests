@@ -41,6 +41,18 @@ test "a word that's spoken over is kept whole, and flagged" {
   expect not has_crosstalk(timed_tape([(0, 1000), (1000, 1400), (1400, 1500)]), 1, 2)
 }
 
+test "the flag is set by a long word from further back, and not by a deleted pause" {
+  expect has_crosstalk(timed_tape([(0, 3000), (500, 600), (1000, 1400)]), 2, 3)
+  expect has_crosstalk(timed_tape([(0, 3000), (500, 600), (1000, 1400)]), 0, 2)
+  expect not has_crosstalk(timed_tape([(0, 3000), (500, 600), (4000, 4400)]), 0, 2)
+  expect not has_crosstalk(timed_tape([(0, 3000), (500, 600), (4000, 4400)]), 3, 4)
+}
+
+test "an overlap is flagged even if rounding to a frame happens to cut it off" {
+  times: [(Millis, Millis); 3] = [(0, 400), (1000, 1410), (1405, 2000)]
+  expect second_token(times) == (20, 35) and has_crosstalk(timed_tape(times), 1, 2)
+}
+
 // The model asks of each frame in turn whether it's wanted, and whether it's clear of deleted
 // words.
 test "a clip is every wanted frame that no deleted word touches" (

@@ -22,7 +22,7 @@ pub fn list(items: [Item], tapes: [Tape], settings: Settings) -> List<Cut> {
 }
 
 // A card shows just what was typed. A clip comes from its words' own tape, plays those words, and
-// spares all the others.
+// spares all the others. If it plays any of a deleted word, it's flagged.
 spec fn is_faithful(cut: Cut, items: [Item], tapes: [Tape], settings: Settings) -> Bool {
   match items[cut.from] {
     :card(typed) => cut.shot is :card(shown) and shown == typed
@@ -32,6 +32,9 @@ spec fn is_faithful(cut: Cut, items: [Item], tapes: [Tape], settings: Settings) 
         and played.tape == first.tape
         and clip.plays_kept_words(played.frames, source, first.token, to, settings.rate)
         and clip.spares_deleted_words(played.frames, source, first.token, to, settings.rate)
+        and played.has_crosstalk == clip.is_talked_over(source, first.token, to)
+        and (played.has_crosstalk
+          or not clip.plays_deleted_word(played.frames, source, first.token, to, settings.rate))
     }
   }
 }

@@ -20,6 +20,7 @@ pub fn Token.is_long_pause(self) -> Bool {
 
 pub type Tape { pub readonly name: Text, pub readonly tokens: List<Token> }
   claim is_in_order(@tokens)
+  claim was_really_heard(@tokens)
 
 pub spec fn is_in_order(tokens: [Token]) -> Bool {
   every later in 0..tokens.size {
@@ -27,11 +28,20 @@ pub spec fn is_in_order(tokens: [Token]) -> Bool {
   }
 }
 
+// Only words can overlap. Nobody is speaking during a pause.
 pub spec fn comes_before(earlier: Token, later: Token) -> Bool {
-  match earlier.sound {
-    :word(_) => earlier.start <= later.start and earlier.end <= later.heard_until
-    :pause => earlier.end <= later.start
-  }
+  earlier.start <= later.start
+    and (earlier.sound is :pause or earlier.end <= later.heard_until)
+    and (earlier.sound is :word(_) and later.sound is :word(_) or earlier.end <= later.start)
+}
+
+// No `heard_until` is later than it has to be.
+pub spec fn was_really_heard(tokens: [Token]) -> Bool {
+  every index, token in tokens { ends_a_word(token.heard_until, tokens[..index]) }
+}
+
+pub spec fn ends_a_word(time: Int, tokens: [Token]) -> Bool {
+  time == 0 or any token in tokens { token.sound is :word(_) and token.end == time }
 }
 
 // The words may be in any order.
@@ -46,9 +56,11 @@ fn with_pauses(words: [Word]) -> List<Token> {
   }
 
   claim is_in_order(result)
+  claim was_really_heard(result)
 
   var tokens = List<Token>(), heard_until: Millis = 0
   for index, word in words {
+    invariant ends_a_word(heard_until, tokens)
     invariant every token in tokens {
       index > 0
         and token.start <= words[index - 1].start
