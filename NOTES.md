@@ -6,7 +6,10 @@
 - **Are two words still consecutive once the pause between them is deleted?** Taken as no, or no
   pause could be trimmed. A pause is a piece of the text, like a word. A title card parts two words too.
 - **What if a deleted word is spoken over a kept one?** The kept word wins, with no padding on that
-  side, and the clip is flagged.
+  side, and the clip is flagged. The flag goes by the transcript's times, so it's also set for an
+  overlap of less than a frame that the cut happens to miss.
+- **Is the limit of half a deleted pause for each clip, or for both together?** Taken as for each. So
+  if the padding is half as long as the pause, the clips on its two sides play nearly all of it.
 - **How long is a tape?** A transcript doesn't say, so there's no padding after a tape's last word.
 - **Can tapes differ in frame rate?** A film has one rate, and every tape is counted in it from zero.
 
@@ -23,7 +26,7 @@
 ## Other rules
 - A silence of 0.7 s or more is a pause. One of 2 s or more also ends a sentence and a paragraph.
 - A new film has 25 fps and 200 ms of padding. Timecodes at 29.97 and 59.94 fps are drop-frame.
-- Padding takes at most half of a deleted pause.
+- A clip's padding takes at most half of a deleted pause: the half that's next to it.
 - A word that was moved elsewhere in the film counts as deleted for the clips that it left.
 - A word with no whole frame to itself makes a clip of no frames, which is listed and flagged.
 - Times are read to the nearest millisecond, and words are put in order of their start.

@@ -17,7 +17,9 @@ pub fn frames(tape: Tape, from: Size, to: Size, settings: Settings) -> Frames {
   require from < to <= tape.tokens.size
 
   claim spares_deleted_words(result, tape, from, to, settings.rate)
+  claim spares_half_of_pauses(result, tape, from, to, settings.rate)
   claim plays_kept_words(result, tape, from, to, settings.rate)
+  claim adds_only_padding(result, tape, from, to, settings)
   claim is_talked_over(tape, from, to)
     or not plays_deleted_word(result, tape, from, to, settings.rate)
 
@@ -54,6 +56,41 @@ pub spec fn spares_deleted_words(clip: Frames, tape: Tape, from: Int, to: Int, r
       index < to or has_no_tail or rate.begins_by(clip.stop, deleted.start)
     }
   }
+}
+
+// A clip goes no further than the middle of a deleted pause. Both sides are doubled, since the
+// middle may fall between two milliseconds.
+pub spec fn spares_half_of_pauses(
+  clip: Frames,
+  tape: Tape,
+  from: Int,
+  to: Int,
+  rate: Rate,
+) -> Bool {
+  clip.start == clip.stop or every index, deleted in tape.tokens {
+    if deleted.sound is not :pause {
+      true
+    } else if index < from {
+      rate.begins_from(2 * clip.start, deleted.start + deleted.end)
+    } else {
+      index < to or rate.begins_by(2 * clip.stop, deleted.start + deleted.end)
+    }
+  }
+}
+
+// Every frame has some of the kept passage or its padding in it.
+pub spec fn adds_only_padding(
+  clip: Frames,
+  tape: Tape,
+  from: Int,
+  to: Int,
+  settings: Settings,
+) -> Bool {
+  (rate, padding) = (settings.rate, settings.padding)
+  not rate.begins_by(clip.start + 1, tape.tokens[from].start - padding)
+    and any kept in tape.tokens[from..to] {
+      not rate.begins_from(clip.stop - 1, kept.end + padding)
+    }
 }
 
 // One more frame at each end would more than cover every kept word and pause.
@@ -113,7 +150,7 @@ fn silence_begins(tape: Tape, from: Size) -> Millis {
   first = tape.tokens[from]
   previous_end = min(first.heard_until, first.start)
   if from > 0 and tape.tokens[from - 1].sound is :pause {
-    halfway(previous_end, first.start)
+    first.start - share_of_pause(previous_end, first.start)
   } else {
     previous_end
   }
@@ -121,8 +158,8 @@ fn silence_begins(tape: Tape, from: Size) -> Millis {
 
 // Returns how far padding may reach toward the token that follows a clip.
 fn silence_ends(next: Token) -> Millis {
-  if next.sound is :pause { halfway(next.start, next.end) } else { next.start }
+  if next.sound is :pause { next.start + share_of_pause(next.start, next.end) } else { next.start }
 }
 
 // The clips on both sides of a deleted pause get half of it each, so they never repeat a frame.
-fn halfway(start: Millis, end: Millis) -> Millis { (start + end) / 2 }
+fn share_of_pause(start: Millis, end: Millis) -> Millis { (end - start) / 2 }

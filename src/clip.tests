@@ -29,6 +29,12 @@ test "the two sides of a deleted pause don't overlap, however much padding there
   expect frames(tape, 0, 1, settings).stop == 22 and frames(tape, 2, 3, settings).start == 23
 }
 
+test "neither side gets more than half of a pause that's an odd number of milliseconds" {
+  tape = timed_tape([(0, 400), (1441, 2000)])  // Frame 23 begins at 920 ms, just before the middle.
+  settings = Settings { padding: 5000 }
+  expect frames(tape, 0, 1, settings).stop == 23 and frames(tape, 2, 3, settings).start == 24
+}
+
 test "a pause by itself plays its silence and no more" {
   expect second_token([(0, 410), (1410, 2000)]) == (11, 35)
 }

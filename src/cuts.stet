@@ -32,6 +32,8 @@ spec fn is_faithful(cut: Cut, items: [Item], tapes: [Tape], settings: Settings) 
         and played.tape == first.tape
         and clip.plays_kept_words(played.frames, source, first.token, to, settings.rate)
         and clip.spares_deleted_words(played.frames, source, first.token, to, settings.rate)
+        and clip.spares_half_of_pauses(played.frames, source, first.token, to, settings.rate)
+        and clip.adds_only_padding(played.frames, source, first.token, to, settings)
         and played.has_crosstalk == clip.is_talked_over(source, first.token, to)
         and (played.has_crosstalk
           or not clip.plays_deleted_word(played.frames, source, first.token, to, settings.rate))

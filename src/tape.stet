@@ -31,7 +31,7 @@ pub spec fn is_in_order(tokens: [Token]) -> Bool {
 // Only words can overlap. Nobody is speaking during a pause.
 pub spec fn comes_before(earlier: Token, later: Token) -> Bool {
   earlier.start <= later.start
-    and (earlier.sound is :pause or earlier.end <= later.heard_until)
+    and later.heard_until >= if earlier.sound is :pause { earlier.start } else { earlier.end }
     and (earlier.sound is :word(_) and later.sound is :word(_) or earlier.end <= later.start)
 }
 
