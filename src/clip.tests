@@ -1,4 +1,4 @@
-import ./helpers { timed_tape }
+import ./helpers { Utterance, timed_tape, times_of }
 
 // By default a frame is 40 ms, and the padding is five frames.
 fn second_token(times: [(Millis, Millis)]) -> (Int, Int) {
@@ -79,5 +79,53 @@ test "a clip is every wanted frame that no deleted word touches" (
       ends > (times[1].0 - padding) * rate.frames and begins < (times[2].1 + padding) * rate.frames
     is_clear = begins >= times[0].1 * rate.frames and ends <= times[3].0 * rate.frames
     expect (clip.start <= frame < clip.stop) == (is_wanted and is_clear)
+  }
+}
+
+// The model for any speech looks at every deleted token in turn, and not at `heard_until`.
+fn is_played(frame: Int, tokens: [Token], from: Size, to: Size, settings: Settings) -> Bool {
+  // Times are multiplied by the rate's frames, so that a frame's edges are whole numbers.
+  scale = settings.rate.frames
+  (begins, ends) = (frame * settings.rate.millis, (frame + 1) * settings.rate.millis)
+  kept_start = tokens[from].start * scale
+  kept_end = (tokens[from..to].map(kept => kept.end).max() else panic("some are kept")) * scale
+  padding = settings.padding * scale
+  if ends <= kept_start - padding or begins >= kept_end + padding { return false }
+  if to == tokens.size and begins >= kept_end { return false }
+
+  (is_lead, is_tail) = (begins < kept_start, ends > kept_end)
+  for index, deleted in tokens {
+    (start, end) = (deleted.start * scale, deleted.end * scale)
+    half = (deleted.end - deleted.start) / 2 * scale  // The odd millisecond goes to neither side.
+    is_reached = match deleted.sound {
+      :pause if index < from => begins < end - half
+      :pause => index >= to and ends > start + half
+      :word(_) if index < from => is_lead and begins < end or is_tail and kept_end < end
+      :word(_) => index >= to and is_tail and start < ends
+    }
+
+    if is_reached { return false }
+  }
+
+  true
+}
+
+test "with overlapping words and pauses, every passage has the model's frames" (
+  speech: [Utterance; 4],
+  padding: u8,
+  rate: Rate,
+) {
+  tape = timed_tape(times_of(speech, 100))
+  settings = Settings { rate, padding: Int(padding) * each(1, 7) }
+  last_frame = 600  // This is 10 s at the fastest rate, which is past any such tape and padding.
+  for from in 0..tape.tokens.size {
+    for to in from + 1..=tape.tokens.size {
+      clip = frames(tape, from, to, settings)
+      expect clip.stop <= last_frame
+      for frame in 0..=last_frame {
+        expect (clip.start <= frame < clip.stop)
+          == is_played(frame, tape.tokens, from, to, settings)
+      }
+    }
   }
 }

@@ -23,3 +23,26 @@ pub fn family_tapes() -> List<Tape> {
     spoken_tape("wedding", "To Ann and Joe! They met at last."),
   ]
 }
+
+// When a drawn word begins, in milliseconds: from the start of the word before, so that the two
+// may tie or overlap, from that word's end, or about a pause later.
+pub type Entrance = with_previous(u8) | after_previous(u8) | after_silence(u8)
+
+// A long word can outlast several others.
+pub data Utterance { entrance: Entrance, length: u8, is_long: Bool }
+
+pub fn times_of(speech: [Utterance], begins: Millis = 0) -> List<(Millis, Millis)> {
+  var times = List<(Millis, Millis)>(), start = begins, end = begins
+  for utterance in speech {
+    start = match utterance.entrance {
+      :with_previous(delay) => start + delay
+      :after_previous(delay) => end + delay
+      :after_silence(delay) => end + 698 + delay
+    }
+
+    end = start + utterance.length + if utterance.is_long { 900 } else { 0 }
+    times.push((start, end))
+  }
+
+  times
+}

@@ -1,3 +1,5 @@
+import ./helpers { Utterance, timed_tape, times_of }
+
 fn sounds(words: [(Str, Millis, Millis)]) -> List<Sound> {
   tape = Tape.new("tape", words.map(((text, start, end)) => Word { text, start, end }))
   tape.tokens.map(token => token.sound)
@@ -24,4 +26,28 @@ test "every word is kept with its own times" (words: List<Word>) {
   }
 
   expect kept == words.sorted_by(word => word.start)
+}
+
+test "the pauses are just the silences of 0.7 s or more between words" (speech: [Utterance; 5]) {
+  times = times_of(speech, 1000)
+  var silences = List<(Int, Int)>(), silent_since: Int? = none
+  for now in times[0].0..=times[4].0 {
+    // A word that has no length still breaks a silence in two.
+    if silent_since is some(since) and times.any(((start, _)) => start == now) {
+      if now - since >= 700 { silences.push((since, now)) }
+      silent_since = none
+    }
+
+    if silent_since is none and not times.any(((start, end)) => start <= now < end) {
+      silent_since = now
+    }
+  }
+
+  pauses = timed_tape(times).tokens.filter(token => token.sound is :pause)
+  expect pauses.map(pause => (Int(pause.start), Int(pause.end))) == silences
+}
+
+test "a pause is long from 2 s on" {
+  expect not timed_tape([(0, 1), (2000, 2001)]).tokens[1].is_long_pause()
+  expect timed_tape([(0, 1), (2001, 2002)]).tokens[1].is_long_pause()
 }
