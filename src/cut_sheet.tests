@@ -1,4 +1,6 @@
-import ./helpers { family_tapes, timed_tape }
+import ./clip { Frames, Settings }
+import ./helpers { Utterance, family_tapes, timed_tape, times_of }
+import ./tape { Tape, Word }
 
 test "the sheet lists each card and clip, under their total" {
   tapes = family_tapes() + [helpers.spoken_tape("toast", "a b c d e f g h i j k l")]
@@ -27,4 +29,131 @@ test "a clip that can't be cut cleanly is marked" {
   sheet = write(Film { ..Film.new(tapes), items: cuts.passage(0, 1, 2) + cuts.passage(0, 3, 4) })
   expect sheet.contains("CHECK: too short to fill a frame\n\n   2")
   expect sheet.ends_with("CHECK: a deleted word is spoken over it\n")
+}
+
+// What a video editor knows of the rate that the sheet names. It shares nothing with `Rate`.
+data Standard { nominal: Int, is_slowed: Bool = false, skipped: Int = 0 }
+
+fn standard_named(name: Str) -> Standard {
+  match name {
+    "23.976" => Standard { nominal: 24, is_slowed: true }
+    "29.97" => Standard { nominal: 30, is_slowed: true, skipped: 2 }
+    "59.94" => Standard { nominal: 60, is_slowed: true, skipped: 4 }
+    else => Standard { nominal: number(name) }
+  }
+}
+
+fn number(text: Str) -> Int {
+  text.replace(",", "").to_int() else panic("{text} isn't a number")
+}
+
+fn Standard.read_timecode(self, text: Str) -> Int {
+  (clock, some(last)) =
+    text.cut_last(if @skipped > 0 { ';' } else { ':' }) else panic("{text} has the wrong separator")
+  [hours, minutes, seconds] =
+    clock.split(':').map(part => number(part))[..] else panic("{text} isn't a timecode")
+  frames = number(last)
+  expect text.size == 11 and minutes < 60 and seconds < 60 and frames < @nominal
+  expect seconds > 0 or minutes % 10 == 0 or frames >= @skipped
+
+  all_minutes = hours * 60 + minutes
+  (all_minutes * 60 + seconds) * @nominal + frames - @skipped * (all_minutes - all_minutes / 10)
+}
+
+// Returns a time such as 0:01:02.500 in frames, with its fraction.
+fn Standard.read_clock(self, text: Str) -> F64 {
+  [hours, minutes, millis] =
+    text.replace(".", "").split(':').map(part => number(part))[..] else panic("{text} isn't a time")
+  expect minutes < 60 and millis < 60_000
+  F64(((hours * 60 + minutes) * 60_000 + millis) * @nominal)
+    / if @is_slowed { 1001.0 } else { 1000.0 }
+}
+
+// Returns the frames that an entry names, once its timecodes, its length and its clock times agree.
+fn Standard.read_clip(self, lines: [Str]) -> Frames {
+  [_, _, from, "to", to, length, _] = lines[0].words().list()[..] else panic("{lines[0]}")
+  (start, stop) = (@read_timecode(from), @read_timecode(to))
+  expect number(length) == stop - start
+
+  [_, _, _, clock_from, "to", clock_to] = lines[1].words().list()[..] else panic("{lines[1]}")
+  expect @read_clock(clock_from).floor() == F64(start)
+  expect if start == stop {
+    clock_to == clock_from
+  } else {
+    @read_clock(clock_to).ceil() == F64(stop)
+  }
+
+  Frames { start, stop }
+}
+
+type Piece = passage(is_wedding: Bool, from: u8, length: u8) | card
+
+// After a word at the very start and a long pause, the speech straddles the start of a minute,
+// where a drop-frame timecode skips. A film that keeps that pause is long too.
+fn late_tape(name: Str, speech: [Utterance], minute: Size) -> Tape {
+  times = times_of(speech, minute * 60_000 + 59_500)
+  late = times.map(((start, end)) => Word { text: "word", start, end })
+  Tape.new(name, [Word { text: "first", start: 0, end: 300 }] + late)
+}
+
+test "at every rate, the sheet reads back as the proved cuts, and adds up to its running time" (
+  speech: [Utterance; 4],
+  minutes: (u8, u8),
+  pieces: List<Piece>,
+  padding: u8,
+) {
+  tapes = [late_tape("beach", speech, Int(minutes.0)), late_tape("wedding", speech, Int(minutes.1))]
+  var film = Film {
+    ..Film.new(tapes),
+    settings: Settings { rate: each(Rate.all), padding: Int(padding) },
+  }
+
+  for piece in pieces.first_items(20) {
+    match piece {
+      :card => film.items.push(:card("beach  00:00:01:00 to 00:00:02:00"))
+      :passage(is_wedding, start, length) => {
+        tape = if is_wedding { 1 } else { 0 }
+        count = tapes[tape].tokens.size
+        from = start % count
+        film.items.append(cuts.passage(tape, from, from + 1 + length % (count - from)))
+      }
+    }
+  }
+
+  sheet = write(film)
+  paragraphs = sheet.split_text("\n\n").map(paragraph => paragraph.lines())
+  [_, _, running_time, frames, _, clips, _, cards, ..] =
+    paragraphs[0][0].words().list()[..] else panic("{paragraphs[0][0]}")
+  rate_name = paragraphs[0][1].words().list()[4]
+  expect rate_name == film.settings.rate.name.trim_prefix("fps_").replace("_", ".")
+  standard = standard_named(rate_name)
+
+  list = film.cuts()
+  expect paragraphs.size == 1 + list.size
+  var total = 0, clip_count = 0
+  for index, lines in paragraphs[1..] {
+    heading = lines[0].words().list()
+    expect number(heading[0]) == index + 1
+    :clip(played) = list[index].shot else {
+      expect heading[1..].join(" ") == "TITLE CARD" and lines.size == 2
+      continue
+    }
+
+    listed = standard.read_clip(lines)
+    expect heading[1] == tapes[played.tape].name and listed == played.frames
+    expect lines[3..].map(line => line.trim())
+      == if listed.start == listed.stop {
+        ["CHECK: too short to fill a frame"]
+      } else if played.has_crosstalk {
+        ["CHECK: a deleted word is spoken over it"]
+      } else {
+        []
+      }
+
+    total += listed.stop - listed.start
+    clip_count += 1
+  }
+
+  expect standard.read_timecode(running_time) == total and number(frames[1..]) == total
+  expect number(clips) == clip_count and number(cards) == list.size - clip_count
 }
