@@ -42,11 +42,41 @@ pub fn Rate.round_up(self, time: Size) -> Size {
 
 // Writes a frame as hours:minutes:seconds:frames, with a semicolon last if it's drop-frame.
 pub fn Rate.timecode(self, frame: Size) -> Text {
+  label = @label(frame)
+  parts = [label.hours, label.minutes, label.seconds].map(part => part.zero_pad(2))
+  separator = if @dropped > 0 { ";" } else { ":" }
+  "{parts.join(":")}{separator}{label.frames.zero_pad(2)}"
+}
+
+// The four numbers of a timecode.
+data Label { hours: Int, minutes: Int, seconds: Int, frames: Int }
+
+fn Rate.label(self, frame: Size) -> Label {
+  claim @uses_label(result) and @frame_labeled(result) == frame
+
   number = frame + @numbers_skipped(frame)
   seconds = number / @frames
-  parts = [seconds / 3600, seconds / 60 % 60, seconds % 60].map(part => part.zero_pad(2))
-  separator = if @dropped > 0 { ";" } else { ":" }
-  "{parts.join(":")}{separator}{(number % @frames).zero_pad(2)}"
+  Label {
+    hours: seconds / 3600,
+    minutes: seconds / 60 % 60,
+    seconds: seconds % 60,
+    frames: number % @frames,
+  }
+}
+
+// Each number is in its range, and the timecode isn't one that's skipped.
+spec fn Rate.uses_label(self, label: Label) -> Bool {
+  label.hours >= 0
+    and 0 <= label.minutes < 60
+    and 0 <= label.seconds < 60
+    and 0 <= label.frames < @frames
+    and (label.seconds > 0 or label.minutes % 10 == 0 or label.frames >= @dropped)
+}
+
+// The frame that a video editor goes to for this timecode.
+spec fn Rate.frame_labeled(self, label: Label) -> Int {
+  minutes = label.hours * 60 + label.minutes
+  (minutes * 60 + label.seconds) * @frames + label.frames - @dropped * (minutes - minutes / 10)
 }
 
 fn Rate.numbers_skipped(self, frame: Size) -> Int {
