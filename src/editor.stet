@@ -2,7 +2,7 @@
 // keys or the screen.
 import ./clip { Settings }
 import ./cuts { Item, Place }
-import ./film { Change, Film, Splice }
+import ./film { Change, Film, Splice, turns_into }
 import ./prose
 import ./search { Direction }
 import ./tape { Tape, Token }
@@ -27,6 +27,29 @@ pub type Editor {
   redos: List<Frozen<Change>> = [],
 }
   claim @film_cursor <= @film.items.size
+
+  // The film is saved when its revision has changed, so no change may go uncounted.
+  claim every pub method {
+    @revision > old @revision or @revision == old @revision and @film == old @film
+  }
+
+  // A command leaves the film and its history alone, or else it can be undone in one step.
+  claim every pub method except [undo, redo] {
+    (@film == old @film and @undos == old @undos and @redos == old @redos)
+      or has_way_back(old @undos, @undos, old @film, @film) and @redos.is_empty()
+  }
+
+// `longer` is the history `shorter` with one more change, which turns the film `to` into `from`.
+spec fn has_way_back(
+  shorter: [Frozen<Change>],
+  longer: [Frozen<Change>],
+  from: Film,
+  to: Film,
+) -> Bool {
+  longer.size == shorter.size + 1
+    and longer[..shorter.size] == shorter
+    and turns_into(to, longer[shorter.size].value, from)
+}
 
 pub fn Editor.new(take film: Film) -> Editor {
   require film.tapes.value.size > 0
@@ -295,6 +318,13 @@ fn Editor.perform(edit self, change: Change) {
 }
 
 pub fn Editor.undo(edit self) {
+  claim if (old @undos).is_empty() {
+    @film == old @film and @undos == old @undos and @redos == old @redos
+  } else {
+    has_way_back(@undos, old @undos, @film, old @film)
+      and has_way_back(old @redos, @redos, old @film, @film)
+  }
+
   change = @undos.pop() else {
     @notice = "There's nothing to undo."
     return
@@ -307,6 +337,13 @@ pub fn Editor.undo(edit self) {
 }
 
 pub fn Editor.redo(edit self) {
+  claim if (old @redos).is_empty() {
+    @film == old @film and @undos == old @undos and @redos == old @redos
+  } else {
+    has_way_back(@redos, old @redos, @film, old @film)
+      and has_way_back(old @undos, @undos, old @film, @film)
+  }
+
   change = @redos.pop() else {
     @notice = "There's nothing to redo."
     return

@@ -23,6 +23,9 @@ pub fn Film.cuts(self) -> List<Cut> { cuts.list(@items, @tapes.value, @settings)
 
 // Returns the change that undoes this one.
 pub fn Film.apply(edit self, change: Change) -> Change {
+  claim turns_into(old self, change, self)
+  claim turns_into(self, result, old self)
+
   match change {
     :splice(splice) => {
       removed = copy @items[splice.from..splice.to]
@@ -35,6 +38,21 @@ pub fn Film.apply(edit self, change: Change) -> Change {
       :correct(place, previous)
     }
     :configure(settings) => :configure(replace(edit @settings, settings))
+  }
+}
+
+// The change fits the film `before`, and `after` is all that it makes of it.
+pub spec fn turns_into(before: Film, change: Change, after: Film) -> Bool {
+  match change {
+    :splice(splice) => splice.from <= splice.to <= before.items.size
+      and after.items == before.items[..splice.from] + splice.items + before.items[splice.to..]
+      and after == Film { ..before, items: after.items }
+    :correct(place, text) => after == Film { ..before, corrections: after.corrections }
+      and every other: Place {
+        after.corrections.get(other)
+          == if other == place { text } else { before.corrections.get(other) }
+      }
+    :configure(settings) => after == Film { ..before, settings }
   }
 }
 
