@@ -58,6 +58,15 @@ test "a new edit ends the chance to redo" {
 
 type Action = delete | cut | duplicate | paste
 
+fn Editor.act(edit self, action: Action) {
+  match action {
+    :delete => @delete_selection()
+    :cut => @cut_selection()
+    :duplicate => @copy_selection()
+    :paste => @paste()
+  }
+}
+
 test "edits match a plain list of words, and can all be undone and redone" (
   steps: List<(Action, u8, u8)>,
 ) {
@@ -73,12 +82,7 @@ test "edits match a plain list of words, and can all be undone and redone" (
     editor.move_to(to - 1)
     editor.toggle_selection()
     editor.move_to(from)
-    match action {
-      :delete => editor.delete_selection()
-      :cut => editor.cut_selection()
-      :duplicate => editor.copy_selection()
-      :paste => editor.paste()
-    }
+    editor.act(action)
 
     if action is :cut | :duplicate { held = copy words[from..to] }
     if action is :cut | :delete { words.remove_range(from, to) }
@@ -90,4 +94,144 @@ test "edits match a plain list of words, and can all be undone and redone" (
   expect editor.film == beach_editor().film
   for _ in steps { editor.redo() }
   expect editor.script() == words.join(" ")
+}
+
+// "met" is a word's own spelling, and the others are left blank or need tidying.
+table Typing | typed: Str     | tidied: Str {
+  met        | "met"          | "met"
+  year       | " June\t1994 " | "June 1994"
+  blank      | " "            | ""
+}
+
+type Step =
+  | passage(Action, start: u8, length: u8)
+  | add_from_tape(start: u8, length: u8)
+  | backspace(at: u8)
+  | add_card(at: u8, Typing)
+  | reword_card(which: u8, Typing)
+  | correct(at: u8, Typing)
+  | pad(is_more: Bool)
+  | next_rate
+  | undo
+  | redo
+
+// The model keeps every version of the film whole, and changes it without `Film.apply`.
+type Versions { now: Film, past: List<Film> = [], future: List<Film> = [], held: List<Item> = [] }
+
+fn Versions.record(edit self, take next: Film) {
+  @past.push(replace(edit @now, next))
+  @future.clear()
+}
+
+fn Versions.replace_items(edit self, from: Size, to: Size, items: [Item]) {
+  if from == to and items.is_empty() { return }
+  @record(Film { ..@now, items: @now.items[..from] + items + @now.items[to..] })
+}
+
+fn Typing.cards(self) -> List<Item> {
+  if self is :blank { [] } else { [:card(@tidied)] }
+}
+
+// Selects some of a pane's items, of which there must be one, and returns their range.
+fn Editor.select_drawn(edit self, pane: Pane, start: u8, length: u8) -> (Size, Size) {
+  count = @item_count(pane)
+  from = start % count
+  to = from + 1 + length % min(count - from, 8)
+  @point_at(pane, from)
+  @toggle_selection()
+  @move_to(to - 1)
+  (from, to)
+}
+
+fn Editor.point_at(edit self, pane: Pane, index: Size) {
+  if @focus != pane { @switch_pane() }
+  @clear_selection()
+  @move_to(index)
+}
+
+fn take_step(edit editor: Editor, edit model: Versions, step: Step) {
+  Film { items, settings, .. } = copy model.now
+  match step {
+    :passage(action, start, length) => if not items.is_empty() {
+      (from, to) = editor.select_drawn(:film, start, length)
+      editor.act(action)
+      if action is :cut | :duplicate { model.held = copy items[from..to] }
+      if action is :cut | :delete { model.replace_items(from, to, []) }
+      if action is :paste and not model.held.is_empty() {
+        model.replace_items(from, to, model.held)
+      }
+    }
+    :add_from_tape(start, length) => {
+      (from, to) = editor.select_drawn(:tape, start, length)
+      editor.add_to_film()
+      added =
+        List.filled_by(to - from, offset => Item.footage(Place { tape: 0, token: from + offset }))
+      model.replace_items(items.size, items.size, added)
+    }
+    :backspace(at) => {
+      index = at % (items.size + 1)
+      editor.point_at(:film, index)
+      editor.delete_backward()
+      model.replace_items(max(index - 1, 0), index, [])
+    }
+    :add_card(at, typing) => {
+      // One position stands for typing on the tape, which puts the card at the end.
+      index = at % (items.size + 2)
+      if index > items.size { editor.point_at(:tape, 0) } else { editor.point_at(:film, index) }
+      editor.add_card(typing.typed)
+      model.replace_items(min(index, items.size), min(index, items.size), typing.cards())
+    }
+    :reword_card(which, typing) => {
+      from = which % (items.size + 1)
+      offset = items[from..].find_where(item => item is :card(_)) else return
+      editor.point_at(:film, from + offset)
+      editor.reword_card(typing.typed)
+      model.replace_items(from + offset, from + offset + 1, typing.cards())
+    }
+    :correct(at, typing) => {
+      index = at % (items.size + 1)
+      editor.point_at(:film, index)
+      editor.correct_word(typing.typed)
+      some(:footage(place)) = items.get(index) else return
+      :word(heard) = family_tapes()[0].tokens[place.token].sound else return
+      var next = copy model.now
+      next.corrections[place] = typing.tidied
+      if typing.tidied == heard { _ = next.corrections.swap_remove(place) }
+      if next != model.now { model.record(next) }
+    }
+    :pad(is_more) => {
+      change = if is_more { 150 } else { -150 }
+      editor.adjust_padding(change)
+      padding = settings.padding + change
+      if padding >= 0 {
+        model.record(Film { ..model.now, settings: Settings { ..settings, padding } })
+      }
+    }
+    :next_rate => {
+      editor.use_next_rate()
+      rate = Rate.all.get(Int(settings.rate) + 1) else Rate.all[0]
+      model.record(Film { ..model.now, settings: Settings { ..settings, rate } })
+    }
+    :undo => {
+      editor.undo()
+      if model.past.pop() is some(earlier) { model.future.push(replace(edit model.now, earlier)) }
+    }
+    :redo => {
+      editor.redo()
+      if model.future.pop() is some(later) { model.past.push(replace(edit model.now, later)) }
+    }
+  }
+}
+
+test "with cards, corrections and settings too, undo and redo pass through every version" (
+  steps: List<Step>,
+) {
+  var editor = beach_editor(), model = Versions { now: beach_editor().film }
+
+  // After the drawn steps, go back to the first version, and then forward to the last.
+  ending = List.filled(steps.size + 1, Step.undo) + List.filled(steps.size + 1, Step.redo)
+  for step in steps + ending {
+    take_step(edit editor, edit model, step)
+    expect editor.film == model.now
+  }
 }
