@@ -1,4 +1,6 @@
 // A Session runs the view with no terminal.
+import ./app { Mode }
+import ./cuts
 import ./film { Film }
 import ./film_file
 import ./helpers { family_tapes }
@@ -133,6 +135,124 @@ test "after any keys, the film can be saved, reopened and undone" (choices: List
   expect film_file.decode(film_file.encode(editor.film), family_tapes()) == editor.film
   for _ in choices { editor.undo() }
   expect editor.film == Film.new(family_tapes())
+}
+
+// A session that's kept between keys, so that each can be looked at by itself.
+type Sitting { app: App, session: ui.Session }
+
+// Returns the text on the screen afterward.
+fn Sitting.press(edit self, keys: Str) -> Text {
+  @session.send_keys(keys, uses_alt: false)
+  edit app = @app
+  @session.render((edit provider) => with ui.View = edit provider { show(edit app) }).text()
+}
+
+// The keys of a gesture are parted by bars. A few finish a prompt, which lone keys seldom would.
+const gestures: List<Text> = [
+  "u",
+  "r",
+  "u|u",
+  "r|r",
+  "d",
+  "x",
+  "y",
+  "p",
+  "\x7f",
+  "\x1b[3~",
+  " ",
+  "s",
+  "\r",
+  "\t",
+  "+",
+  "-",
+  "F",
+  "t",
+  "c",
+  "o",
+  "/",
+  "n",
+  "g",
+  "?",
+  "\x1b",
+  down,
+  right,
+  home,
+  "\x1b[A",
+  "\x1b[D",
+  "\x1b[F",
+  "t|u|\r",
+  "t|a|\r|\x1b[D|\r|r|\r",
+  "c|d|\r|\x1b",
+  "c|\x15|\t|\x1b",
+  " |\x1b[C|x",
+  "\x1b[200~ud\x1b[201~",
+]
+
+fn footage(film: Film) -> List<cuts.Item> { film.items.filter(item => item is :footage(_)) }
+
+// Returns whether a key other than undo and redo may turn one film into the other.
+fn may_change(mode: Mode, key: Str, before: Film, after: Film) -> Bool {
+  match mode {
+    :editing => match key {
+      "d" | "x" | "p" | "\x7f" | "\x1b[3~" | "\r" => after == Film { ..before, items: after.items }
+      "+" | "-" | "F" => after == Film { ..before, settings: after.settings }
+      else => false
+    }
+    :new_card | :rewording_card => key == "\r"
+      and footage(after) == footage(before)
+      and after == Film { ..before, items: after.items }
+    :correcting => after == Film { ..before, corrections: after.corrections }
+    :searching | :choosing_tape(_) | :help => false
+  }
+}
+
+test "after each key, the film is the version that it should be, and its length is shown" (
+  choices: List<u8>,
+) {
+  set_time_limit(120s)
+  film = Film { ..Film.new(family_tapes()), items: cuts.passage(0, 0, 10) }
+  var sitting = Sitting { app: App { editor: Editor.new(film) }, session: ui.Session.new((80, 10)) }
+  _ = sitting.press("\t{home}")
+
+  var keys = List<Text>(), past = List<Film>(), future = List<Film>()
+  for choice in choices.first_items(24) {
+    for key in gestures[choice % gestures.size].split('|') { keys.push(key) }
+  }
+
+  for key in keys {
+    (mode, before, revision) =
+      (sitting.app.mode, copy sitting.app.editor.film, sitting.app.editor.revision)
+    screen = sitting.press(key)
+    after = sitting.app.editor.film
+    if mode is :editing and key == "u" {
+      if not past.is_empty() { future.push(before) }
+      expect after == (past.pop() else before)
+    } else if mode is :editing and key == "r" {
+      if not future.is_empty() { past.push(before) }
+      expect after == (future.pop() else before)
+    } else if sitting.app.editor.revision != revision {
+      expect may_change(mode, key, before, after)
+      past.push(before)
+      future.clear()
+    } else {
+      expect after == before
+    }
+
+    if after != before {
+      expect film_file.decode(film_file.encode(after), family_tapes()) == after
+    }
+
+    // A dialog may cover the header.
+    if sitting.app.mode is not :choosing_tape(_) | :help {
+      expect screen.contains(cut_sheet.write(after).lines()[0])
+    }
+  }
+
+  // Whatever is left of the history leads back one version at a time.
+  for earlier in reverse past {
+    sitting.app.editor.undo()
+    expect sitting.app.editor.film == earlier
+  }
 }
 
 test "a tape with no words can be browsed" {
