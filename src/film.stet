@@ -19,6 +19,15 @@ pub type Change = splice(Splice) | correct(Place, Text?) | configure(Settings)
 
 pub fn Film.new(take tapes: List<Tape>) -> Film { Film { tapes: Frozen.of(tapes) } }
 
+// Every word and pause in the film is one that its tape has.
+pub spec fn Film.is_on_its_tapes(self) -> Bool {
+  every item in @items {
+    if item is :footage(place) {
+      place.tape < @tapes.value.size and place.token < @tapes.value[place.tape].tokens.size
+    }
+  }
+}
+
 pub fn Film.cuts(self) -> List<Cut> { cuts.list(@items, @tapes.value, @settings) }
 
 // Returns the change that undoes this one.

@@ -57,6 +57,8 @@ pub fn encode(film: Film) -> Text {
 }
 
 pub fn decode(contents: [u8], take tapes: List<Tape>) -> Film {
+  claim if succeeds { result.is_on_its_tapes() }
+
   saved = json.decode_saved<Saved>(contents) catch e { fail Unusable { reason: "{e}" } }
   rate = Rate.all.first_where(each => each.title == saved.fps)
     else fail Unusable { reason: "{saved.fps} isn't a frame rate" }

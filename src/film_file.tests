@@ -1,5 +1,5 @@
 import ./cut_sheet
-import ./helpers { family_tapes, spoken_tape }
+import ./helpers { family_tapes, spoken_tape, timed_tape }
 
 type TapeNumber = Int where 0 <= it < 2
 type TokenNumber = Int where 0 <= it < 4
@@ -36,6 +36,30 @@ test "a film isn't opened on transcripts other than its own" {
   retimed = spoken_tape("wedding", "To Ann - and Joe! They met at last.")
   expect refusal(encode(toast()), [retimed]).contains("of wedding have changed")
   expect refusal(encode(toast()), []).contains("wedding, whose transcript is missing")
+}
+
+test "moving any one time by a millisecond, or adding or losing a word, is noticed" {
+  film = Film { ..Film.new([timed_tape([(10, 400), (500, 900)])]), items: cuts.passage(0, 0, 1) }
+  changed: List<List<(Millis, Millis)>> = [
+    [(11, 400), (500, 900)],
+    [(10, 401), (500, 900)],
+    [(10, 400), (499, 900)],
+    [(10, 400), (500, 899)],
+    [(10, 400)],
+    [(10, 400), (500, 900), (900, 900)],
+  ]
+  for times in changed {
+    expect refusal(encode(film), [timed_tape(times)]).contains("have changed")
+  }
+}
+
+test "corrections follow their tape to a new position, even if none of it is in the film" {
+  var film = Film.new(family_tapes())
+  film.corrections[Place { tape: 1, token: 1 }] = "Anne"
+  reopened = decode(encode(film), family_tapes().reversed())
+  expect reopened.corrections == Map.of_pairs([(Place { tape: 0, token: 1 }, "Anne")])
+  expect refusal(encode(film).replace(`"token": 1`, `"token": 99`), family_tapes())
+    .contains("isn't on the tape")
 }
 
 test "a damaged film is refused" {

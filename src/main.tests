@@ -88,6 +88,44 @@ test "the last edit is saved however the program is told to stop" with scenarios
   })
 }
 
+fn saved_film_has(text: Str) -> Bool {
+  read_file("film/film.json") is some(saved) and saved.contains(text)
+}
+
+test "each kind of change is on the disk within a second, and survives a kill" with scenarios {
+  (keys, in_film, in_sheet) = each(
+    ("\r", `"to": 3`, "65 frames, 1 clip"),
+    ("tJune\r", "June", "1 title card"),
+    ("c\x15Hail.\r", "Hail.", "1 clip"),
+    ("+", `"padding_ms": 250`, "49 frames"),
+    ("F", `"29.97"`, "29.97 fps"),
+    ("u", `"film": []`, "0 clips"),
+  )
+  with_tapes(() => {
+    app = start()
+    press(app, "s\r", "45 frames")
+    wait(1s)
+    expect cut_sheet_has("45 frames") and not saved_film_has(in_film)
+
+    app.type_text(keys)
+    wait(1s)
+    app.signal(:kill)
+    expect saved_film_has(in_film) and cut_sheet_has(in_sheet)
+  })
+}
+
+test "typing without a break doesn't put off the save" with scenarios {
+  with_tapes(() => {
+    app = start()
+    press(app, "", "Running time")
+    for count in 1..=20 {
+      app.type_text("tcard{count}\r")
+      wait(100ms)
+      if count > 7 { expect saved_film_has("\"card{count - 7}\"") }
+    }
+  })
+}
+
 test "a film can be open in only one window" with scenarios {
   with_tapes(() => {
     apps = [start(), start()]
