@@ -44,8 +44,20 @@ pub spec fn ends_a_word(time: Int, tokens: [Token]) -> Bool {
   time == 0 or any token in tokens { token.sound is :word(_) and token.end == time }
 }
 
+// A word that was left off its tape couldn't be spared by the padding.
+spec fn has_word(tokens: [Token], word: Word) -> Bool {
+  any token in tokens {
+    token.sound is :word(text)
+      and text == word.text
+      and token.start == word.start
+      and token.end == word.end
+  }
+}
+
 // The words may be in any order.
 pub fn Tape.new(name: Str, take words: List<Word>) -> Tape {
+  claim every word in old words { has_word(result.tokens, word) }
+
   words.sort_by(word => word.start)
   Tape { name, tokens: with_pauses(words) }
 }
@@ -57,9 +69,11 @@ fn with_pauses(words: [Word]) -> List<Token> {
 
   claim is_in_order(result)
   claim was_really_heard(result)
+  claim every word in words { has_word(result, word) }
 
   var tokens = List<Token>(), heard_until: Millis = 0
   for index, word in words {
+    invariant every done in words[..index] { has_word(tokens, done) }
     invariant ends_a_word(heard_until, tokens)
     invariant every token in tokens {
       index > 0

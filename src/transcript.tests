@@ -18,6 +18,22 @@ test "both of Whisper's layouts are read" {
   expect parse(:json, `{"segments": [` + words + "," + words + "]}") == hello() + hello()
 }
 
+test "a time is read to the millisecond, however it's written" (time: Millis) {
+  (seconds, fraction) = (time / 1000, (time % 1000).zero_pad(3))
+  written = each(
+    "{seconds}.{fraction}",
+    "{seconds}.{fraction}4",
+    "{seconds / 60}:{(seconds % 60).zero_pad(2)}.{fraction}",
+    "{seconds / 3600}:{(seconds / 60 % 60).zero_pad(2)}:{(seconds % 60).zero_pad(2)}.{fraction}",
+  )
+  expected = [Word { text: "a", start: time, end: time }]
+  expect parse(:csv, "start,end,word\n{written},{written},a\n") == expected
+  if not written.contains(":") {
+    expect parse(:json, `{"words": [{"word": "a", "start": T, "end": T}]}`.replace("T", written))
+      == expected
+  }
+}
+
 test "a time that's missing or impossible is refused" {
   expect parse_time(each("", "soon", "-1", "-0:01", "1:60", "1:2:3:4", "1e30", "nan", "inf"))
     is none
@@ -29,6 +45,9 @@ test "a refusal says where the mistake is" {
   expect refusal(:csv, "start,end,word\n1,2\n").contains("line 2")
   expect refusal(:json, `{"segments": [{"text": "no word times"}]}`).contains("segments[0].words")
   expect refusal(:json, `{"words": [{"word": "1994"}]}`).contains("words[0].start")
+  expect refusal(:json, `{"words": [{"word": "a", "start": 2, "end": 1}]}`)
+    == "word 1: the word ends before it starts"
+  expect refusal(:csv, "start,end,word\n1,soon,a\n").starts_with("line 2: a time must be")
 }
 
 test "no text makes a reader panic" (format: Format, text: Text) {
