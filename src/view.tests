@@ -5,6 +5,7 @@ import ./film { Film }
 import ./film_file
 import ./helpers { family_tapes }
 import ./tape { Tape }
+import ./timecode { Rate }
 
 const down = "\x1b[B"
 const right = "\x1b[C"
@@ -122,6 +123,31 @@ test "the padding and the frame rate can be changed" {
   expect press("s\r-----").shows("(135 frames") and press("s\r-----").shows("padding 0 ms")
   expect press("s\r++").shows("(143 frames")
   expect press("s\rF").shows("00:00:05;18 (168 frames") and press("s\rFu").shows("(140 frames")
+}
+
+test "at every rate, a clip's heading has the times that are on the sheet" {
+  screen = press("{whole_beach}{right}{right}d{"F".repeat(each(0..Rate.all.size))}")
+  listed = cut_sheet.write(screen.app.editor.film).lines().filter(line => line.contains("beach"))
+  expect listed.size == 2
+  for line in listed {
+    [number, name, start, _, stop, ..] = line.words().list()[..] else panic("{line}")
+    expect screen.shows("{number} {name} {start}-{stop}")
+  }
+}
+
+test "a clip is flagged on the screen for as long as a deleted word is spoken over it" {
+  tapes = [helpers.timed_tape([(0, 1000), (800, 1500)])]
+  expect press("\r", tapes: tapes).shows("! a deleted word is spoken over it")
+  expect not press("\r\r", tapes: tapes).shows("spoken over")
+}
+
+test "Down reaches every word of a long tape, however it's punctuated" {
+  // In a narrow pane, each of these words has a row to itself.
+  speech = each("everybody ", "everybody. ", "everybody - - ").repeat(160)
+  tapes = [helpers.spoken_tape("long", speech)]
+  count = tapes[0].tokens.size
+  screen = press(" {down.repeat(count - 1)}\r", (40, 10), tapes)
+  expect screen.app.editor.film.items == cuts.passage(0, 0, count)
 }
 
 test "the list of keys fits a small terminal" { expect press("?").shows("saved as you work") }
