@@ -181,3 +181,18 @@ test "after a crash or a failing disk, the film is whole and the cuts match it" 
     expect quit(last) == 0 and cut_sheet_has(if has_edit { "(65 frames" } else { "(45 frames" })
   })
 }
+
+// A cuts.txt with no film.json beside it would be refused as someone else's file.
+test "a new film still opens after a crash or a failing disk in its first save" with scenarios {
+  with_tapes(() => {
+    simulate(() => {
+      app = start()
+      wait(1s)
+      if quit(app) is none { app.signal(:kill) }
+    })
+
+    last = start()
+    press(last, "", "(0 frames")
+    expect quit(last) == 0 and cut_sheet_has("(0 frames")
+  })
+}
