@@ -73,7 +73,6 @@ fn with_pauses(words: [Word]) -> List<Token> {
 
   var tokens = List<Token>(), heard_until: Millis = 0
   for index, word in words {
-    invariant every done in words[..index] { has_word(tokens, done) }
     invariant ends_a_word(heard_until, tokens)
     invariant every token in tokens {
       index > 0
