@@ -48,17 +48,43 @@ timestamps. CSV has these columns, with times in seconds or as `0:01:02.5`:
     62.00,62.31,Tell
 
 ## What's proved
-- The cuts follow the film's text in order, with nothing added or left out. Words and pauses that
-  are still consecutive on one tape make exactly one clip, from that tape.
-- Padding never reaches a deleted word, even by rounding to a frame. A clip overlaps a deleted word
-  only where the transcript has it spoken over the passage that you kept.
+The cuts:
+- They follow the film's text in order, with nothing added or left out. Words and pauses that are
+  still consecutive on one tape make exactly one clip, from that tape.
+- Padding never reaches a deleted word, even by rounding to a frame.
+- A clip is flagged exactly when the transcript has a deleted word and one of the clip's own spoken
+  at once. A clip that isn't flagged plays no part of any deleted word.
+- A clip goes no further than the middle of a deleted pause, and has no more padding than you set,
+  rounded out to whole frames.
 - A clip covers the words that you kept, apart from less than a frame at each end.
 - The running time, in frames, is the sum of the clips.
-- Typing or rewording a title card brings in no new footage, and a card never becomes a clip.
-- Correcting a word leaves the cuts exactly as they were.
-- Each change comes with an undo that restores the film.
+- The four numbers of a timecode are valid, and name the right frame at every rate.
 
-Everything else is only tested. That includes reading transcripts and finding their pauses, how much
-padding a clip gets, writing frames as timecodes, the layout of `cuts.txt`, the keys and the screen,
-searching, the order of undo and redo, and saving and reopening, with crashes and a full disk.
-Positions in the text and arithmetic are checked at run time where the compiler couldn't prove them.
+The editing:
+- Typing or rewording a title card changes that card and nothing else in the text, so no word or
+  pause is added, repeated, moved or dropped. A card never becomes a clip.
+- Correcting a word leaves the cuts exactly as they were.
+- Any command that changes the film can be undone in one step, which restores the film as it was.
+  Undo and redo take the latest step first, and each reverses the other.
+- Every change to the film is marked as needing a save.
+
+The files:
+- Each word that was read from a transcript is on its tape, with its own times.
+- A saved film opens only if its tapes have every word and pause in its text.
+
+## Where the proofs stop
+They start from the words once they're read, and end at numbers. They cover the calls that finish:
+positions in the text and arithmetic are checked at run time where the compiler couldn't prove them.
+Everything else is only tested:
+- **Reading transcripts, and finding their pauses.** Drawn times and drawn speech are compared with
+  plain models.
+- **That a clip gets all the padding there's room for,** and none after a tape's last word. A model
+  decides each frame in turn, on drawn speech with overlaps and pauses.
+- **The text of `cuts.txt`, and the table of frame rates.** Drawn sheets are read back at every rate,
+  by a reader with its own table. Their tapes, times and warnings must be those of the proved cuts,
+  and add up to the running time shown.
+- **What each key and command does,** including selecting, cutting, pasting and tidying typed text.
+  Drawn edits, cards, corrections, settings, undos and redos are compared with a list of the film's
+  versions after each step. Random keys are checked one at a time.
+- **Saving and reopening,** with kills, crashes, a full disk and transcripts that have changed.
+- **The screen and searching,** by examples.
