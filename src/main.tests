@@ -126,6 +126,16 @@ test "typing without a break doesn't put off the save" with scenarios {
   })
 }
 
+test "Alt-Backspace in a correction doesn't delete a word from the film" with scenarios {
+  with_tapes(() => {
+    app = start()
+    press(app, "s\r\t\x1b[Dc", "CORRECTING")
+    app.type_text("\x1b\x7f")
+    wait(1s)
+    expect cut_sheet_has("(45 frames, 1 clip")
+  })
+}
+
 test "a film can be open in only one window" with scenarios {
   with_tapes(() => {
     apps = [start(), start()]
