@@ -136,6 +136,22 @@ test "Alt-Backspace in a correction doesn't delete a word from the film" with sc
   })
 }
 
+// Once a prompt has closed, the letters that were meant for it are commands.
+test "no key that's pressed with Alt closes a prompt or changes the film" with scenarios {
+  (opener, title) = each(("c", "CORRECTING"), ("t", "TITLE CARD"), ("/", "FIND"))
+  with_tapes(() => {
+    app = start()
+    press(app, "s\r\t\x1b[D{opener}", title)
+    wait(1s)
+    before = read_file("film/film.json")
+    for key in 0x20..=0x7f {
+      app.type_text("\x1b{Char(u8(key))}")
+      wait(1s)
+      expect screen(app).contains(title) and read_file("film/film.json") == before
+    }
+  })
+}
+
 test "a film can be open in only one window" with scenarios {
   with_tapes(() => {
     apps = [start(), start()]
