@@ -37,6 +37,7 @@
 - Text that's pasted from another program becomes a title card. A card that's left blank is removed.
 - A correction belongs to the film, and shows wherever that word appears. A word that's corrected to
   nothing shows as `_`, and keeps its footage. Esc, Up and Down drop a correction not yet accepted.
+- Esc with another key within 50 ms is read as Alt and that key, which is never a command.
 - On the tape, words that the film uses are green. Corrected words are in italics.
 - A search ignores case, punctuation and pauses, and matches the beginnings of words.
 - Changes are saved within about half a second. A failed save is shown and tried again, and if the

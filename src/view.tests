@@ -1,4 +1,5 @@
-// A Session runs the view with no terminal.
+// A Session runs the view with no terminal. Keys are sent with `uses_alt: false`, so that an Esc
+// among them is a press of its own. main.tests covers Alt.
 import ./app { Mode }
 import ./cuts
 import ./film { Film }
