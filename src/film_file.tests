@@ -53,6 +53,12 @@ test "moving any one time by a millisecond, or adding or losing a word, is notic
   }
 }
 
+test "a word that's taken out of a transcript is noticed, though it leaves a pause of its length" {
+  tapes = [timed_tape([(1000, 1400), (1400, 2200), (2200, 2600)])]
+  film = Film { ..Film.new(tapes), items: cuts.passage(0, 0, 1) + cuts.passage(0, 2, 3) }
+  expect refusal(encode(film), [timed_tape([(1000, 1400), (2200, 2600)])]).contains("have changed")
+}
+
 test "corrections follow their tape to a new position, even if none of it is in the film" {
   var film = Film.new(family_tapes())
   film.corrections[Place { tape: 1, token: 1 }] = "Anne"
