@@ -1,5 +1,5 @@
 import ./cut_sheet
-import ./helpers { family_tapes, spoken_tape, timed_tape }
+import ./helpers { Utterance, family_tapes, spoken_tape, timed_tape, times_of }
 
 type TapeNumber = Int where 0 <= it < 2
 type TokenNumber = Int where 0 <= it < 4
@@ -57,6 +57,32 @@ test "a word that's taken out of a transcript is noticed, though it leaves a pau
   tapes = [timed_tape([(1000, 1400), (1400, 2200), (2200, 2600)])]
   film = Film { ..Film.new(tapes), items: cuts.passage(0, 0, 1) + cuts.passage(0, 2, 3) }
   expect refusal(encode(film), [timed_tape([(1000, 1400), (2200, 2600)])]).contains("have changed")
+}
+
+// Returns the transcript with each word in turn taken out or lengthened, and with a new word from
+// the end of each one to the start of each other.
+fn revisions(times: [(Millis, Millis)]) -> List<List<(Millis, Millis)>> {
+  var revised = List<List<(Millis, Millis)>>()
+  for index, (start, end) in times {
+    revised.push(times[..index] + times[index + 1..])
+    revised.push(times[..index] + [(start, end + 1)] + times[index + 1..])
+    for (later, _) in times {
+      if end <= later { revised.push(times + [(end, later)]) }
+    }
+  }
+
+  revised
+}
+
+test "a film opens only while its tape has the same words at the same times" (
+  speech: [Utterance; 4],
+) {
+  times = times_of(speech)
+  saved = encode(Film { ..Film.new([timed_tape(times)]), items: cuts.passage(0, 0, 1) })
+  expect refusal(saved, [timed_tape(times)]) == "accepted"
+  for revised in revisions(times) {
+    expect refusal(saved, [timed_tape(revised)]).contains("have changed")
+  }
 }
 
 test "corrections follow their tape to a new position, even if none of it is in the film" {
