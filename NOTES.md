@@ -31,7 +31,8 @@
 - A word with no whole frame to itself makes a clip of no frames, which is listed and flagged.
 - Times are read to the nearest millisecond, and words are put in order of their start.
 - One unreadable transcript, or two for one tape, stops the program from starting, and is named.
-- A film won't open if a transcript that it uses is missing or has new times. New spellings are fine.
+- A film won't open if a transcript that it uses is missing, has new times, or has gained or lost a
+  word. New spellings are fine.
 - From the tape, passages and title cards go at the end of the film. In the film, cards and pastes
   go before the cursor, and a paste replaces a selection.
 - Text that's pasted from another program becomes a title card. A card that's left blank is removed.

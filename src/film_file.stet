@@ -14,6 +14,9 @@ data Saved {
   padding_ms: Millis,
   // Words are saved by position, so this has a fingerprint of the times on each tape that's used.
   tapes: Map<Text, Text>,
+  // A word and a pause can have the same times, so this has a fingerprint of which are the pauses.
+  // An older film has none until it's next saved.
+  pauses: Map<Text, Text> = Map(),
   film: List<Piece>,
   corrections: List<Correction>,
 }
@@ -49,6 +52,7 @@ pub fn encode(film: Film) -> Text {
     fps: film.settings.rate.title,
     padding_ms: film.settings.padding,
     tapes: Map.of(used.keys(), index => (tapes[index].name, fingerprint(tapes[index]))),
+    pauses: Map.of(used.keys(), index => (tapes[index].name, pause_fingerprint(tapes[index]))),
     film: pieces,
     corrections,
   }
@@ -62,7 +66,7 @@ pub fn decode(contents: [u8], take tapes: List<Tape>) -> Film {
   saved = json.decode_saved<Saved>(contents) catch e { fail Unusable { reason: "{e}" } }
   rate = Rate.all.first_where(each => each.title == saved.fps)
     else fail Unusable { reason: "{saved.fps} isn't a frame rate" }
-  positions = match_tapes(saved.tapes, tapes)
+  positions = match_tapes(saved, tapes)
 
   var film = Film.new(tapes)
   film.settings = Settings { rate, padding: saved.padding_ms }
@@ -85,12 +89,15 @@ pub fn decode(contents: [u8], take tapes: List<Tape>) -> Film {
 }
 
 // Returns where each tape that the film uses is found now.
-fn match_tapes(fingerprints: Map<Text, Text>, tapes: [Tape]) -> Map<Text, Size> {
+fn match_tapes(saved: Saved, tapes: [Tape]) -> Map<Text, Size> {
   var positions = Map<Text, Size>()
-  for name, expected in fingerprints {
+  for name, expected in saved.tapes {
     position = tapes.find_where(each => each.name == name)
       else fail Unusable { reason: "it uses the tape {name}, whose transcript is missing" }
-    if fingerprint(tapes[position]) != expected {
+
+    has_other_pauses =
+      saved.pauses.get(name) is some(pauses) and pause_fingerprint(tapes[position]) != pauses
+    if fingerprint(tapes[position]) != expected or has_other_pauses {
       fail Unusable {
         reason: "the times in the transcript of {name} have changed, so put the old one back",
       }
@@ -119,4 +126,9 @@ fn fingerprint(source: Tape) -> Text {
   }
 
   codec.hex(sha256.sha256(times))
+}
+
+fn pause_fingerprint(source: Tape) -> Text {
+  marks = source.tokens.map(token => if token.sound is :pause { u8(1) } else { u8(0) })
+  codec.hex(sha256.sha256(marks))
 }

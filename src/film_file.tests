@@ -18,6 +18,23 @@ test "a film reads back as it was saved" (steps: List<Step>, settings: Settings)
   expect decode(encode(film), family_tapes()) == film
 }
 
+// A change to a fingerprint would lock everyone out of the films that they've saved.
+test "a film that's already on disk opens, with or without a fingerprint of its pauses" {
+  pauses = each(
+    "",
+    `"pauses": {"tape": "faee935763044f124d7526755a5058a33f9402a595994d59eddd4be8546ff201"},`,
+  )
+  contents = [
+    `{"fps": "25", "padding_ms": 200,`,
+    `"tapes": {"tape": "bfbc7baef20c0508416ab55bcc1cc5398ca3b090ad17db6fa358cfa6e9799eca"},`,
+    pauses,
+    `"film": [{"card": "1994"}, {"passage": {"tape": "tape", "from": 1, "to": 3}}],`,
+    `"corrections": [{"tape": "tape", "token": 2, "text": "met."}]}`,
+  ].join("")
+  film = decode(contents, [timed_tape([(1000, 1400), (2200, 2600)])])
+  expect film.text_between(0, film.items.size) == "1994 [0.8s] met."
+}
+
 fn toast() -> Film {
   Film { ..Film.new(family_tapes()), items: cuts.passage(1, 0, 4) }
 }
