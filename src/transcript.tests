@@ -50,6 +50,11 @@ test "a refusal says where the mistake is" {
   expect refusal(:csv, "start,end,word\n1,soon,a\n").starts_with("line 2: a time must be")
 }
 
+test "speech in quotation marks isn't read as one word" {
+  text = "start,end,word\n1,1.4,\"We\n1.5,1.9,um\n2,2.4,met.\"\n"
+  expect refusal(:csv, text).starts_with("line 2: a quotation mark")
+}
+
 test "no text makes a reader panic" (format: Format, text: Text) {
   _ = refusal(format, text)
   _ = refusal(:csv, "start,end,word\n{text},{text},a")
