@@ -55,6 +55,36 @@ test "speech in quotation marks isn't read as one word" {
   expect refusal(:csv, text).starts_with("line 2: a quotation mark")
 }
 
+// These are written as they stand, as by a script that doesn't know CSV's rules.
+table Spelling | text: Str {
+  plain        | "a"
+  opening      | "\"a"
+  closing      | "a\""
+  quoted       | "\"a\""
+  ditto        | "\""
+}
+
+test "a CSV is refused, or has a word at each line's times, wherever its quotation marks are" (
+  spellings: [Spelling; 3],
+) {
+  (header, row) = each(
+    ("start,end,word", "T,T,X"),
+    ("word,start,end", "X,T,T"),
+    ("start,end,word,who", "T,T,a,X"),
+  )
+  var text = "{header}\n"
+  for second, spelling in spellings {
+    text.add(row.replace("T", "{second}").replace("X", spelling.text) + "\n")
+  }
+
+  words = parse(:csv, text.replace(",", each(",", ";", "\t"))) catch _ {
+    expect spellings.any(spelling => spelling is :opening | :closing | :ditto)
+    return
+  }
+
+  expect words.map(word => Int(word.start)) == [0, 1000, 2000]
+}
+
 test "no text makes a reader panic" (format: Format, text: Text) {
   _ = refusal(format, text)
   _ = refusal(:csv, "start,end,word\n{text},{text},a")
