@@ -30,6 +30,8 @@
 - A word that was moved elsewhere in the film counts as deleted for the clips that it left.
 - A word with no whole frame to itself makes a clip of no frames, which is listed and flagged.
 - Times are read to the nearest millisecond, and words are put in order of their start.
+- A CSV is unreadable if a quoted cell has a line break and a whole row's worth of separators, since
+  that's how speech in unescaped quotation marks looks.
 - One unreadable transcript, or two for one tape, stops the program from starting, and is named.
 - A film won't open if a transcript that it uses is missing, has new times, or has gained or lost a
   word. New spellings are fine.

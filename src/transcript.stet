@@ -17,18 +17,28 @@ pub fn parse(format: Format, text: Str) -> List<Word> {
 }
 
 fn from_csv(text: Str) -> List<Word> {
-  var rows = csv.named_reader(text, csv.guess_separator(text)), words = List<Word>()
+  separator = csv.guess_separator(text)
+  var rows = csv.named_reader(text, separator), words = List<Word>()
   rows.rename_columns(name => name.trim().lower_ascii())
   start = column(rows, "start")
   end = column(rows, "end")
   word = column(rows, "word")
   while rows.next() {
+    if has_swallowed_a_row(rows.row, separator) {
+      fail Unreadable { reason: "line {rows.line}: a quotation mark isn't closed on its line" }
+    }
+
     words.push(timed_word(rows.row[word], rows.row[start], rows.row[end]) catch e {
       fail Unreadable { reason: "line {rows.line}: {e.message}" }
     })
   }
 
   words
+}
+
+// To CSV, all that lies between two stray quotation marks is one cell, however many rows that is.
+fn has_swallowed_a_row(row: [Text], separator: csv.Separator) -> Bool {
+  row.any(cell => cell.has('\n') and cell.split(separator).count() >= row.size)
 }
 
 fn column(rows: csv.Reader, name: Str) -> Size {

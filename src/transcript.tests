@@ -55,6 +55,11 @@ test "speech in quotation marks isn't read as one word" {
   expect refusal(:csv, text).starts_with("line 2: a quotation mark")
 }
 
+test "a cell that's properly quoted may have quotation marks, commas or a line break" {
+  text = "start,end,word,note\n1.24,62.5,\"Hello,\n\",\"Ann, on the \"\"pier\"\"\nin June\"\n"
+  expect parse(:csv, text) == hello()
+}
+
 // These are written as they stand, as by a script that doesn't know CSV's rules.
 table Spelling | text: Str {
   plain        | "a"
