@@ -18,6 +18,17 @@ test "both of Whisper's layouts are read" {
   expect parse(:json, `{"segments": [` + words + "," + words + "]}") == hello() + hello()
 }
 
+test "a score that Whisper wrote as NaN is passed over, but such a time is refused" {
+  text = [
+    `{"text": " Hello,", "segments": [{"id": 0, "seek": 0, "start": 1.24, "end": 62.5,`,
+    `"text": " Hello,", "tokens": [50364, 2425, 11], "temperature": 0.0,`,
+    `"avg_logprob": -Infinity, "compression_ratio": 0.43, "no_speech_prob": NaN, "words":`,
+    `[{"word": " Hello,", "start": 1.24, "end": 62.5, "probability": NaN}]}], "language": "en"}`,
+  ].join(" ")
+  expect parse(:json, text) == hello()
+  expect refusal(:json, text.replace("62.5", each("NaN", "Infinity"))).contains("words[0].end")
+}
+
 test "a time is read to the millisecond, however it's written" (time: Millis) {
   (seconds, fraction) = (time / 1000, (time % 1000).zero_pad(3))
   written = each(
