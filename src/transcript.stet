@@ -48,7 +48,7 @@ fn column(rows: csv.Reader, name: Str) -> Size {
 
 // Whisper puts its words at the top level, or else inside each segment.
 fn from_json(text: Str) -> List<Word> {
-  document = json.parse(text)
+  document = json.parse(json.make_strict(text, :null))  // Its scores can be NaN.
   var words = List<Word>()
   if document.at("words").has_value() {
     add_json_words(edit words, document.root())
