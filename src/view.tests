@@ -40,6 +40,10 @@ test "a sentence is selected on the tape, and added to the film as a clip" {
   expect press("s\r").shows("1 beach 00:00:00:00-00:00:05:15")
 }
 
+test "at the end of the film, s selects the last sentence" {
+  expect press("ss\r\tsd").script() == "We met um at the pier. [1.6s]"
+}
+
 test "the running time follows each edit" {
   expect press(whole_beach).shows("Running time 00:00:09:10 (235 frames, 1 clip,")
   expect press("{whole_beach}{right}{right}d").shows("00:00:08:05 (205 frames, 2 clips,")
