@@ -37,6 +37,32 @@ test "without punctuation, a sentence lies between long pauses" {
   expect editor.script() == "c [1.6s] d"
 }
 
+fn Editor.sentence_from(edit self, index: Size) -> (Size, Size) {
+  @point_at(:film, index)
+  @select_sentence()
+  @selection()
+}
+
+test "wherever the cursor is, it selects the sentence that each of its words would" (
+  tokens: [u8; 6],
+) {
+  tapes = [helpers.spoken_tape("tape", "a b. - c - - d!")]
+  items = tokens.map(token => if token % 7 == 6 {
+    Item.card("1994")
+  } else {
+    Item.footage(Place { tape: 0, token: token % 7 })
+  })
+
+  var editor = Editor.new(Film { ..Film.new(tapes), items })
+  for cursor in 0..=items.size {
+    (from, to) = editor.sentence_from(cursor)
+    if editor.word_at(cursor) is not none { expect from <= cursor < to }
+    for index in from..to {
+      if editor.word_at(index) is not none { expect editor.sentence_from(index) == (from, to) }
+    }
+  }
+}
+
 test "a word that's cut and pasted back heals its clip" {
   var editor = beach_editor()
   editor.move_to(2)
