@@ -142,10 +142,11 @@ pub fn Editor.clear_selection(edit self) { @anchor = none }
 pub fn Editor.select_sentence(edit self) {
   var (from, to) = @selection()
   if @anchor is none {
+    if from == to { from = max(to - 1, 0) }  // The cursor is past the last item.
     while from > 0 and not @ends_sentence(from - 1) { from -= 1 }
 
-    // The pause before a sentence isn't part of it.
-    if @token_at(from)?.sound is some(:pause) { (from, to) = (from + 1, max(to, from + 2)) }
+    // The pauses before a sentence aren't part of it.
+    while @token_at(from)?.sound is some(:pause) { (from, to) = (from + 1, max(to, from + 2)) }
   } else {
     to += 1
   }
