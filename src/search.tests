@@ -11,6 +11,13 @@ test "a phrase is found across punctuation and pauses, but not across tapes" {
   expect find(each("raining to", "", "?", "6s"), (0, 0)) is none
 }
 
+fn find_in(speech: Str, phrase: Str) -> Size? {
+  film = Film.new([helpers.spoken_tape("tape", speech)])
+  in_tapes(film, Place { tape: 0, token: 0 }, phrase, :forward)?.token
+}
+
+test "a word is found without its apostrophe" { expect find_in("We didn't go", "didnt go") == 1 }
+
 test "a search goes round all the tapes, either way" {
   expect find("met", (0, 1)) == (1, 5) and find("met", (1, 5)) == (0, 1)
   expect find("at", (1, 6), :backward) == (0, 3) and find("at", (0, 3), :backward) == (1, 6)
