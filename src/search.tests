@@ -18,6 +18,19 @@ fn find_in(speech: Str, phrase: Str) -> Size? {
 
 test "a word is found without its apostrophe" { expect find_in("We didn't go", "didnt go") == 1 }
 
+test "a word is found whatever punctuation it has, or is typed with" {
+  marks: List<Text> = ["", "'", "’", "-", ".", ","]
+  speech = "an e{marks[each(0..marks.size)]}mail came"
+  phrase = "e{marks[each(0..marks.size)]}mail"
+  expect find_in(speech, phrase) == 1 and find_in(speech, "an {phrase} ca") == 0
+}
+
+test "the parts of a word are found too, but two words aren't taken for one" {
+  expect find_in("my mother-in-law", each("law", "mother in law")) == 1
+  expect find_in("my mother -in -law", "mother-in-law") == 1
+  expect find_in("to Ann and Joe", "anna") is none
+}
+
 test "a search goes round all the tapes, either way" {
   expect find("met", (0, 1)) == (1, 5) and find("met", (1, 5)) == (0, 1)
   expect find("at", (1, 6), :backward) == (0, 3) and find("at", (0, 3), :backward) == (1, 6)
