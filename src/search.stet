@@ -31,33 +31,50 @@ fn is_past(index: Size, cursor: Size, direction: Direction) -> Bool {
 
 // Returns the item at which each match begins. A typed word matches any word that starts with it.
 fn matches(film: Film, items: [Item], phrase: Str, direction: Direction) -> List<Size> {
-  wanted = terms(phrase)
-  if wanted.is_empty() { return [] }
+  var wanted = Terms {}, text = Terms {}
+  wanted.add(phrase, 0)
+  if wanted.words.is_empty() { return [] }
 
-  var words = List<Text>(), owners = List<Size>()
   for index, item in items {
     if item is :footage(place) and film.token(place).sound is :pause { continue }
-    words.append(terms(film.text_of(item)))
-    owners.grow_to(words.size, index)
+    text.add(film.text_of(item), index)
   }
 
-  var found = List<Size>()
-  for start in 0..words.size {
-    if starts_with(words[start..], wanted) { found.push(owners[start]) }
-  }
-
+  var found = beginnings(text.words, wanted.words) + beginnings(text.parts, wanted.parts)
+  found.sort()
   if direction is :backward { found.reverse() }
   found
 }
 
-fn starts_with(words: [Text], wanted: [Text]) -> Bool {
-  wanted.size <= words.size
-    and every index in 0..wanted.size { words[index].starts_with(wanted[index]) }
+fn beginnings(terms: [Term], wanted: [Term]) -> List<Size> {
+  var found = List<Size>()
+  for start, term in terms {
+    if starts_with(terms[start..], wanted) { found.push(term.item) }
+  }
+
+  found
 }
 
-fn terms(text: Str) -> List<Text> {
-  unicode
-    .split_where(text, char => char.is_space() or unicode.is_punctuation_or_symbol(char))
-    .filter(part => not part.is_empty())
-    .map(part => unicode.fold_full(part))
+fn starts_with(terms: [Term], wanted: [Term]) -> Bool {
+  wanted.size <= terms.size
+    and every index in 0..wanted.size { terms[index].text.starts_with(wanted[index].text) }
 }
+
+// A text without its case and punctuation. "E-mail" is the word "email", and the parts "e", "mail".
+type Terms { words: List<Term> = [], parts: List<Term> = [] }
+data Term { text: Text, item: Size }
+
+fn Terms.add(edit self, text: Str, item: Size) {
+  for word in text.words() {
+    var whole = ""
+    for part in unicode.split_where(word, is_ignored) {
+      folded = unicode.fold_full(part)
+      whole.add(folded)
+      if not folded.is_empty() { @parts.push(Term { text: folded, item }) }
+    }
+
+    if not whole.is_empty() { @words.push(Term { text: whole, item }) }
+  }
+}
+
+fn is_ignored(char: Char) -> Bool { char.is_space() or unicode.is_punctuation_or_symbol(char) }
