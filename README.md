@@ -63,7 +63,7 @@ The cuts:
 The editing:
 - Typing or rewording a title card changes that card and nothing else in the text, so no word or
   pause is added, repeated, moved or dropped. A card never becomes a clip.
-- Correcting a word leaves the cuts exactly as they were.
+- Correcting a word changes how that word reads and nothing else, so the cuts stay as they were.
 - Any command that changes the film can be undone in one step, which restores the film as it was.
   Undo and redo take the latest step first, and each reverses the other.
 - Every change to the film is marked as needing a save.

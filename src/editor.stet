@@ -287,6 +287,12 @@ pub fn Editor.move_to_word(edit self, step: Int) {
 
 pub fn Editor.correct_word(edit self, typed: Str) {
   claim @film.cuts() == (old @film).cuts()
+  claim if (old self).item(old @focus, (old self).cursor(old @focus)) is some(:footage(pointed))
+      and (old @film).word(pointed) is not none {
+    has_corrected(old @film, @film, pointed, prose.tidy(typed))
+  } else {
+    @film == old @film
+  }
 
   some(:footage(place)) = @item(@focus, @cursor(@focus)) else return
   :word(heard) = @film.token(place).sound else return
@@ -294,6 +300,16 @@ pub fn Editor.correct_word(edit self, typed: Str) {
   if @film.word(place) != text {
     @perform(:correct(place, if text == heard { none } else { text }))
   }
+}
+
+// The word at `place` now reads as `text`. Nothing else in the film has changed.
+spec fn has_corrected(before: Film, after: Film, place: Place, text: Str) -> Bool {
+  after.word(place) is some(shown)
+    and shown == text
+    and after == Film { ..before, corrections: after.corrections }
+    and every other: Place {
+      other == place or after.corrections.get(other) == before.corrections.get(other)
+    }
 }
 
 pub fn Editor.adjust_padding(edit self, step: Int) {
