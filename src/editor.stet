@@ -2,7 +2,7 @@
 // keys or the screen.
 import ./clip { Settings }
 import ./cuts { Item, Place }
-import ./film { Change, Film, Splice, turns_into }
+import ./film { Change, Film, Splice, are_on_tapes, turns_into }
 import ./prose
 import ./search { Direction }
 import ./tape { Tape, Token }
@@ -28,6 +28,12 @@ pub type Editor {
 }
   claim @film_cursor <= @film.items.size
 
+  // A film that named a word that isn't there couldn't be cut, saved or reopened.
+  claim @film.is_on_its_tapes()
+  claim if @clipboard is some(held) { are_on_tapes(held.value, @film.tapes.value) }
+  claim every change in @undos { stays_on_tapes(change.value, @film.tapes.value) }
+  claim every change in @redos { stays_on_tapes(change.value, @film.tapes.value) }
+
   // The film is saved when its revision has changed, so no change may go uncounted.
   claim every pub method {
     @revision > old @revision or @revision == old @revision and @film == old @film
@@ -38,6 +44,10 @@ pub type Editor {
     (@film == old @film and @undos == old @undos and @redos == old @redos)
       or has_way_back(old @undos, @undos, old @film, @film) and @redos.is_empty()
   }
+
+spec fn stays_on_tapes(change: Change, tapes: [Tape]) -> Bool {
+  if change is :splice(splice) { are_on_tapes(splice.items, tapes) } else { true }
+}
 
 // `longer` is the history `shorter` with one more change, which turns the film `to` into `from`.
 spec fn has_way_back(
@@ -53,6 +63,7 @@ spec fn has_way_back(
 
 pub fn Editor.new(take film: Film) -> Editor {
   require film.tapes.value.size > 0
+  proved require film.is_on_its_tapes()
 
   Editor { film_cursor: film.items.size, film }
 }
@@ -324,11 +335,15 @@ pub fn Editor.use_next_rate(edit self) {
 }
 
 fn Editor.splice(edit self, from: Size, to: Size, take items: List<Item>) {
+  proved require are_on_tapes(items, @film.tapes.value)
+
   @anchor = none
   if from < to or not items.is_empty() { @perform(:splice(Splice { from, to, items })) }
 }
 
 fn Editor.perform(edit self, change: Change) {
+  proved require stays_on_tapes(change, @film.tapes.value)
+
   undo = @apply(change)
   @undos.push(undo)
   @redos.clear()
@@ -381,6 +396,8 @@ fn describe(change: Change) -> Text {
 
 // Every change to the film goes through here. Returns the change that undoes it.
 fn Editor.apply(edit self, change: Change) -> Frozen<Change> {
+  proved require stays_on_tapes(change, @film.tapes.value)
+
   @revision += 1
   @anchor = none
   if change is :splice(splice) { @film_cursor = splice.from + splice.items.size }

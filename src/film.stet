@@ -20,10 +20,12 @@ pub type Change = splice(Splice) | correct(Place, Text?) | configure(Settings)
 pub fn Film.new(take tapes: List<Tape>) -> Film { Film { tapes: Frozen.of(tapes) } }
 
 // Every word and pause in the film is one that its tape has.
-pub spec fn Film.is_on_its_tapes(self) -> Bool {
-  every item in @items {
+pub spec fn Film.is_on_its_tapes(self) -> Bool { are_on_tapes(@items, @tapes.value) }
+
+pub spec fn are_on_tapes(items: [Item], tapes: [Tape]) -> Bool {
+  every item in items {
     if item is :footage(place) {
-      place.tape < @tapes.value.size and place.token < @tapes.value[place.tape].tokens.size
+      place.tape < tapes.size and place.token < tapes[place.tape].tokens.size
     }
   }
 }
