@@ -4,14 +4,22 @@
 - **Do title cards add to the running time?** The spec says that it's exactly the sum of the clips,
   so they don't. They're counted beside it, and get their length in the video editor.
 - **Are two words still consecutive once the pause between them is deleted?** Taken as no, or no
-  pause could be trimmed. A pause is a piece of the text, like a word. A title card parts two words too.
+  pause could be trimmed. A pause is a piece of the text, like a word.
+- **Should a title card between consecutive words leave the running time alone?** It parts them into
+  two clips, each with its own padding. So a 200 ms gap plays on both sides of the card (5 frames
+  more), and words that touch can lose the frame that they share. The clips could meet instead.
 - **What if a deleted word is spoken over a kept one?** The kept word wins, with no padding on that
   side, and the clip is flagged. The flag goes by the transcript's times, so it's also set for an
   overlap of less than a frame that the cut happens to miss.
 - **Is the limit of half a deleted pause for each clip, or for both together?** Taken as for each. So
-  if the padding is half as long as the pause, the clips on its two sides play nearly all of it.
+  if the padding is half as long as the pause, the clips on its two sides play nearly all of it. With
+  350 ms of padding, deleting a pause of 0.7 s saves about one frame.
 - **How long is a tape?** A transcript doesn't say, so there's no padding after a tape's last word.
 - **Can tapes differ in frame rate?** A film has one rate, and every tape is counted in it from zero.
+- **Should a film survive a transcript that's made again?** It's refused until the old one is put
+  back. The alternative is to match its words by their times, which could change the cut.
+- **Which transcripts should be read?** One is refused if it isn't UTF-8, has a word with no times,
+  or is a link to outside the folder. Reading them would mean guessing, or wider access to files.
 
 ## Rules that must always hold
 1. Words that are still consecutive on one tape play as a single clip, and the clips play my text in
@@ -42,7 +50,9 @@
   nothing shows as `_`, and keeps its footage. Esc, Up and Down drop a correction not yet accepted.
 - Esc with another key within 50 ms is read as Alt and that key, which is never a command.
 - On the tape, words that the film uses are green. Corrected words are in italics.
-- A search ignores case, punctuation and pauses, and matches the beginnings of words.
+- A search ignores case, punctuation and pauses, and matches the beginnings of words, or of their
+  parts, as "law" does in "mother-in-law".
+- `s` leaves out the pauses before a sentence. At the film's end, it acts as on the last item.
 - Changes are saved within about half a second. A failed save is shown and tried again, and if the
   last one fails, the film is printed. Undo goes back to when the film was opened.
 - A film can be open in one window at a time. `cuts.txt` is rewritten at each save.

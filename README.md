@@ -52,11 +52,12 @@ The cuts:
 - They follow the film's text in order, with nothing added or left out. Words and pauses that are
   still consecutive on one tape make exactly one clip, from that tape.
 - Padding never reaches a deleted word, even by rounding to a frame.
-- A clip is flagged exactly when the transcript has a deleted word and one of the clip's own spoken
-  at once. A clip that isn't flagged plays no part of any deleted word.
+- A clip counts as spoken over exactly when the transcript has a deleted word and one of the clip's
+  own spoken at once. No other clip plays any part of a deleted word.
 - A clip goes no further than the middle of a deleted pause, and has no more padding than you set,
   rounded out to whole frames.
-- A clip covers the words that you kept, apart from less than a frame at each end.
+- A clip covers the words that you kept, apart from less than a frame at each end. That can be all
+  of a very short word.
 - The running time, in frames, is the sum of the clips.
 - The four numbers of a timecode are valid, and name the right frame at every rate.
 
@@ -77,8 +78,8 @@ The files:
 They start from the words once they're read, and end at numbers. They cover the calls that finish:
 positions in the text and arithmetic are checked at run time where the compiler couldn't prove them.
 Everything else is only tested:
-- **Reading transcripts, and finding their pauses.** Drawn times and drawn speech are compared with
-  plain models.
+- **Reading transcripts, and finding their pauses.** Drawn times, quotation marks and speech are
+  compared with plain models.
 - **That a clip gets all the padding there's room for,** and none after a tape's last word. A model
   decides each frame in turn, on drawn speech with overlaps and pauses.
 - **The text of `cuts.txt`, and the table of frame rates.** Drawn sheets are read back at every rate,
@@ -86,6 +87,6 @@ Everything else is only tested:
   and add up to the running time shown.
 - **What each key and command does,** including selecting, cutting, pasting and tidying typed text.
   Drawn edits, cards, corrections, settings, undos and redos are compared with a list of the film's
-  versions after each step. Random keys are checked one at a time.
+  versions after each step. Random keys are checked one at a time, and Alt keys at each prompt.
 - **Saving and reopening,** with kills, crashes, a full disk and transcripts that have changed.
 - **The screen and searching,** by examples.
