@@ -44,11 +44,24 @@ test "a transcript that can't be used is named" with scenarios {
   (file, text, message) = each(
     ("zoo.csv", "start,end,word\n2,1,a\n", "zoo.csv: line 2: the word ends before it starts"),
     ("beach.json", "", "the tape beach has two transcripts"),
+    (
+      "zoo.json",
+      `{"segments":[{"text":" secret","words":[]}]}`,
+      `zoo.json: segment 1 has speech but no word times: "secret"`,
+    ),
   )
   with_tapes(() => {
     write_file("tapes/{file}", text)
     ending = run_command(arguments)
     expect ending.exit_code == 1 and ending.stderr == "papercut: {message}\n"
+  })
+}
+
+test "words that are only in a transcript's segments can be cut" with scenarios {
+  with_tapes(() => {
+    text = `{"words":[],"segments":[{"words":[{"word":"Hello","start":1,"end":2}]}]}`
+    write_file("tapes/attic.json", text)
+    press(start(), "\r", "1 attic 00:00:00:20-00:00:02:00")
   })
 }
 

@@ -18,6 +18,54 @@ test "both of Whisper's layouts are read" {
   expect parse(:json, `{"segments": [` + words + "," + words + "]}") == hello() + hello()
 }
 
+test "the segments are read if the list of words at the top is empty" {
+  text = `{"words":[],"segments":[{"words":[{"word":"Hello","start":1,"end":2}]}]}`
+  expect parse(:json, text) == [Word { text: "Hello", start: 1000, end: 2000 }]
+}
+
+fn with_wordless_segment(text: Str) -> Text {
+  [
+    `{"segments":[{"text":"a","words":[{"word":"a","start":1,"end":2}]},`,
+    `{"start":2.1,"end":3,"text":"X","words":[]},`.replace("X", text),
+    `{"text":"b","words":[{"word":"b","start":3.1,"end":4}]}]}`,
+  ].join("")
+}
+
+test "a segment that has speech but no words is refused" {
+  speech = each("secret", "1994", "(é)", "海", "٣")
+  expect refusal(:json, with_wordless_segment(speech))
+    == "segment 2 has speech but no word times: \"{speech}\""
+}
+
+test "a segment with no letter or digit is silence" {
+  words = parse(:json, with_wordless_segment(each("", " ", "...", "♪ …")))
+  expect tape.Tape.new("tape", words).tokens.map(token => (token.sound, Int(token.start)))
+    == [(:word("a"), 1000), (:pause, 2000), (:word("b"), 3100)]
+}
+
+test "a file that has speech but no words is refused" {
+  text = each(
+    `{"text":"Hello","words":[]}`,
+    `{"text":"Hello","segments":[]}`,
+    `{"text":"Hello","words":[],"segments":[{"text":"","words":[]}]}`,
+  )
+  expect refusal(:json, text) == "its text has speech but no word times"
+}
+
+test "a silent tape has no words" {
+  text = each(
+    `{"text":"","segments":[]}`,
+    `{"words":[]}`,
+    `{"text":null,"words":[],"segments":null}`,
+    `{"text":"...","words":[],"segments":[{"text":"..."}]}`,
+  )
+  expect parse(:json, text).is_empty()
+}
+
+test "JSON with no list of words isn't taken for a silent tape" {
+  expect refusal(:json, each(`{}`, `[]`, `{"text":""}`, `{"segments":[{}]}`)) != "accepted"
+}
+
 test "a score that Whisper wrote as NaN is passed over, but such a time is refused" {
   text = [
     `{"text": " Hello,", "segments": [{"id": 0, "seek": 0, "start": 1.24, "end": 62.5,`,
