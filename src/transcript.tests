@@ -66,6 +66,52 @@ test "JSON with no list of words isn't taken for a silent tape" {
   expect refusal(:json, each(`{}`, `[]`, `{"text":""}`, `{"segments":[{}]}`)) != "accepted"
 }
 
+// What a segment says, and how its own list of words is written.
+type Listing = absent | null | empty | timed
+data Segment { is_speech: Bool, listing: Listing }
+
+fn json_object(text: Str, listing: Listing, words: [Word], rest: Str = "") -> Text {
+  entries = words.map(word => {
+    "\{\"word\": \"{word.text}\", \"start\": {word.start / 1000}, \"end\": {word.end / 1000}}"
+  })
+
+  list = match listing {
+    :absent => ""
+    :null => `, "words": null`
+    :empty => `, "words": []`
+    :timed => ", \"words\": [{entries.join(", ")}]"
+  }
+
+  "\{\"text\": \"{text}\"{list}{rest}}"
+}
+
+test "a JSON file is refused, or has all of its speech, wherever its words are listed" (
+  segments: [Segment; 3],
+  has_text: Bool,
+) {
+  top: Listing = each(:absent, :null, :empty, :timed)
+  var spoken = List<Word>(), written = List<Text>()
+  for index, segment in segments {
+    word = Word { text: "word{index}", start: index * 2000, end: index * 2000 + 1000 }
+    words: List<Word> = if segment.is_speech { [word] } else { [] }
+    written.push(
+      json_object(if segment.is_speech { word.text } else { "..." }, segment.listing, words)
+    )
+    spoken.append(words)
+  }
+
+  whole_text = if has_text { spoken.map(word => word.text).join(" ") } else { "" }
+  has_segments = not has_text or each(true, false)
+  rest = if has_segments { ", \"segments\": [{written.join(", ")}]" } else { "" }
+  words = parse(:json, json_object(whole_text, top, spoken, rest)) catch _ {
+    expect top is not :timed
+    expect not has_segments or segments.any(segment => segment.listing is not :timed)
+    return
+  }
+
+  expect words == spoken
+}
+
 test "a score that Whisper wrote as NaN is passed over, but such a time is refused" {
   text = [
     `{"text": " Hello,", "segments": [{"id": 0, "seek": 0, "start": 1.24, "end": 62.5,`,
