@@ -30,6 +30,7 @@
 5. Words that I type are title cards, and never claim any footage.
 6. Correcting a word never changes the cut.
 7. I don't lose work: any edit can be undone, and a film reopens exactly as I left it or not at all.
+8. Speech in a transcript is on its tape, or I'm told why the transcript can't be read.
 
 ## Other rules
 - A silence of 0.7 s or more is a pause. One of 2 s or more also ends a sentence and a paragraph.
@@ -40,6 +41,9 @@
 - Times are read to the nearest millisecond, and words are put in order of their start.
 - A CSV is unreadable if a quoted cell has a line break and a whole row's worth of separators, since
   that's how speech in unescaped quotation marks looks.
+- A JSON file's words are those at its top, or if there are none, those in its segments. Such a
+  segment is unreadable if it has no words but its text has a letter or digit, in any script. So is
+  a whole file. Messages count segments from 1.
 - One unreadable transcript, or two for one tape, stops the program from starting, and is named.
 - A film won't open if a transcript that it uses is missing, has new times, or has gained or lost a
   word. New spellings are fine.

@@ -65,6 +65,22 @@ test "words that are only in a transcript's segments can be cut" with scenarios 
   })
 }
 
+test "speech with no word times is refused on a tape that the film uses" with scenarios {
+  text = `{"segments":[{"words":[{"word":"a","start":1,"end":2}]},{"text":"...","words":[]}]}`
+  with_tapes(() => {
+    write_file("tapes/attic.json", text)
+    app = start()
+    press(app, "\r", "1 attic")
+    expect quit(app) == 0
+
+    saved = read_file("film/film.json")
+    write_file("tapes/attic.json", text.replace("...", "secret"))
+    ending = run_command(arguments)
+    expect ending.exit_code == 1 and ending.stderr.contains("attic.json: segment 2 has speech")
+    expect read_file("film/film.json") == saved
+  })
+}
+
 test "Ctrl-C isn't a success" with scenarios {
   with_tapes(() => {
     app = start()

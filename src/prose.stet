@@ -11,6 +11,10 @@ pub fn tidy(text: Str) -> Text {
 
 expect tidy(" Aunt\r\n\tBéa\x1b ") == "Aunt Béa"
 
+pub fn has_letter_or_digit(text: Str) -> Bool {
+  text.chars.any(char => unicode.is_letter(char) or unicode.is_digit(char))
+}
+
 pub fn ends_sentence(word: Str) -> Bool {
   bare = unicode.trim_where(word, char => char is '"' | '\'' | ')' | '”' | '’' | '»')
   [".", "?", "!", "…", "。"].any(mark => bare.ends_with(mark))

@@ -49,14 +49,33 @@ fn column(rows: csv.Reader, name: Str) -> Size {
 // Whisper puts its words at the top level, or else inside each segment.
 fn from_json(text: Str) -> List<Word> {
   document = json.parse(json.make_strict(text, :null))  // Its scores can be NaN.
+  has_top_list = document.at("words").has_value()
   var words = List<Word>()
-  if document.at("words").has_value() {
-    add_json_words(edit words, document.root())
-  } else {
-    for segment in document.at("segments").items() { add_json_words(edit words, segment) }
+  if has_top_list { add_json_words(edit words, document.root()) }
+  if not words.is_empty() { return words }
+
+  // A file with a list at the top needn't have segments, nor a list in each.
+  if not has_top_list or document.at("segments").has_value() {
+    for index, segment in document.at("segments").items().list() {
+      count = words.size
+      if not has_top_list or segment.at("words").has_value() { add_json_words(edit words, segment) }
+      if words.size == count and speech_in(segment) is some(speech) {
+        fail Unreadable { reason: "segment {index + 1} has speech but no word times: \"{speech}\"" }
+      }
+    }
+  }
+
+  if words.is_empty() and speech_in(document.root()) is not none {
+    fail Unreadable { reason: "its text has speech but no word times" }
   }
 
   words
+}
+
+// Returns the text of a segment or a whole file, unless it's only something like "..." or "♪".
+fn speech_in(parent: json.Node) -> Text? {
+  text = try parent.at("text").opt_text()
+  if prose.has_letter_or_digit(text) { prose.tidy(text) } else { none }
 }
 
 fn add_json_words(edit words: List<Word>, parent: json.Node) {
