@@ -66,6 +66,29 @@ test "JSON with no list of words isn't taken for a silent tape" {
   expect refusal(:json, each(`{}`, `[]`, `{"text":""}`, `{"segments":[{}]}`)) != "accepted"
 }
 
+fn with_both_lists(segment_word: Str) -> Text {
+  [
+    `{"words":[{"word":"b","start":3.1,"end":4},{"word":"a","start":1,"end":2}],"segments":[`,
+    `{"text":"a","words":[{"word":"a","start":1,"end":2}]},{"words":[X]}]}`,
+  ].join("").replace("X", segment_word)
+}
+
+test "a word that's timed in a segment but missing from the top is refused" {
+  expect refusal(:json, with_both_lists(`{"word":" secret","start":2,"end":3}`))
+    == `segment 2 has a word that the list at the top lacks: "secret"`
+}
+
+test "segments may repeat the words at the top, with other spellings or times" {
+  segment_word = each(
+    "",
+    `{"word":"b","start":3.1,"end":4}`,
+    `{"word":"Bee.","start":3,"end":4.1}`,
+    `{"word":"b"}`,
+    `{"word":"...","start":2,"end":3}`,
+  )
+  expect parse(:json, with_both_lists(segment_word)).map(word => word.text) == ["b", "a"]
+}
+
 // What a segment says, and how its own list of words is written.
 type Listing = absent | null | empty | timed
 data Segment { is_speech: Bool, listing: Listing }
