@@ -135,6 +135,25 @@ test "a JSON file is refused, or has all of its speech, wherever its words are l
   expect words == spoken
 }
 
+test "with words in both places, a file is refused unless the top has them all, or none" (
+  listed_at: [(Bool, Bool); 4],
+) {
+  var spoken = List<Word>(), at_top = List<Word>(), written = List<Text>()
+  for index, (is_at_top, is_in_segment) in listed_at {
+    word = Word { text: "word{index}", start: index * 1000, end: index * 1000 + 1000 }
+    if is_at_top or is_in_segment { spoken.push(word) }
+    if is_at_top { at_top.push(word) }
+    if is_in_segment { written.push(json_object(word.text, :timed, [word])) }
+  }
+
+  text = json_object("", :timed, at_top, ", \"segments\": [{written.join(", ")}]")
+  if at_top.is_empty() or at_top == spoken {
+    expect parse(:json, text) == spoken
+  } else {
+    expect refusal(:json, text).starts_with("segment ")
+  }
+}
+
 test "a score that Whisper wrote as NaN is passed over, but such a time is refused" {
   text = [
     `{"text": " Hello,", "segments": [{"id": 0, "seek": 0, "start": 1.24, "end": 62.5,`,
