@@ -44,6 +44,8 @@
 - A JSON file's words are those at its top, or if there are none, those in its segments. Such a
   segment is unreadable if it has no words but its text has a letter or digit, in any script. So is
   a whole file. Messages count segments from 1.
+- A JSON file with words at its top is unreadable if a segment times a word, with a letter or digit,
+  in the middle of which no word at the top is being spoken.
 - One unreadable transcript, or two for one tape, stops the program from starting, and is named.
 - A film won't open if a transcript that it uses is missing, has new times, or has gained or lost a
   word. New spellings are fine.

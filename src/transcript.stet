@@ -49,20 +49,12 @@ fn column(rows: csv.Reader, name: Str) -> Size {
 // Whisper puts its words at the top level, or else inside each segment.
 fn from_json(text: Str) -> List<Word> {
   document = json.parse(json.make_strict(text, :null))  // Its scores can be NaN.
-  has_top_list = document.at("words").has_value()
   var words = List<Word>()
-  if has_top_list { add_json_words(edit words, document.root()) }
-  if not words.is_empty() { return words }
-
-  // A file with a list at the top needn't have segments, nor a list in each.
-  if not has_top_list or document.at("segments").has_value() {
-    for index, segment in document.at("segments").items().list() {
-      count = words.size
-      if not has_top_list or segment.at("words").has_value() { add_json_words(edit words, segment) }
-      if words.size == count and speech_in(segment) is some(speech) {
-        fail Unreadable { reason: "segment {index + 1} has speech but no word times: \"{speech}\"" }
-      }
-    }
+  if document.at("words").has_value() { add_json_words(edit words, document.root()) }
+  if words.is_empty() {
+    words = words_in_segments(document.root())
+  } else {
+    refuse_unlisted_words(words, document.root())
   }
 
   if words.is_empty() and speech_in(document.root()) is not none {
@@ -70,6 +62,42 @@ fn from_json(text: Str) -> List<Word> {
   }
 
   words
+}
+
+fn words_in_segments(file: json.Node) -> List<Word> {
+  // A file with a list at the top needn't have segments, nor a list in each.
+  needs_lists = not file.at("words").has_value()
+  if not needs_lists and not file.at("segments").has_value() { return [] }
+
+  var words = List<Word>()
+  for index, segment in file.at("segments").items().list() {
+    count = words.size
+    if needs_lists or segment.at("words").has_value() { add_json_words(edit words, segment) }
+    if words.size == count and speech_in(segment) is some(speech) {
+      fail Unreadable { reason: "segment {index + 1} has speech but no word times: \"{speech}\"" }
+    }
+  }
+
+  words
+}
+
+// Segments may repeat the words at the top, but mustn't time a word where the top has none.
+fn refuse_unlisted_words(at_top: [Word], file: json.Node) {
+  segments = file.at("segments").as_list() else return
+  listed = at_top.sorted_by(word => word.start)
+  for index, segment in segments.list() {
+    entries = segment.at("words").as_list() else continue
+    for word in entries.filter_map(entry => json_word(entry) catch _ { none }) {
+      middle = (word.start + word.end) / 2
+      begun = listed[..listed.partition_point(each => each.start <= middle)]
+      is_listed = begun.find_last_where(each => each.end >= middle) is not none
+      if not is_listed and prose.has_letter_or_digit(word.text) {
+        fail Unreadable {
+          reason: "segment {index + 1} has a word that the list at the top lacks: \"{word.text}\"",
+        }
+      }
+    }
+  }
 }
 
 // Returns the text of a segment or a whole file, unless it's only something like "..." or "♪".
@@ -80,11 +108,15 @@ fn speech_in(parent: json.Node) -> Text? {
 
 fn add_json_words(edit words: List<Word>, parent: json.Node) {
   for entry in parent.at("words").items() {
-    (start, end) = (entry.at("start").as_written(), entry.at("end").as_written())
-    words.push(timed_word(entry.at("word").text(), start, end) catch BadTime(e) {
+    words.push(json_word(entry) catch BadTime(e) {
       fail Unreadable { reason: "word {words.size + 1}: {e.message}" }
     })
   }
+}
+
+fn json_word(entry: json.Node) -> Word {
+  (start, end) = (entry.at("start").as_written(), entry.at("end").as_written())
+  timed_word(entry.at("word").text(), start, end)
 }
 
 table BadTime | message: Str {
