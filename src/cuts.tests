@@ -1,4 +1,5 @@
-import ./helpers { family_tapes }
+import ./helpers { family_tapes, timed_tape }
+import ./timecode { Millis }
 
 fn cut(items: [Item]) -> List<Cut> { list(items, family_tapes(), Settings {}) }
 
@@ -32,4 +33,66 @@ test "typing a deleted word back makes a card, which takes no time" {
   items = passage(0, 1, 2) + [Item.card("um")] + passage(0, 3, 4)
   expect shots(items) == ["0: 20-40", "card um", "0: 70-90"]
   expect running_time(cut(items)) == 40
+}
+
+// In the text, a digit is the position of a token on the tape, and a bar is a title card.
+fn clips_of(times: [(Millis, Millis)], text: Str) -> Text {
+  items = text.bytes.map(mark => match mark.to_digit(10) {
+    some(token) => Item.footage(Place { tape: 0, token })
+    none => Item.card("card")
+  })
+
+  list(items, [timed_tape(times)], Settings {})
+    .map(each => match each.shot {
+      :clip(played) => "{played.frames.start}-{played.frames.stop}"
+        + if played.has_crosstalk { " flagged" } else { "" }
+      :card(_) => "|"
+    })
+    .join(" ")
+}
+
+test "clips meet at a card, at the frame nearest the middle of the gap, or the later of two" {
+  expect clips_of([(1000, 2000), (2200, 3000)], "01") == "20-75"
+  expect clips_of([(1000, 2000), (2200, 3000)], "0|1") == "20-53 | 53-75"
+  expect clips_of([(1000, 2000), (2199, 3000)], "0|1") == "20-52 | 52-75"
+  expect clips_of([(1000, 2010), (2010, 3000)], "0|1") == "20-50 | 50-75"
+  expect clips_of([(1000, 2000), (2640, 3000)], "0|1") == "20-58 | 58-75"
+}
+
+test "the gap at a card begins when all the earlier words have ended" {
+  expect clips_of([(1000, 2000), (1200, 1400), (2400, 3000)], "01|2") == "20-55 | 55-75"
+}
+
+test "at a card beside a kept pause, the word keeps its padding and the pause gets the rest" {
+  expect clips_of([(1000, 2000), (4000, 5000)], "0|1|2") == "20-55 | 55-95 | 95-125"
+  expect clips_of([(1000, 2000), (4000, 5000)], "0|1") == "20-55 | 55-100"
+  expect clips_of([(1000, 2000), (4000, 5000)], "1|2") == "50-95 | 95-125"
+}
+
+test "clips meet across several cards, and all along a chain" {
+  expect clips_of([(1000, 2000), (2200, 3000), (3400, 4000)], "|0||1|2|")
+    == "| 20-53 | | 53-80 | 80-100 |"
+}
+
+test "a meeting point outside the unbroken clip moves to its nearer end" {
+  expect clips_of([(1000, 2010), (2010, 2030), (2030, 3000)], "0|1") == "20-50 | 50-50"
+  expect clips_of([(1000, 2025), (2025, 2030), (2030, 3000)], "0|1") == "20-50 | 50-50"
+  expect clips_of([(1000, 2005), (2005, 2010), (2010, 3000)], "1|2") == "51-51 | 51-75"
+}
+
+test "a clip that's spoken over meets no other, but the rest of its chain does" {
+  expect clips_of([(1000, 2400), (2000, 3000)], "0|1") == "20-60 flagged | 50-75 flagged"
+
+  times: [(Millis, Millis); 4] = [(0, 1100), (1000, 2000), (2200, 3000), (3200, 4000)]
+  expect clips_of(times, "1|2|3") == "25-55 flagged | 50-78 | 78-100"
+  expect clips_of([(1000, 2000), (2200, 3000), (3200, 4000), (3900, 5000)], "0|1|2")
+    == "20-53 | 53-80 | 75-100 flagged"
+}
+
+test "a card doesn't join clips that aren't consecutive" {
+  expect clips_of([(1000, 2000), (2100, 2300), (2400, 3000)], "0|2") == "20-52 | 58-75"
+  expect clips_of([(1000, 2000), (4000, 5000)], "0|2") == "20-55 | 95-125"
+  expect clips_of([(1000, 2000), (2200, 3000)], "1|0|0") == "50-75 | 20-55 | 20-55"
+  expect shots(passage(0, 1, 2) + [Item.card("1994")] + passage(1, 2, 3))
+    == ["0: 20-40", "card 1994", "1: 45-65"]
 }

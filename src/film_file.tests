@@ -35,6 +35,19 @@ test "a film that's already on disk opens, with or without a fingerprint of its 
   expect film.text_between(0, film.items.size) == "1994 [0.8s] met."
 }
 
+test "a saved film's clips meet at its cards" {
+  contents = [
+    `{"fps": "25", "padding_ms": 200, "corrections": [],`,
+    `"tapes": {"tape": "bfbc7baef20c0508416ab55bcc1cc5398ca3b090ad17db6fa358cfa6e9799eca"},`,
+    `"film": [{"passage": {"tape": "tape", "from": 0, "to": 1}}, {"card": "1994"},`,
+    `{"passage": {"tape": "tape", "from": 1, "to": 3}}]}`,
+  ].join("")
+  sheet = cut_sheet.write(decode(contents, [timed_tape([(1000, 1400), (2200, 2600)])]))
+  expect sheet.starts_with("Running time 00:00:01:20 (45 frames, 2 clips, 1 title card)")
+  expect sheet.contains("00:00:00:20 to 00:00:01:15")
+    and sheet.contains("00:00:01:15 to 00:00:02:15")
+}
+
 fn toast() -> Film {
   Film { ..Film.new(family_tapes()), items: cuts.passage(1, 0, 4) }
 }
