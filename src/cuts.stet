@@ -17,6 +17,11 @@ pub data Cut { from: Size, to: Size, shot: Shot }
 pub fn list(items: [Item], tapes: [Tape], settings: Settings) -> List<Cut> {
   claim result.map(cut => Run { from: cut.from, to: cut.to }) == runs(items)
   claim every cut in result { is_faithful(cut, items, tapes, settings) }
+  claim every first in result {
+    every second in result {
+      if are_joined(first, second, items) { meet(first.shot, second.shot) }
+    }
+  }
 
   runs(items).map(run => cut_for(run, items, tapes, settings))
 }
@@ -39,6 +44,21 @@ spec fn is_faithful(cut: Cut, items: [Item], tapes: [Tape], settings: Settings) 
           or not clip.plays_deleted_word(played.frames, source, first.token, to, settings.rate))
     }
   }
+}
+
+// Only cards part these two clips, which are consecutive on one tape, and neither is flagged.
+spec fn are_joined(first: Cut, second: Cut, items: [Item]) -> Bool {
+  first.shot is :clip(a)
+    and second.shot is :clip(b)
+    and not a.has_crosstalk
+    and not b.has_crosstalk
+    and 0 < first.to <= second.from < items.size
+    and are_consecutive(items[first.to - 1], items[second.from])
+    and every index in first.to..second.from { items[index] is :card(_) }
+}
+
+spec fn meet(first: Shot, second: Shot) -> Bool {
+  first is :clip(a) and second is :clip(b) and a.frames.stop == b.frames.start
 }
 
 fn cut_for(run: Run, items: [Item], tapes: [Tape], settings: Settings) -> Cut {

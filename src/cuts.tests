@@ -1,5 +1,5 @@
-import ./helpers { family_tapes, timed_tape }
-import ./timecode { Millis }
+import ./helpers { Utterance, family_tapes, timed_tape, times_of }
+import ./timecode { Millis, Rate }
 
 fn cut(items: [Item]) -> List<Cut> { list(items, family_tapes(), Settings {}) }
 
@@ -95,4 +95,62 @@ test "a card doesn't join clips that aren't consecutive" {
   expect clips_of([(1000, 2000), (2200, 3000)], "1|0|0") == "50-75 | 20-55 | 20-55"
   expect shots(passage(0, 1, 2) + [Item.card("1994")] + passage(1, 2, 3))
     == ["0: 20-40", "card 1994", "1: 45-65"]
+}
+
+// A drawn film goes on along its tape, so that it has long chains, until it skips or turns back.
+type Step = next | card_and_next | card | skip | back | other_tape
+
+fn drawn_film(steps: [Step], token_count: Size) -> List<Item> {
+  var items = List<Item>(), tape = 0, token = 0
+  for step in steps {
+    if step is :card | :card_and_next { items.push(:card("card")) }
+    if step is :next | :card_and_next { items.push(:footage(Place { tape, token })) }
+    match step {
+      :next | :card_and_next | :skip => token = (token + 1) % token_count
+      :back => token = max(token - 1, 0)
+      :other_tape => tape = 1 - tape
+      :card => {}
+    }
+  }
+
+  items
+}
+
+// With a `scale` of 8, several words can fall within one frame.
+fn drawn_tape(speech: [Utterance], scale: Int) -> Tape {
+  timed_tape(times_of(speech, 500).map(((start, end)) => (start / scale, end / scale)))
+}
+
+fn clips_in(cuts: [Cut]) -> List<Clip> {
+  cuts.filter_map(each => if each.shot is :clip(played) { played } else { none })
+}
+
+fn frames_played(cuts: [Cut]) -> List<(Size, Size)> {
+  var played = List<(Size, Size)>()
+  for each in clips_in(cuts) {
+    for frame in each.frames.start..each.frames.stop { played.push((each.tape, frame)) }
+  }
+
+  played
+}
+
+test "a card never changes the frames that are played, unless a clip beside it is flagged" (
+  speech: [Utterance; 5],
+  steps: [Step; 10],
+  padding: u8,
+  rate: Rate,
+) {
+  tape = drawn_tape(speech, each(1, 8))
+  settings = Settings { rate, padding: Int(padding) * each(1, 7) }
+  items = drawn_film(steps, tape.tokens.size)
+  before = list(items, [tape, tape], settings)
+  for at in 0..=items.size {
+    after = list(items[..at] + [Item.card("new")] + items[at..], [tape, tape], settings)
+    card = after.partition_point(each => each.from < at)
+    beside = clips_in(after[..card]).last_items(1) + clips_in(after[card..]).first_items(1)
+    if not beside.any(each => each.has_crosstalk) {
+      expect frames_played(after) == frames_played(before)
+      expect running_time(after) == running_time(before)
+    }
+  }
 }
