@@ -5,9 +5,6 @@
   so they don't. They're counted beside it, and get their length in the video editor.
 - **Are two words still consecutive once the pause between them is deleted?** Taken as no, or no
   pause could be trimmed. A pause is a piece of the text, like a word.
-- **Should a title card between consecutive words leave the running time alone?** It parts them into
-  two clips, each with its own padding. So a 200 ms gap plays on both sides of the card (5 frames
-  more), and words that touch can lose the frame that they share. The clips could meet instead.
 - **What if a deleted word is spoken over a kept one?** The kept word wins, with no padding on that
   side, and the clip is flagged. The flag goes by the transcript's times, so it's also set for an
   overlap of less than a frame that the cut happens to miss.
@@ -27,7 +24,8 @@
 2. Padding never lets me hear a word that I deleted, not even by rounding to a frame.
 3. The words that I keep are heard. At most part of one frame is lost at either end of a clip.
 4. The running time is exactly the sum of the clips, in whole frames.
-5. Words that I type are title cards, and never claim any footage.
+5. Words that I type are title cards, and never claim any footage. A card never changes the frames
+   that my film plays, or its running time, unless a clip beside it is flagged as spoken over.
 6. Correcting a word never changes the cut.
 7. I don't lose work: any edit can be undone, and a film reopens exactly as I left it or not at all.
 8. Speech in a transcript is on its tape, or I'm told why the transcript can't be read.
@@ -36,6 +34,14 @@
 - A silence of 0.7 s or more is a pause. One of 2 s or more also ends a sentence and a paragraph.
 - A new film has 25 fps and 200 ms of padding. Timecodes at 29.97 and 59.94 fps are drop-frame.
 - A clip's padding takes at most half of a deleted pause: the half that's next to it.
+- Where only cards part two clips that are consecutive on one tape, both are listed, and they meet:
+  - between two words, at the frame boundary nearest the middle of the gap, or the later of two. The
+    gap runs from when all earlier words have ended, and may be longer than the padding.
+  - between a word and a kept pause, where the word's padding would end if the pause were deleted.
+  - at the nearer end of the unbroken clip, if that point is outside it. This can leave no frames.
+- Words across such a card aren't deleted words, so part of a frame of one may be on the other side.
+- A clip is flagged as spoken over even by a word across a card, and then meets neither neighbor.
+  The clips on either side of it still meet the rest of their chain.
 - A word that was moved elsewhere in the film counts as deleted for the clips that it left.
 - A word with no whole frame to itself makes a clip of no frames, which is listed and flagged.
 - Times are read to the nearest millisecond, and words are put in order of their start.

@@ -40,6 +40,9 @@ A pause shows as `[1.5s]`, and is kept, moved or deleted like a word. `c` correc
 retype one, press Enter, and press Esc when you're done. `F` sets the frame rate, which should match
 your tapes', and `+` and `-` set the padding around each clip.
 
+A title card in the middle of a passage parts it into two clips that meet, so the film plays the
+same frames as before. The exception is a card beside a clip that's flagged as spoken over.
+
 ## Transcripts
 Each `.csv` or `.json` file is one tape, named after the file. JSON is Whisper's, with word
 timestamps. CSV has these columns, with times in seconds or as `0:01:02.5`:
@@ -51,11 +54,14 @@ timestamps. CSV has these columns, with times in seconds or as `0:01:02.5`:
 The cuts:
 - They follow the film's text in order, with nothing added or left out. Words and pauses that are
   still consecutive on one tape make exactly one clip, from that tape.
+- Where only title cards part clips that are consecutive on one tape, and none is spoken over, each
+  starts on the frame at which the one before stops. Together they play exactly the frames of the
+  unbroken clip. Every other clip is cut as if it stood alone.
 - Padding never reaches a deleted word, even by rounding to a frame.
-- A clip counts as spoken over exactly when the transcript has a deleted word and one of the clip's
-  own spoken at once. No other clip plays any part of a deleted word.
-- A clip goes no further than the middle of a deleted pause, and has no more padding than you set,
-  rounded out to whole frames.
+- A clip counts as spoken over exactly when the transcript has one of the clip's words and a word
+  from outside it spoken at once. No other clip plays any part of a deleted word.
+- A clip goes no further than the middle of a deleted pause. Except where it meets another at a
+  card, it has no more padding than you set, rounded out to whole frames.
 - A clip covers the words that you kept, apart from less than a frame at each end. That can be all
   of a very short word.
 - The running time, in frames, is the sum of the clips.
@@ -79,9 +85,11 @@ They start from the words once they're read, and end at numbers. They cover the 
 positions in the text and arithmetic are checked at run time where the compiler couldn't prove them.
 Everything else is only tested:
 - **Reading transcripts, and finding their pauses.** Drawn times, quotation marks and speech are
-  compared with plain models.
+  compared with plain models. Drawn JSON files must give all of their speech, or be refused.
 - **That a clip gets all the padding there's room for,** and none after a tape's last word. A model
   decides each frame in turn, on drawn speech with overlaps and pauses.
+- **Where in a gap or a pause two clips meet at a card.** Drawn films are compared with a model. A
+  card is also typed at each place in them, and the frames before and after are compared.
 - **The text of `cuts.txt`, and the table of frame rates.** Drawn sheets are read back at every rate,
   by a reader with its own table. Their tapes, times and warnings must be those of the proved cuts,
   and add up to the running time shown.

@@ -1,5 +1,5 @@
 // Finds the frames that a stretch of one tape plays. From the clip's point of view, every other
-// word on that tape is deleted.
+// word on that tape is deleted. Title cards may then part the clip, without changing its frames.
 import ./tape { Tape, Token }
 import ./timecode { Millis, Rate }
 
@@ -163,3 +163,63 @@ fn silence_ends(next: Token) -> Millis {
 
 // The clips on both sides of a deleted pause get half of it each, so they never repeat a frame.
 fn share_of_pause(start: Millis, end: Millis) -> Millis { (end - start) / 2 }
+
+// The tokens `from..to`, and the frames that they play as one clip.
+pub data Unbroken { from: Size, to: Size, frames: Frames }
+
+// Returns the share of the frames that goes to the tokens `from..to`, which cards have parted from
+// the rest. Nobody may be talking across those cards.
+pub fn Unbroken.part(self, tape: Tape, from: Size, to: Size, settings: Settings) -> Frames {
+  require @from <= from < to <= @to <= tape.tokens.size
+  proved require plays_kept_words(@frames, tape, @from, @to, settings.rate)
+  proved require from == @from and to == @to or not is_talked_over(tape, from, to)
+
+  claim is_share(result, self, tape, from, to, settings.rate)
+  claim result.start == @cut_before(tape, from, settings)
+  claim result.stop == @cut_before(tape, to, settings)
+
+  Frames { start: @cut_before(tape, from, settings), stop: @cut_before(tape, to, settings) }
+}
+
+// A part lies inside the unbroken clip, and has any end that it shares with it. One more frame at
+// each end would more than cover its own words.
+pub spec fn is_share(
+  part: Frames,
+  whole: Unbroken,
+  tape: Tape,
+  from: Int,
+  to: Int,
+  rate: Rate,
+) -> Bool {
+  whole.from <= from < to <= whole.to <= tape.tokens.size
+    and whole.frames.start <= part.start
+    and part.stop <= whole.frames.stop
+    and (from > whole.from or part.start == whole.frames.start)
+    and (to < whole.to or part.stop == whole.frames.stop)
+    and every kept in tape.tokens[from..to] {
+      if kept.sound is :word(_) {
+        not rate.begins_from(part.start - 1, kept.start)
+          and not rate.begins_by(part.stop + 1, kept.end)
+      }
+    }
+}
+
+// Returns the frame at which a part that begins with this token starts, and the one before stops.
+pub fn Unbroken.cut_before(self, tape: Tape, token: Size, settings: Settings) -> Size {
+  if token == @from { return @frames.start }
+  if token == @to { return @frames.stop }
+  meeting_point(tape, token, settings).clamp(@frames.start, @frames.stop)
+}
+
+// Returns the frame at which two clips meet, if there's a card before this token. Beside a pause,
+// a word keeps the padding that it would have if the pause were deleted.
+fn meeting_point(tape: Tape, token: Size, settings: Settings) -> Size {
+  (rate, next) = (settings.rate, tape.tokens[token])
+  if next.sound is :pause {
+    min(rate.round_up(next.start + settings.padding), rate.round_down(silence_ends(next)))
+  } else if tape.tokens[token - 1].sound is :pause {
+    frames(tape, token, token + 1, settings).start
+  } else {
+    rate.round_middle(next.heard_until, next.start)
+  }
+}

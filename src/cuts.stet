@@ -1,5 +1,5 @@
 // Turns the film's text into its list of cuts.
-import ./clip { Frames, Settings }
+import ./clip { Frames, Settings, Unbroken }
 import ./tape { Tape }
 
 // A word or a pause, by the position of its tape and its position on that tape.
@@ -8,7 +8,8 @@ pub data Place { tape: Size, token: Size }
 // One piece of the film's text. What was typed has no Place, so it has no way to name any footage.
 pub type Item = footage(Place) | card(Text)
 
-pub data Clip { tape: Size, frames: Frames, has_crosstalk: Bool }
+// `unbroken` is the clip together with those that it meets across title cards, if there are any.
+pub data Clip { tape: Size, frames: Frames, has_crosstalk: Bool, unbroken: Unbroken }
 pub type Shot = clip(Clip) | card(Text)
 
 // What's shown for the film's items `from..to`.
@@ -17,63 +18,181 @@ pub data Cut { from: Size, to: Size, shot: Shot }
 pub fn list(items: [Item], tapes: [Tape], settings: Settings) -> List<Cut> {
   claim result.map(cut => Run { from: cut.from, to: cut.to }) == runs(items)
   claim every cut in result { is_faithful(cut, items, tapes, settings) }
-  claim every first in result {
-    every second in result {
-      if are_joined(first, second, items) { meet(first.shot, second.shot) }
-    }
+  claim every index in 0..result.size { is_linked(result, index, runs(items), items, tapes) }
+
+  all = runs(items)
+  var found = List<Cut>()
+  found.reserve(all.size)
+  while found.size < all.size {
+    invariant found.size <= all.size
+    invariant every index, cut in found { cut.from == all[index].from and cut.to == all[index].to }
+    invariant every cut in found { is_faithful(cut, items, tapes, settings) }
+    invariant is_break(all, found.size, items, tapes)
+    invariant every index in 0..found.size { is_linked(found, index, all, items, tapes) }
+
+    add_chain(edit found, all, items, tapes, settings)
   }
 
-  runs(items).map(run => cut_for(run, items, tapes, settings))
+  found
 }
 
-// A card shows just what was typed. A clip comes from its words' own tape, plays those words, and
-// spares all the others. If it plays any of a deleted word, it's flagged.
+// A card shows just what was typed. A clip comes from its words' own tape, and has its share of an
+// unbroken clip that's cut cleanly. A clip that's flagged has the whole of one.
 spec fn is_faithful(cut: Cut, items: [Item], tapes: [Tape], settings: Settings) -> Bool {
   match items[cut.from] {
     :card(typed) => cut.shot is :card(shown) and shown == typed
     :footage(first) => {
-      (source, to) = (tapes[first.tape], first.token + cut.to - cut.from)
+      to = first.token + cut.to - cut.from
       cut.shot is :clip(played)
+        and tapes.get(first.tape) is some(source)
         and played.tape == first.tape
-        and clip.plays_kept_words(played.frames, source, first.token, to, settings.rate)
-        and clip.spares_deleted_words(played.frames, source, first.token, to, settings.rate)
-        and clip.spares_half_of_pauses(played.frames, source, first.token, to, settings.rate)
-        and clip.adds_only_padding(played.frames, source, first.token, to, settings)
+        and clip.is_share(played.frames, played.unbroken, source, first.token, to, settings.rate)
+        and is_clean(played.unbroken, played.has_crosstalk, source, settings)
         and played.has_crosstalk == clip.is_talked_over(source, first.token, to)
-        and (played.has_crosstalk
-          or not clip.plays_deleted_word(played.frames, source, first.token, to, settings.rate))
+        and (not played.has_crosstalk
+          or played.unbroken.from == first.token and played.unbroken.to == to)
     }
   }
 }
 
-// Only cards part these two clips, which are consecutive on one tape, and neither is flagged.
-spec fn are_joined(first: Cut, second: Cut, items: [Item]) -> Bool {
-  first.shot is :clip(a)
-    and second.shot is :clip(b)
-    and not a.has_crosstalk
-    and not b.has_crosstalk
-    and 0 < first.to <= second.from < items.size
-    and are_consecutive(items[first.to - 1], items[second.from])
-    and every index in first.to..second.from { items[index] is :card(_) }
+// It has the frames that its words would have with no cards. They play those words and spare all
+// the others, unless there's a flag to say otherwise.
+spec fn is_clean(unbroken: Unbroken, is_flagged: Bool, source: Tape, settings: Settings) -> Bool {
+  Unbroken { from, to, frames } = unbroken
+  frames == clip.frames(source, from, to, settings)
+    and clip.plays_kept_words(frames, source, from, to, settings.rate)
+    and clip.spares_deleted_words(frames, source, from, to, settings.rate)
+    and clip.spares_half_of_pauses(frames, source, from, to, settings.rate)
+    and clip.adds_only_padding(frames, source, from, to, settings)
+    and (is_flagged or not clip.plays_deleted_word(frames, source, from, to, settings.rate))
 }
 
-spec fn meet(first: Shot, second: Shot) -> Bool {
-  first is :clip(a) and second is :clip(b) and a.frames.stop == b.frames.start
+// A clip meets the one that it's joined to. Where it's joined to none, its unbroken clip ends too.
+spec fn is_linked(cuts: [Cut], index: Int, all: [Run], items: [Item], tapes: [Tape]) -> Bool {
+  if cuts[index].shot is :clip(played) and items[all[index].from] is :footage(first) {
+    (played.unbroken.from == first.token
+        or any earlier in 0..index { are_joined(all, earlier, index, items, tapes) })
+      and (played.unbroken.to == first.token + all[index].size()
+        or any later in index + 1..all.size { are_joined(all, index, later, items, tapes) })
+      and every earlier in 0..index {
+        if are_joined(all, earlier, index, items, tapes) {
+          cuts[earlier].shot is :clip(before)
+            and before.unbroken == played.unbroken
+            and before.frames.stop == played.frames.start
+        }
+      }
+  } else {
+    true
+  }
 }
 
-fn cut_for(run: Run, items: [Item], tapes: [Tape], settings: Settings) -> Cut {
+// Only cards part these two runs, which are consecutive on one tape, and neither is spoken over.
+spec fn are_joined(all: [Run], earlier: Int, later: Int, items: [Item], tapes: [Tape]) -> Bool {
+  items[all[earlier].from] is :footage(a)
+    and items[all[later].from] is :footage(b)
+    and a.tape == b.tape
+    and a.token + all[earlier].size() == b.token
+    and is_clear(a, all[earlier].size(), tapes)
+    and is_clear(b, all[later].size(), tapes)
+    and every between in earlier + 1..later { items[all[between].from] is :card(_) }
+}
+
+// The tape has this many tokens from that place on, and no other word is spoken over them.
+spec fn is_clear(first: Place, count: Int, tapes: [Tape]) -> Bool {
+  tapes.get(first.tape) is some(source)
+    and first.token + count <= source.tokens.size
+    and not clip.is_talked_over(source, first.token, first.token + count)
+}
+
+// No run before this position is joined to one from there on.
+spec fn is_break(all: [Run], position: Int, items: [Item], tapes: [Tape]) -> Bool {
+  every earlier in 0..position {
+    every later in position..all.size { not are_joined(all, earlier, later, items, tapes) }
+  }
+}
+
+// Adds the cuts for the next chain, which is one card, or clips that meet and the cards between.
+fn add_chain(edit found: List<Cut>, all: [Run], items: [Item], tapes: [Tape], settings: Settings) {
+  require found.size < all.size
+  proved require every run in all { run.to <= items.size }
+  proved require is_break(all, found.size, items, tapes)
+
+  spec had = (old found).size
+  claim had < found.size <= all.size and found[..had] == old found
+  claim is_break(all, found.size, items, tapes)
+  claim every index in had..found.size {
+    found[index].from == all[index].from
+      and found[index].to == all[index].to
+      and is_faithful(found[index], items, tapes, settings)
+      and is_linked(found, index, all, items, tapes)
+  }
+
+  from = found.size
+  first = match items[all[from].from] {
+    :card(text) =>
+      return found.push(Cut { from: all[from].from, to: all[from].to, shot: :card(text) })
+    :footage(place) => place
+  }
+
+  (last, to) = chain_end(all, from, first, items, tapes)
+  frames = clip.frames(tapes[first.tape], first.token, to, settings)
+  unbroken = Unbroken { from: first.token, to, frames }
+  for index in from..last + 1 {
+    invariant found.size == index and found[..from] == old found
+    invariant every done in from..index {
+      found[done].from == all[done].from
+        and found[done].to == all[done].to
+        and is_faithful(found[done], items, tapes, settings)
+        and is_part_of(found[done], unbroken, items, tapes, settings)
+    }
+
+    found.push(cut_for(all[index], unbroken, items, tapes, settings))
+  }
+}
+
+// Both ends of a clip are where the unbroken clip cuts, so it meets the parts beside it.
+spec fn is_part_of(
+  cut: Cut,
+  unbroken: Unbroken,
+  items: [Item],
+  tapes: [Tape],
+  settings: Settings,
+) -> Bool {
+  if cut.shot is :clip(played) and items[cut.from] is :footage(first) {
+    (source, to) = (tapes[first.tape], first.token + cut.to - cut.from)
+    played.unbroken == unbroken
+      and played.frames.start == unbroken.cut_before(source, first.token, settings)
+      and played.frames.stop == unbroken.cut_before(source, to, settings)
+  } else {
+    true
+  }
+}
+
+fn cut_for(run: Run, unbroken: Unbroken, items: [Item], tapes: [Tape], settings: Settings) -> Cut {
+  proved require run.to <= items.size
+  proved require if items[run.from] is :footage(first) {
+    to = first.token + run.size()
+    tapes.get(first.tape) is some(source)
+      and unbroken.from <= first.token
+      and to <= unbroken.to <= source.tokens.size
+      and is_clean(unbroken, clip.is_talked_over(source, first.token, to), source, settings)
+      and (unbroken.from == first.token and unbroken.to == to or is_clear(first, run.size(), tapes))
+  }
+
   claim result.from == run.from and result.to == run.to
   claim is_faithful(result, items, tapes, settings)
+  claim is_part_of(result, unbroken, items, tapes, settings)
 
   shot: Shot = match items[run.from] {
     :card(text) => :card(text)
     :footage(first) => {
       source = tapes[first.tape]
-      to = first.token + run.to - run.from
+      to = first.token + run.size()
       :clip(Clip {
         tape: first.tape,
-        frames: clip.frames(source, first.token, to, settings),
+        frames: unbroken.part(source, first.token, to, settings),
         has_crosstalk: clip.has_crosstalk(source, first.token, to),
+        unbroken,
       })
     }
   }
@@ -81,8 +200,68 @@ fn cut_for(run: Run, items: [Item], tapes: [Tape], settings: Settings) -> Cut {
   Cut { from: run.from, to: run.to, shot }
 }
 
+// Follows the chain from the run `from`, which begins at `first`. Returns its last run, and the
+// token at which that stops.
+fn chain_end(all: [Run], from: Size, first: Place, items: [Item], tapes: [Tape]) -> (Size, Size) {
+  require from < all.size
+  proved require every run in all { run.to <= items.size }
+  proved require items[all[from].from] == :footage(first)
+
+  claim is_chain(all, from, result.0, first, result.1, items, tapes)
+  claim every later in result.0 + 1..all.size { not are_joined(all, result.0, later, items, tapes) }
+
+  source = tapes[first.tape]
+  var last = from, to = first.token + all[from].size()
+  for index in from + 1..all.size {
+    invariant last < index and is_chain(all, from, last, first, to, items, tapes)
+    invariant every between in last + 1..index { items[all[between].from] is :card(_) }
+
+    :footage(next) = items[all[index].from] else continue
+    if next != Place { ..first, token: to }
+        or clip.has_crosstalk(source, to - all[last].size(), to)
+        or clip.has_crosstalk(source, to, to + all[index].size()) {
+      break
+    }
+
+    last = index
+    to += all[index].size()
+  }
+
+  (last, to)
+}
+
+// The clips among the runs `from..=last` are joined, and have the tokens from `first` up to `to`.
+spec fn is_chain(
+  all: [Run],
+  from: Int,
+  last: Int,
+  first: Place,
+  to: Int,
+  items: [Item],
+  tapes: [Tape],
+) -> Bool {
+  from <= last < all.size
+    and items[all[last].from] is :footage(final)
+    and final.token + all[last].size() == to
+    and (last == from or is_clear(first, to - first.token, tapes))
+    and every index in from..last + 1 {
+      if items[all[index].from] is :footage(own) {
+        own.tape == first.tape
+          and first.token <= own.token
+          and own.token + all[index].size() <= to
+          and (last == from or is_clear(own, all[index].size(), tapes))
+          and (index == from
+            or any earlier in from..index { are_joined(all, earlier, index, items, tapes) })
+          and (index == last
+            or any later in index + 1..last + 1 { are_joined(all, index, later, items, tapes) })
+      }
+    }
+}
+
 // The items `from..to`, which play without a cut.
 data Run { from: Size, to: Size } where from < to
+
+fn Run.size(self) -> Size { @to - @from }
 
 fn runs(items: [Item]) -> List<Run> {
   claim covers_in_order(result, items.size)

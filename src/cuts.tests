@@ -1,4 +1,5 @@
 import ./helpers { Utterance, family_tapes, timed_tape, times_of }
+import ./tape { Token }
 import ./timecode { Millis, Rate }
 
 fn cut(items: [Item]) -> List<Cut> { list(items, family_tapes(), Settings {}) }
@@ -153,4 +154,56 @@ test "a card never changes the frames that are played, unless a clip beside it i
       expect running_time(after) == running_time(before)
     }
   }
+}
+
+// The model is given the two clips as each is cut alone, and tries every frame in turn.
+fn meeting_of(first: Clip, second: Clip, tokens: [Token], next: Size, rate: Rate) -> Int {
+  if tokens[next].sound is :pause { return first.frames.stop }
+  if tokens[next - 1].sound is :pause { return second.frames.start }
+
+  gap_start = tokens[..next].map(token => token.end).max() else panic("a word comes before")
+  twice_middle = (gap_start + tokens[next].start) * rate.frames
+  frames = List.filled_by(700, frame => frame)  // This is past the end of any drawn tape.
+  frames.min_by(frame => ((2 * frame * rate.millis - twice_middle).abs(), -frame))
+    else panic("there are frames")
+}
+
+test "clips meet where the model says, and are otherwise cut and flagged as they are alone" (
+  speech: [Utterance; 5],
+  steps: [Step; 10],
+  padding: u8,
+  rate: Rate,
+) {
+  tape = drawn_tape(speech, each(1, 8))
+  (tapes, settings) = ([tape, tape], Settings { rate, padding: Int(padding) * each(1, 7) })
+  items = drawn_film(steps, tape.tokens.size)
+  cuts = list(items, tapes, settings).filter(each => each.shot is :clip(_))
+  alone = cuts.flat_map(each => clips_in(list(items[each.from..each.to], tapes, settings)))
+
+  var expected = List<(Int, Int)>(), first = 0
+  while first < alone.size {
+    var end = first + 1
+    while end < alone.size
+        and alone[end].tape == alone[first].tape
+        and alone[end].unbroken.from == alone[end - 1].unbroken.to
+        and not (alone[end].has_crosstalk or alone[end - 1].has_crosstalk) {
+      end += 1
+    }
+
+    whole = clip.frames(tape, alone[first].unbroken.from, alone[end - 1].unbroken.to, settings)
+    var start: Int = whole.start
+    for index in first + 1..end {
+      next = alone[index].unbroken.from
+      meeting = meeting_of(alone[index - 1], alone[index], tape.tokens, next, rate)
+      stop = meeting.clamp(whole.start, whole.stop)
+      expected.push((start, stop))
+      start = stop
+    }
+
+    expected.push((start, whole.stop))
+    first = end
+  }
+
+  expect clips_in(cuts).map(each => (Int(each.frames.start), Int(each.frames.stop))) == expected
+  expect clips_in(cuts).map(each => each.has_crosstalk) == alone.map(each => each.has_crosstalk)
 }

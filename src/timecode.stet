@@ -40,6 +40,14 @@ pub fn Rate.round_up(self, time: Size) -> Size {
   (time * @frames).ceil_div(@millis)
 }
 
+// Returns the frame that begins nearest the middle of these times, or the later of two.
+pub fn Rate.round_middle(self, from: Millis, to: Millis) -> Size {
+  // Both sides are doubled, to compare the middle with half a frame before and after the result.
+  claim @begins_by(2 * result - 1, from + to) and not @begins_by(2 * result + 1, from + to)
+
+  ((from + to) * @frames + @millis) / (2 * @millis)
+}
+
 // Writes a frame as hours:minutes:seconds:frames, with a semicolon last if it's drop-frame.
 pub fn Rate.timecode(self, frame: Size) -> Text {
   label = @label(frame)
