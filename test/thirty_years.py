@@ -7,9 +7,9 @@ from pathlib import Path
 
 from driver import Papercut
 
-TAPES, WORDS, USED_TAPES, DELETIONS = 200, 10_000, 5, 200
+TAPES, WORDS, USED_TAPES, DELETIONS, CARDS = 200, 10_000, 5, 200, 20
 FRAME_MS, PADDING_MS = 40, 200
-DOWN, RIGHT, HOME, END = "\x1b[B", "\x1b[C", "\x1b[H", "\x1b[F"
+DOWN, RIGHT, LEFT, HOME, END = "\x1b[B", "\x1b[C", "\x1b[D", "\x1b[H", "\x1b[F"
 
 # Every tape has the same words, with no gap long enough to be a pause.
 random.seed(30)
@@ -54,11 +54,28 @@ def frame(timecode):
     return ((hours * 60 + minutes) * 60 + seconds) * 25 + frames
 
 
+def clips_in(sheet):
+    listed = re.findall(r"(tape\d+)  (\S+) to (\S+)", sheet)
+    return [(name, frame(start), frame(stop)) for name, start, stop in listed]
+
+
 expected = [clip(0, 4 * index, 4 * index + 2) for index in range(DELETIONS)]
 expected.append(clip(0, 4 * DELETIONS, WORDS - 1))
 expected += [clip(tape, 0, WORDS - 1) for tape in range(1, USED_TAPES)]
 
 sheet = Path("film/cuts.txt").read_text()
-listed = re.findall(r"(tape\d+)  (\S+) to (\S+)", sheet)
-assert [(name, frame(start), frame(stop)) for name, start, stop in listed] == expected
+assert clips_in(sheet) == expected
 assert frame(sheet.split()[2]) == sum(stop - start for _, start, stop in expected)
+
+# Reopen the film, and type a card before each word at its end, which parts one clip many times.
+running_time = sheet.split()[2]
+assert Papercut("tapes", "film").finish("\t" + f"{LEFT}tx\r{LEFT}" * CARDS + "q") == 0
+
+name, start, stop = expected.pop()
+middles = [(words[index - 1][1] + words[index][0]) / 2 for index in range(WORDS - CARDS, WORDS)]
+edges = [start, *(int(middle / FRAME_MS + 0.5) for middle in middles), stop]
+expected += [(name, *pair) for pair in zip(edges, edges[1:])]
+
+sheet = Path("film/cuts.txt").read_text()
+assert clips_in(sheet) == expected
+assert sheet.split()[2] == running_time and sheet.count("TITLE CARD") == CARDS
