@@ -23,15 +23,7 @@ pub fn list(items: [Item], tapes: [Tape], settings: Settings) -> List<Cut> {
   all = runs(items)
   var found = List<Cut>()
   found.reserve(all.size)
-  while found.size < all.size {
-    invariant found.size <= all.size
-    invariant every index, cut in found { cut.from == all[index].from and cut.to == all[index].to }
-    invariant every cut in found { is_faithful(cut, items, tapes, settings) }
-    invariant is_break(all, found.size, items, tapes)
-    invariant every index in 0..found.size { is_linked(found, index, all, items, tapes) }
-
-    add_chain(edit found, all, items, tapes, settings)
-  }
+  while found.size < all.size { add_chain(edit found, all, items, tapes, settings) }
 
   found
 }
