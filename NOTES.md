@@ -1,26 +1,15 @@
 # Notes
 
 ## Open questions about the spec
-- **Do title cards add to the running time?** The spec says that it's exactly the sum of the clips,
-  so they don't. They're counted beside it, and get their length in the video editor.
-- **Are two words still consecutive once the pause between them is deleted?** Taken as no, or no
-  pause could be trimmed. A pause is a piece of the text, like a word.
-- **What if a deleted word is spoken over a kept one?** The kept word wins, with no padding on that
-  side, and the clip is flagged. The flag goes by the transcript's times, so it's also set for an
-  overlap of less than a frame that the cut happens to miss.
-- **Is the limit of half a deleted pause for each clip, or for both together?** Taken as for each. So
-  if the padding is half as long as the pause, the clips on its two sides play nearly all of it. With
-  350 ms of padding, deleting a pause of 0.7 s saves about one frame.
-- **How long is a tape?** A transcript doesn't say, so there's no padding after a tape's last word.
-- **Can tapes differ in frame rate?** A film has one rate, and every tape is counted in it from zero.
-- **Should a film survive a transcript that's made again?** It's refused until the old one is put
-  back. The alternative is to match its words by their times, which could change the cut.
-- **Which transcripts should be read?** One is refused if it isn't UTF-8, has a word with no times,
-  or is a link to outside the folder. Reading them would mean guessing, or wider access to files.
+- **Should a text be compared with its words?** It's only looked at when there are none. So a
+  segment that times just some of its text opens, and the rest shows as a gap or a pause. So does a
+  file with words at its top that leave out something which a segment has only as text, or with no
+  times. Comparing them would keep rule 8 there too, but refuse a transcript whose words were
+  respelled.
 
 ## Rules that must always hold
-1. Words that are still consecutive on one tape play as a single clip, and the clips play my text in
-   order, with nothing added or left out.
+1. Words that are still consecutive on one tape play as a single clip, unless a card parts them. The
+   clips play my text in order, with nothing added or left out.
 2. Padding never lets me hear a word that I deleted, not even by rounding to a frame.
 3. The words that I keep are heard. At most part of one frame is lost at either end of a clip.
 4. The running time is exactly the sum of the clips, in whole frames.
@@ -33,7 +22,12 @@
 ## Other rules
 - A silence of 0.7 s or more is a pause. One of 2 s or more also ends a sentence and a paragraph.
 - A new film has 25 fps and 200 ms of padding. Timecodes at 29.97 and 59.94 fps are drop-frame.
-- A clip's padding takes at most half of a deleted pause: the half that's next to it.
+- A film has one frame rate, and every tape is counted in it from zero.
+- Title cards are counted beside the running time, and add nothing to it.
+- Deleting a pause splits a clip. Each side may pad into the half of the pause that's next to it.
+- There's no padding after a tape's last word.
+- A kept word wins over one that's spoken across it, with no padding on that side, and the clip is
+  flagged. The flag goes by the transcript's times, even if the cut happens to miss the overlap.
 - Where only cards part two clips that are consecutive on one tape, both are listed, and they meet:
   - between two words, at the frame boundary nearest the middle of the gap, or the later of two. The
     gap runs from when all earlier words have ended, and may be longer than the padding.
@@ -44,6 +38,7 @@
   The clips on either side of it still meet the rest of their chain.
 - A word that was moved elsewhere in the film counts as deleted for the clips that it left.
 - A word with no whole frame to itself makes a clip of no frames, which is listed and flagged.
+  If it's also spoken over, it's cut as such, but only the warning that it's too short is shown.
 - Times are read to the nearest millisecond, and words are put in order of their start.
 - A CSV is unreadable if a quoted cell has a line break and a whole row's worth of separators, since
   that's how speech in unescaped quotation marks looks.
@@ -53,8 +48,6 @@
 - A JSON file with words at its top is unreadable if a segment times a word, with a letter or digit,
   in the middle of which no word at the top is being spoken.
 - One unreadable transcript, or two for one tape, stops the program from starting, and is named.
-- A film won't open if a transcript that it uses is missing, has new times, or has gained or lost a
-  word. New spellings are fine.
 - From the tape, passages and title cards go at the end of the film. In the film, cards and pastes
   go before the cursor, and a paste replaces a selection.
 - Text that's pasted from another program becomes a title card. A card that's left blank is removed.

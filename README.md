@@ -50,6 +50,24 @@ timestamps. CSV has these columns, with times in seconds or as `0:01:02.5`:
     start,end,word
     62.00,62.31,Tell
 
+papercut won't start while a transcript is unreadable, and says which one. Move it out of the
+folder if the film doesn't use it, or mend it:
+- **It isn't UTF-8.** Open it in a text editor, and save it as UTF-8.
+- **It has speech with no word times,** such as a segment with text but no words. Transcribe the
+  tape again with word timestamps, or add those words and their times by hand.
+- **A segment times a word that the list of words at the top lacks.** Add the word to that list.
+- **It's a link out of the folder,** which shows as "access is denied". Put a copy there instead.
+
+**A film won't open if a transcript that it uses was made again,** so that it has new times, or has
+gained or lost a word, or if that transcript is missing. New spellings are fine. Put the old one
+back, and keep a copy before you transcribe a tape again. To use the new one too, give it another
+file name, which makes it another tape.
+
+Adding missing words counts as making it again. So if a film already uses a transcript that's
+refused for them, save the mended one under another name. In the old one, blank the `text` that has
+no words, or take out the word that the top lacks. The film then opens with that speech taken for
+silence, which its clips may play, so replace the passages around it from the mended tape.
+
 ## What's proved
 The cuts:
 - They follow the film's text in order, with nothing added or left out. Words and pauses that are
