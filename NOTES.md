@@ -1,11 +1,7 @@
 # Notes
 
 ## Open questions about the spec
-- **Should a text be compared with its words?** It's only looked at when there are none. So a
-  segment that times just some of its text opens, and the rest shows as a gap or a pause. So does a
-  file with words at its top that leave out something which a segment has only as text, or with no
-  times. Comparing them would keep rule 8 there too, but refuse a transcript whose words were
-  respelled.
+None.
 
 ## Rules that must always hold
 1. Words that are still consecutive on one tape play as a single clip, unless a card parts them. The
@@ -17,13 +13,33 @@
    that my film plays, or its running time, unless a clip beside it is flagged as spoken over.
 6. Correcting a word never changes the cut.
 7. I don't lose work: any edit can be undone, and a film reopens exactly as I left it or not at all.
-8. Speech in a transcript is on its tape, or I'm told why the transcript can't be read.
+8. Speech in a transcript is on its tape, or I'm told why the transcript can't be read. The limit is
+   that a text isn't compared with its words, which would be a guess. So speech goes unnoticed if a
+   segment times only some of its text, or if the words at a file's top leave out something that a
+   segment has only as text, or with no times.
+9. The timeline plays exactly the frames in my list of cuts, in order, with no gap or overlap, and
+   lasts the running time plus the cards. Or it's empty, and I'm told why.
+10. Neither a card's length nor a starting timecode ever changes which footage plays, or the running
+    time.
 
 ## Other rules
 - A silence of 0.7 s or more is a pause. One of 2 s or more also ends a sentence and a paragraph.
 - A new film has 25 fps and 200 ms of padding. Timecodes at 29.97 and 59.94 fps are drop-frame.
-- A film has one frame rate, and every tape is counted in it from zero.
-- Title cards are counted beside the running time, and add nothing to it.
+- A film has one frame rate, and every tape is counted in it from its starting timecode.
+- A starting timecode is zero at first. It must be under 24 hours, and exist at the film's rate when
+  it's typed. Its last colon may be a semicolon at any rate, which makes no difference.
+- It's kept as typed, and a rate that lacks it uses the next timecode that it has. In the day's last
+  second that can be 24:00:00:00. No timecode wraps round to zero.
+- It's kept by the tape's name, even while an otherwise unused transcript is missing or made again.
+  The heading of `cuts.txt` speaks of starting timecodes once the film has one that isn't zero.
+- Title cards are counted beside the running time, and add nothing to it. The length with cards is
+  shown whenever there's a card, even one of no length.
+- A card lasts 3 s at first, or from 0 to 600 s with three decimals at most. It keeps its seconds at
+  any rate, and takes the nearest whole number of frames, or the greater on a tie.
+- `L` and `T` show the present value beside an empty line. Spaces around an answer are ignored. A bad
+  answer leaves the prompt open, and one that changes nothing is no step to undo. The cursor stays put.
+- `film.edl` has an event for each clip or card that has any frames. While an event's timecode would
+  reach 24 hours, on a tape or in the film, it has none, and the screen gives the first such cause.
 - Deleting a pause splits a clip. Each side may pad into the half of the pause that's next to it.
 - There's no padding after a tape's last word.
 - A kept word wins over one that's spoken across it, with no padding on that side, and the clip is
@@ -60,4 +76,5 @@
 - `s` leaves out the pauses before a sentence. At the film's end, it acts as on the last item.
 - Changes are saved within about half a second. A failed save is shown and tried again, and if the
   last one fails, the film is printed. Undo goes back to when the film was opened.
-- A film can be open in one window at a time. `cuts.txt` is rewritten at each save.
+- A film can be open in one window at a time. `cuts.txt` and `film.edl` are rewritten at each save,
+  and a folder that has either but no `film.json` is refused.

@@ -58,6 +58,10 @@ folder if the film doesn't use it, or mend it:
 - **A segment times a word that the list of words at the top lacks.** Add the word to that list.
 - **It's a link out of the folder,** which shows as "access is denied". Put a copy there instead.
 
+**A text isn't compared with its words,** since that would be a guess. So a transcript still opens
+if a segment times only some of its text, or if the words at the top leave out something that a
+segment has only as text, or with no times. That speech is taken for silence, which a clip may play.
+
 **A film won't open if a transcript that it uses was made again,** so that it has new times, or has
 gained or lost a word, or if that transcript is missing. New spellings are fine. Put the old one
 back, and keep a copy before you transcribe a tape again. To use the new one too, give it another
