@@ -12,7 +12,7 @@ pub fn write(film: Film) -> Text {
   list = film.cuts()
   rate = film.settings.rate
   var sheet = """
-    Running time {summary(list, rate)}
+    {totals(list, rate).join("\n")}
     Times are hours:minutes:seconds:frames at {rate.title} fps, from the start of each tape.
     A clip plays up to its stop time, and doesn't include that frame.
 
@@ -21,7 +21,7 @@ pub fn write(film: Film) -> Text {
   for index, cut in list {
     lines = match cut.shot {
       :clip(clip) => describe_clip(film, cut, clip)
-      :card(text) => ["TITLE CARD", "\"{text}\""]
+      :card(card) => ["TITLE CARD  {in_frames(card.frame_count(rate))}", "\"{card.text}\""]
     }
 
     sheet.add("\n{"{index + 1}".pad_start(4)}  {lines.join("\n{indent}")}\n")
@@ -30,11 +30,24 @@ pub fn write(film: Film) -> Text {
   sheet
 }
 
-pub fn summary(list: [Cut], rate: Rate) -> Text {
+// Returns the lines that head both the sheet and the screen.
+pub fn totals(list: [Cut], rate: Rate) -> List<Text> {
+  var lines: List<Text> = ["Running time {summary(list, rate)}"]
+  if list.any(cut => cut.shot is :card(_)) {
+    length = cuts.length_with_cards(list, rate)
+    lines.push("With cards {rate.timecode(length)} ({in_frames(length)})")
+  }
+
+  lines
+}
+
+pub fn in_frames(count: Size) -> Text { count.with_noun("frame", "frames") }
+
+fn summary(list: [Cut], rate: Rate) -> Text {
   total = cuts.running_time(list)
   clips = list.count(cut => cut.shot is :clip(_))
   counts = [
-    total.with_noun("frame", "frames"),
+    in_frames(total),
     clips.with_noun("clip", "clips"),
     (list.size - clips).with_noun("title card", "title cards"),
   ]
@@ -51,7 +64,7 @@ pub fn warning(clip: Clip) -> Str? {
 fn describe_clip(film: Film, cut: Cut, clip: Clip) -> List<Text> {
   rate = film.settings.rate
   (start, stop) = (clip.frames.start, clip.frames.stop)
-  length = clip.frames.count().with_noun("frame", "frames")
+  length = in_frames(clip.frames.count())
   var lines: List<Text> = [
     "{film.tapes.value[clip.tape].name}  {rate.timecode(start)} to {rate.timecode(stop)}  {length}",
     "by the clock, {rate.clock_range(start, stop)}",

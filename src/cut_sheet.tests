@@ -1,16 +1,18 @@
+import ./card { Card, Length }
 import ./clip { Frames, Settings }
-import ./helpers { Utterance, family_tapes, timed_tape, times_of }
+import ./helpers { Utterance, family_tapes, timed_tape, times_of, title }
 import ./tape { Tape, Word }
 
 test "the sheet lists each card and clip, under their total" {
   tapes = family_tapes() + [helpers.spoken_tape("toast", "a b c d e f g h i j k l")]
-  items = [cuts.Item.card("Thirty years")] + cuts.passage(0, 4, 8) + cuts.passage(2, 0, 12)
+  items = [title("Thirty years")] + cuts.passage(0, 4, 8) + cuts.passage(2, 0, 12)
   expect write(Film { ..Film.new(tapes), items }) == """
     Running time 00:00:15:05 (380 frames, 2 clips, 1 title card)
+    With cards 00:00:18:05 (455 frames)
     Times are hours:minutes:seconds:frames at 25 fps, from the start of each tape.
     A clip plays up to its stop time, and doesn't include that frame.
 
-       1  TITLE CARD
+       1  TITLE CARD  75 frames
           "Thirty years"
 
        2  beach  00:00:03:20 to 00:00:07:15  95 frames
@@ -60,6 +62,11 @@ fn Standard.read_timecode(self, text: Str) -> Int {
   (all_minutes * 60 + seconds) * @nominal + frames - @skipped * (all_minutes - all_minutes / 10)
 }
 
+fn Standard.frames_in(self, seconds: Length) -> Int {
+  (F64(seconds.units * @nominal) / if @is_slowed { 1001.0 } else { 1000.0 }).round().to_int()
+    else panic("a card is short")
+}
+
 // Returns a time such as 0:01:02.500 in frames, with its fraction.
 fn Standard.read_clock(self, text: Str) -> F64 {
   [hours, minutes, millis] =
@@ -86,7 +93,7 @@ fn Standard.read_clip(self, lines: [Str]) -> Frames {
   Frames { start, stop }
 }
 
-type Piece = passage(is_wedding: Bool, from: u8, length: u8) | card
+type Piece = passage(is_wedding: Bool, from: u8, length: u8) | card(Length)
 
 // After a word at the very start and a long pause, the speech straddles the start of a minute,
 // where a drop-frame timecode skips. A film that keeps that pause is long too.
@@ -110,7 +117,8 @@ test "at every rate, the sheet reads back as the proved cuts, and adds up to its
 
   for piece in pieces.first_items(20) {
     match piece {
-      :card => film.items.push(:card("beach  00:00:01:00 to 00:00:02:00"))
+      :card(seconds) =>
+        film.items.push(:card(Card { text: "beach  00:00:01:00 to 00:00:02:00", seconds }))
       :passage(is_wedding, start, length) => {
         tape = if is_wedding { 1 } else { 0 }
         count = tapes[tape].tokens.size
@@ -124,18 +132,22 @@ test "at every rate, the sheet reads back as the proved cuts, and adds up to its
   paragraphs = sheet.split_text("\n\n").map(paragraph => paragraph.lines())
   [_, _, running_time, frames, _, clips, _, cards, ..] =
     paragraphs[0][0].words().list()[..] else panic("{paragraphs[0][0]}")
-  rate_name = paragraphs[0][1].words().list()[4]
+  rate_name = paragraphs[0].last_items(2)[0].words().list()[4]
   expect rate_name == film.settings.rate.name.trim_prefix("fps_").replace("_", ".")
   standard = standard_named(rate_name)
 
   list = film.cuts()
   expect paragraphs.size == 1 + list.size
-  var total = 0, clip_count = 0
+  var total = 0, clip_count = 0, card_frames = 0
   for index, lines in paragraphs[1..] {
     heading = lines[0].words().list()
     expect number(heading[0]) == index + 1
     :clip(played) = list[index].shot else {
-      expect heading[1..].join(" ") == "TITLE CARD" and lines.size == 2
+      :card(shown) = list[index].shot else panic("it isn't a clip")
+      length = standard.frames_in(shown.seconds)
+      expect heading[1..].join(" ") == "TITLE CARD {length.with_noun("frame", "frames")}"
+      expect lines.size == 2
+      card_frames += length
       continue
     }
 
@@ -156,4 +168,10 @@ test "at every rate, the sheet reads back as the proved cuts, and adds up to its
 
   expect standard.read_timecode(running_time) == total and number(frames[1..]) == total
   expect number(clips) == clip_count and number(cards) == list.size - clip_count
+  if paragraphs[0][1].words().list()[..] is ["With", "cards", time, count, _] {
+    expect clip_count < list.size and standard.read_timecode(time) == total + card_frames
+    expect number(count[1..]) == total + card_frames
+  } else {
+    expect clip_count == list.size
+  }
 }

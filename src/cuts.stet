@@ -1,16 +1,18 @@
 // Turns the film's text into its list of cuts.
+import ./card { Card }
 import ./clip { Frames, Settings, Unbroken }
 import ./tape { Tape }
+import ./timecode { Rate }
 
 // A word or a pause, by the position of its tape and its position on that tape.
 pub data Place { tape: Size, token: Size }
 
 // One piece of the film's text. What was typed has no Place, so it has no way to name any footage.
-pub type Item = footage(Place) | card(Text)
+pub type Item = footage(Place) | card(Card)
 
 // `unbroken` is the clip together with those that it meets across title cards, if there are any.
 pub data Clip { tape: Size, frames: Frames, has_crosstalk: Bool, unbroken: Unbroken }
-pub type Shot = clip(Clip) | card(Text)
+pub type Shot = clip(Clip) | card(Card)
 
 // What's shown for the film's items `from..to`.
 pub data Cut { from: Size, to: Size, shot: Shot }
@@ -121,8 +123,8 @@ fn add_chain(edit found: List<Cut>, all: [Run], items: [Item], tapes: [Tape], se
 
   from = found.size
   first = match items[all[from].from] {
-    :card(text) =>
-      return found.push(Cut { from: all[from].from, to: all[from].to, shot: :card(text) })
+    :card(typed) =>
+      return found.push(Cut { from: all[from].from, to: all[from].to, shot: :card(typed) })
     :footage(place) => place
   }
 
@@ -176,7 +178,7 @@ fn cut_for(run: Run, unbroken: Unbroken, items: [Item], tapes: [Tape], settings:
   claim is_part_of(result, unbroken, items, tapes, settings)
 
   shot: Shot = match items[run.from] {
-    :card(text) => :card(text)
+    :card(typed) => :card(typed)
     :footage(first) => {
       source = tapes[first.tape]
       to = first.token + run.size()
@@ -302,7 +304,7 @@ spec fn are_consecutive(first: Item, second: Item) -> Bool {
   first is :footage(a) and second is :footage(b) and a.tape == b.tape and a.token + 1 == b.token
 }
 
-// Returns the film's length in frames.
+// Returns the length of the film's clips in frames.
 pub fn running_time(cuts: [Cut]) -> Size {
   claim result == cuts.sum(cut => if cut.shot is :clip(played) {
     played.frames.stop - played.frames.start
@@ -316,6 +318,11 @@ pub fn running_time(cuts: [Cut]) -> Size {
   }
 
   total
+}
+
+pub fn length_with_cards(cuts: [Cut], rate: Rate) -> Size {
+  running_time(cuts)
+    + cuts.sum(cut => if cut.shot is :card(shown) { shown.frame_count(rate) } else { 0 })
 }
 
 // Returns the items for the tokens `from..to` of one tape.

@@ -1,4 +1,4 @@
-import ./helpers { Utterance, family_tapes, timed_tape, times_of }
+import ./helpers { Utterance, family_tapes, timed_tape, times_of, title }
 import ./tape { Token }
 import ./timecode { Millis, Rate }
 
@@ -7,7 +7,7 @@ fn cut(items: [Item]) -> List<Cut> { list(items, family_tapes(), Settings {}) }
 fn shots(items: [Item]) -> List<Text> {
   cut(items).map(each => match each.shot {
     :clip(played) => "{played.tape}: {played.frames.start}-{played.frames.stop}"
-    :card(text) => "card {text}"
+    :card(shown) => "card {shown.text}"
   })
 }
 
@@ -30,8 +30,8 @@ test "words that are swapped, repeated or on different tapes aren't consecutive"
   expect shots(passage(0, 1, 2) + passage(1, 2, 3)) == ["0: 20-40", "1: 45-65"]
 }
 
-test "typing a deleted word back makes a card, which takes no time" {
-  items = passage(0, 1, 2) + [Item.card("um")] + passage(0, 3, 4)
+test "typing a deleted word back makes a card, which adds no running time" {
+  items = passage(0, 1, 2) + [title("um")] + passage(0, 3, 4)
   expect shots(items) == ["0: 20-40", "card um", "0: 70-90"]
   expect running_time(cut(items)) == 40
 }
@@ -40,7 +40,7 @@ test "typing a deleted word back makes a card, which takes no time" {
 fn clips_of(times: [(Millis, Millis)], text: Str) -> Text {
   items = text.bytes.map(mark => match mark.to_digit(10) {
     some(token) => Item.footage(Place { tape: 0, token })
-    none => Item.card("card")
+    none => title("card")
   })
 
   list(items, [timed_tape(times)], Settings {})
@@ -94,7 +94,7 @@ test "a card doesn't join clips that aren't consecutive" {
   expect clips_of([(1000, 2000), (2100, 2300), (2400, 3000)], "0|2") == "20-52 | 58-75"
   expect clips_of([(1000, 2000), (4000, 5000)], "0|2") == "20-55 | 95-125"
   expect clips_of([(1000, 2000), (2200, 3000)], "1|0|0") == "50-75 | 20-55 | 20-55"
-  expect shots(passage(0, 1, 2) + [Item.card("1994")] + passage(1, 2, 3))
+  expect shots(passage(0, 1, 2) + [title("1994")] + passage(1, 2, 3))
     == ["0: 20-40", "card 1994", "1: 45-65"]
 }
 
@@ -104,7 +104,7 @@ type Step = next | card_and_next | card | skip | back | other_tape
 fn drawn_film(steps: [Step], token_count: Size) -> List<Item> {
   var items = List<Item>(), tape = 0, token = 0
   for step in steps {
-    if step is :card | :card_and_next { items.push(:card("card")) }
+    if step is :card | :card_and_next { items.push(title("card")) }
     if step is :next | :card_and_next { items.push(:footage(Place { tape, token })) }
     match step {
       :next | :card_and_next | :skip => token = (token + 1) % token_count
@@ -146,7 +146,7 @@ test "a card never changes the frames that are played, unless a clip beside it i
   items = drawn_film(steps, tape.tokens.size)
   before = list(items, [tape, tape], settings)
   for at in 0..=items.size {
-    after = list(items[..at] + [Item.card("new")] + items[at..], [tape, tape], settings)
+    after = list(items[..at] + [title("new")] + items[at..], [tape, tape], settings)
     card = after.partition_point(each => each.from < at)
     beside = clips_in(after[..card]).last_items(1) + clips_in(after[card..]).first_items(1)
     if not beside.any(each => each.has_crosstalk) {

@@ -1,5 +1,6 @@
 // What the user can do to a film: move about, select, cut, paste and undo. It knows nothing about
 // keys or the screen.
+import ./card { Card }
 import ./clip { Settings }
 import ./cuts { Item, Place }
 import ./film { Change, Film, Splice, are_on_tapes, turns_into }
@@ -243,16 +244,16 @@ pub fn Editor.paste(edit self) {
 pub fn Editor.add_card(edit self, typed: Str) {
   spec position = if old @focus == :film { old @film_cursor } else { (old @film).items.size }
   claim footage_of(@film.items) == footage_of(old @film.items)
-  claim has_typed(old @film, @film, position, 0, prose.tidy(typed))
+  claim has_typed(old @film, @film, position, 0, Card { text: prose.tidy(typed), seconds: 3 })
 
   text = prose.tidy(typed)
   at = if @focus is :film { @film_cursor } else { @film.items.size }
-  if not text.is_empty() { @splice(at, at, [:card(text)]) }
+  if not text.is_empty() { @splice(at, at, [:card(Card { text })]) }
 }
 
-pub fn Editor.card_at_cursor(self) -> Text? {
-  some(:card(text)) = @item(@focus, @cursor(@focus)) else return none
-  text
+pub fn Editor.card_at_cursor(self) -> Card? {
+  some(:card(found)) = @item(@focus, @cursor(@focus)) else return none
+  found
 }
 
 // A card that's left blank is removed.
@@ -260,10 +261,16 @@ pub fn Editor.reword_card(edit self, typed: Str) {
   require @card_at_cursor() is not none
 
   claim footage_of(@film.items) == footage_of(old @film.items)
-  claim has_typed(old @film, @film, old @film_cursor, 1, prose.tidy(typed))
+  claim (old @film).items[old @film_cursor] is :card(was)
+    and has_typed(old @film, @film, old @film_cursor, 1, Card { ..was, text: prose.tidy(typed) })
 
+  present = @card_at_cursor() else panic("the cursor is on a card")
   text = prose.tidy(typed)
-  @splice(@film_cursor, @film_cursor + 1, if text.is_empty() { [] } else { [:card(text)] })
+  @splice(
+    @film_cursor,
+    @film_cursor + 1,
+    if text.is_empty() { [] } else { [:card(Card { ..present, text })] },
+  )
 }
 
 // The film's words and pauses, in order and with their repeats.
@@ -271,10 +278,10 @@ spec fn footage_of(items: [Item]) -> [Item] { items.filter(item => item is :foot
 
 // The `replaced` items at `position` have given way to one card, or to none if the text is blank.
 // Nothing else in the film has changed.
-spec fn has_typed(before: Film, after: Film, position: Int, replaced: Int, text: Str) -> Bool {
-  end = position + if text.is_empty() { 0 } else { 1 }
+spec fn has_typed(before: Film, after: Film, position: Int, replaced: Int, typed: Card) -> Bool {
+  end = position + if typed.text.is_empty() { 0 } else { 1 }
   after.items[..position] == before.items[..position]
-    and (text.is_empty() or after.items[position] is :card(shown) and shown == text)
+    and (typed.text.is_empty() or after.items[position] is :card(shown) and shown == typed)
     and after.items[end..] == before.items[position + replaced..]
     and after == Film { ..before, items: after.items }
 }

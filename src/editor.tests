@@ -1,4 +1,4 @@
-import ./helpers { family_tapes }
+import ./helpers { family_tapes, title }
 
 fn Editor.script(self) -> Text { @film.text_between(0, @film.items.size) }
 
@@ -48,7 +48,7 @@ test "wherever the cursor is, it selects the sentence that each of its words wou
 ) {
   tapes = [helpers.spoken_tape("tape", "a b. - c - - d!")]
   items = tokens.map(token => if token % 7 == 6 {
-    Item.card("1994")
+    title("1994")
   } else {
     Item.footage(Place { tape: 0, token: token % 7 })
   })
@@ -155,7 +155,7 @@ fn Versions.replace_items(edit self, from: Size, to: Size, items: [Item]) {
 }
 
 fn Typing.cards(self) -> List<Item> {
-  if self is :blank { [] } else { [:card(@tidied)] }
+  if self is :blank { [] } else { [title(@tidied)] }
 }
 
 // Selects some of a pane's items, of which there must be one, and returns their range.

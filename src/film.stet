@@ -96,7 +96,7 @@ pub fn Film.word(self, place: Place) -> Text? {
 // Returns an item as it's written in the text. A blank word still has footage, so it gets a mark.
 pub fn Film.text_of(self, item: Item) -> Text {
   match item {
-    :card(text) => text
+    :card(card) => card.text
     :footage(place) => {
       word = @word(place) else return pause_text(@token(place))
       if word.is_empty() { "_" } else { word }

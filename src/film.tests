@@ -1,4 +1,4 @@
-import ./helpers { family_tapes }
+import ./helpers { family_tapes, title }
 
 const pier = Place { tape: 0, token: 5 }
 
@@ -10,7 +10,7 @@ fn Film.script(self) -> Text { @text_between(0, @items.size) }
 
 test "a splice replaces items, and returns its own undo" {
   var film = beach_film()
-  undo = film.apply(:splice(Splice { from: 3, to: 5, items: [:card("1994")] }))
+  undo = film.apply(:splice(Splice { from: 3, to: 5, items: [title("1994")] }))
   expect film.script() == "at the pier. 1994 was"
   _ = film.apply(undo)
   expect film.script() == "at the pier. [1.6s] It was"

@@ -2,6 +2,7 @@
 import codec
 import json { Json }
 import sha256
+import ./card { Card }
 import ./clip { Settings }
 import ./cuts { Item, Place }
 import ./film { Film }
@@ -23,7 +24,8 @@ data Saved {
 
 Saved is Json { is_saved = true }
 
-type Piece = passage(Passage) | card(Text)
+// `card` is how an older film has its cards, which had no length.
+type Piece = passage(Passage) | card(Text) | timed_card(Card)
 data Passage { tape: Text, from: Size, to: Size } where from < to
 data Correction { tape: Text, token: Size, text: Text }
 
@@ -34,7 +36,7 @@ pub fn encode(film: Film) -> Text {
   var used = Set<Size>(), pieces = List<Piece>(), corrections = List<Correction>()
   for cut in film.cuts() {
     match film.items[cut.from] {
-      :card(text) => pieces.push(:card(text))
+      :card(typed) => pieces.push(:timed_card(typed))
       :footage(first) => {
         used.add(first.tape)
         to = first.token + cut.to - cut.from
@@ -72,7 +74,8 @@ pub fn decode(contents: [u8], take tapes: List<Tape>) -> Film {
   film.settings = Settings { rate, padding: saved.padding_ms }
   for piece in saved.film {
     match piece {
-      :card(text) => film.items.push(:card(prose.tidy(text)))
+      :card(text) => film.items.push(:card(Card { text: prose.tidy(text) }))
+      :timed_card(typed) => film.items.push(:card(Card { ..typed, text: prose.tidy(typed.text) }))
       :passage(passage) => {
         last = find_place(film, positions, passage.tape, passage.to - 1)
         film.items.append(cuts.passage(last.tape, passage.from, passage.to))

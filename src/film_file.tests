@@ -3,14 +3,14 @@ import ./helpers { Utterance, family_tapes, spoken_tape, timed_tape, times_of }
 
 type TapeNumber = Int where 0 <= it < 2
 type TokenNumber = Int where 0 <= it < 4
-type Step = keep(TapeNumber, TokenNumber) | card(Text) | correct(TapeNumber, TokenNumber, Text)
+type Step = keep(TapeNumber, TokenNumber) | card(Card) | correct(TapeNumber, TokenNumber, Text)
 
 test "a film reads back as it was saved" (steps: List<Step>, settings: Settings) {
   var film = Film { ..Film.new(family_tapes()), settings }
   for step in steps {
     match step {
       :keep(tape, token) => film.items.push(:footage(Place { tape, token }))
-      :card(text) => film.items.push(:card(prose.tidy(text)))
+      :card(typed) => film.items.push(:card(Card { ..typed, text: prose.tidy(typed.text) }))
       :correct(tape, token, text) => film.corrections[Place { tape, token }] = prose.tidy(text)
     }
   }
@@ -33,6 +33,7 @@ test "a film that's already on disk opens, with or without a fingerprint of its 
   ].join("")
   film = decode(contents, [timed_tape([(1000, 1400), (2200, 2600)])])
   expect film.text_between(0, film.items.size) == "1994 [0.8s] met."
+  expect film.items[0] == :card(Card { text: "1994", seconds: 3 })
 }
 
 test "a saved film's clips meet at its cards" {
@@ -134,4 +135,10 @@ test "a damaged film is refused" {
     (`"corrections"`, `"music": 1, "corrections"`),
   )
   expect refusal(encode(toast()).replace(good, bad), family_tapes()) != "accepted"
+}
+
+test "a card with an impossible length is refused" {
+  saved = encode(Film { ..toast(), items: [helpers.title("June")] })
+  expect refusal(saved.replace("3.000", each("-1", "600.001", "1.2345")), family_tapes())
+    .contains("seconds")
 }

@@ -1,5 +1,9 @@
+import ./card { Card }
+import ./cuts { Item }
 import ./tape { Tape, Word }
 import ./timecode { Millis }
+
+pub fn title(text: Str) -> Item { :card(Card { text }) }
 
 pub fn timed_tape(times: [(Millis, Millis)]) -> Tape {
   Tape.new("tape", times.map(((start, end)) => Word { text: "word", start, end }))

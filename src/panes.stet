@@ -143,11 +143,19 @@ fn film_paragraphs(editor: Editor, columns: Size, height: Size) -> List<Paragrap
 }
 
 fn cut_heading(editor: Editor, number: Size, cut: Cut, columns: Size) -> List<Run> {
-  :clip(clip) =
-    cut.shot else return [Run { text: "{number} title card", style: Style { color: :magenta } }]
+  rate = editor.film.settings.rate
+  clip = match cut.shot {
+    :clip(played) => played
+    :card(card) => return [
+      Run { text: "{number} title card", style: Style { color: :magenta } },
+      Run {
+        text: " {card.length_text()} ({cut_sheet.in_frames(card.frame_count(rate))})",
+        style: muted,
+      },
+    ]
+  }
 
   // The times matter more than the end of a long name.
-  rate = editor.film.settings.rate
   times = " {rate.timecode(clip.frames.start)}-{rate.timecode(clip.frames.stop)}"
   name = "{number} {editor.film.tapes.value[clip.tape].name}"
   [

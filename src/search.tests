@@ -1,4 +1,4 @@
-import ./helpers { family_tapes }
+import ./helpers { family_tapes, title }
 
 fn find(phrase: Str, from: (Size, Size), direction: Direction = :forward) -> (Size, Size)? {
   cursor = Place { tape: from.0, token: from.1 }
@@ -39,7 +39,7 @@ test "a search goes round all the tapes, either way" {
 
 test "corrections and title cards are searched" {
   var film = Film { ..Film.new(family_tapes()), items: cuts.passage(1, 0, 4) }
-  film.items.push(:card("For Zoë"))
+  film.items.push(title("For Zoë"))
   film.corrections[Place { tape: 1, token: 3 }] = "dear Zoë!"
   expect in_film(film, 0, "ZOË", :forward) == 3 and in_film(film, 3, "zoë", :forward) == 4
   expect in_film(film, 4, "zoë", :forward) == 3 and in_film(film, 0, "joe", :forward) is none

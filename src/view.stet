@@ -39,8 +39,9 @@ pub fn show(edit app: App) {
 }
 
 fn header(editor: Editor) {
-  summary = cut_sheet.summary(editor.film.cuts(), editor.film.settings.rate)
-  ui.label(" Running time {summary}", style: Style { bold: true })
+  for line in cut_sheet.totals(editor.film.cuts(), editor.film.settings.rate) {
+    ui.label(" {line}", style: Style { bold: true })
+  }
 }
 
 const general_hint = " t title card  c correct  u undo  r redo  ? all keys  q quit"
@@ -113,8 +114,8 @@ fn finding_keys(edit app: App) {
 
 fn card_keys(edit app: App) {
   if ui.is_pressed(:char('t')) { app.begin(:new_card) }
-  if app.editor.card_at_cursor() is some(text) and ui.is_pressed(:enter) {
-    app.begin(:rewording_card, text)
+  if app.editor.card_at_cursor() is some(card) and ui.is_pressed(:enter) {
+    app.begin(:rewording_card, card.text)
   }
 
   // Text from another program has no footage, and mustn't be taken for commands.

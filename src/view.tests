@@ -4,7 +4,7 @@ import ./app { Mode }
 import ./cuts
 import ./film { Film }
 import ./film_file
-import ./helpers { family_tapes }
+import ./helpers { family_tapes, title }
 import ./tape { Tape }
 import ./timecode { Rate }
 
@@ -69,6 +69,15 @@ test "typed words make a title card, even if they were also spoken" {
   expect press("{whole_beach}{right}tquite so\r").script().starts_with("We quite so met")
 }
 
+test "a card shows its length, which the header adds to the running time" {
+  screen = press("s\rt1994\r")
+  expect screen.shows("2 title card 3 s (75 frames)")
+  expect screen.shows("Running time 00:00:05:15")
+    and screen.shows("With cards 00:00:08:15 (215 frames)")
+  expect press("t1994\rF").shows("1 title card 3 s (90 frames)")
+  expect not press("s\r").shows("With cards")
+}
+
 test "a card can be reworded, blanked or abandoned" {
   expect press("t1994\r\t{home}\r\x7f5\r").script() == "1995"
   expect press("t1994\r\t{home}\r\x15\r").script() == ""
@@ -81,7 +90,7 @@ test "Down doesn't move a card's new words onto something else" {
 }
 
 test "text that's pasted from outside is offered as a card" {
-  expect press("\x1b[200~Dad\rand Mum\x1b[201~\r").app.editor.film.items == [:card("Dad and Mum")]
+  expect press("\x1b[200~Dad\rand Mum\x1b[201~\r").app.editor.film.items == [title("Dad and Mum")]
 }
 
 test "a correction shows in both panes, moves to the next word, and can be undone" {
