@@ -6,6 +6,7 @@ pub type Mode =
   | editing
   | new_card
   | rewording_card
+  | setting_length
   | correcting
   | searching
   | choosing_tape(Size)

@@ -16,3 +16,11 @@ pub fn Card.frame_count(self, rate: Rate) -> Size {
 }
 
 pub fn Card.length_text(self) -> Text { "{@seconds.text().without_trailing_zeros()} s" }
+
+// Reads plain digits, with no sign or exponent, and three decimals at most.
+pub fn parse_length(text: Str) -> Length? {
+  (_, decimals) = text.cut('.')
+  if decimals is some(digits) and digits.size > 3 { return none }
+  if not text.bytes.all(byte => byte is '0'..='9' | '.') { return none }
+  Length.of(try Seconds.read(text))
+}

@@ -48,6 +48,7 @@ const keys = """
   x y p    cut, copy, and paste into the film
   g        go from a word in the film to its place on the tape
   t        type a title card (Enter on a card rewords it)
+  L        set the length of a title card, in seconds
   c        correct misheard words, which leaves the cut alone
   u r      undo and redo
   + -      more or less padding around each clip

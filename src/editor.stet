@@ -1,6 +1,6 @@
 // What the user can do to a film: move about, select, cut, paste and undo. It knows nothing about
 // keys or the screen.
-import ./card { Card }
+import ./card { Card, Length }
 import ./clip { Settings }
 import ./cuts { Item, Place }
 import ./film { Change, Film, Splice, are_on_tapes, turns_into }
@@ -271,6 +271,24 @@ pub fn Editor.reword_card(edit self, typed: Str) {
     @film_cursor + 1,
     if text.is_empty() { [] } else { [:card(Card { ..present, text })] },
   )
+}
+
+pub fn Editor.set_card_length(edit self, seconds: Length) {
+  require @card_at_cursor() is not none
+
+  spec position = old @film_cursor
+  claim (old @film).items[position] is :card(was)
+    and @film.items[position] == :card(Card { ..was, seconds })
+  claim @film.items.size == (old @film).items.size
+    and every index, item in @film.items { index == position or item == (old @film).items[index] }
+  claim @film == Film { ..old @film, items: @film.items }
+
+  present = @card_at_cursor() else panic("the cursor is on a card")
+  if seconds == present.seconds { return }
+
+  at = @film_cursor
+  @splice(at, at + 1, [:card(Card { ..present, seconds })])
+  @film_cursor = at
 }
 
 // The film's words and pauses, in order and with their repeats.

@@ -135,6 +135,7 @@ type Step =
   | backspace(at: u8)
   | add_card(at: u8, Typing)
   | reword_card(which: u8, Typing)
+  | set_length(which: u8, Length)
   | correct(at: u8, Typing)
   | pad(is_more: Bool)
   | next_rate
@@ -154,8 +155,17 @@ fn Versions.replace_items(edit self, from: Size, to: Size, items: [Item]) {
   @record(Film { ..@now, items: @now.items[..from] + items + @now.items[to..] })
 }
 
-fn Typing.cards(self) -> List<Item> {
-  if self is :blank { [] } else { [title(@tidied)] }
+fn Typing.cards(self, seconds: Length) -> List<Item> {
+  if self is :blank { [] } else { [:card(Card { text: @tidied, seconds })] }
+}
+
+// Returns the first card from a drawn position on, and where it is.
+fn drawn_card(items: [Item], which: u8) -> (Size, Card)? {
+  for index in which % (items.size + 1)..items.size {
+    if items[index] is :card(found) { return (index, found) }
+  }
+
+  none
 }
 
 // Selects some of a pane's items, of which there must be one, and returns their range.
@@ -205,14 +215,21 @@ fn take_step(edit editor: Editor, edit model: Versions, step: Step) {
       index = at % (items.size + 2)
       if index > items.size { editor.point_at(:tape, 0) } else { editor.point_at(:film, index) }
       editor.add_card(typing.typed)
-      model.replace_items(min(index, items.size), min(index, items.size), typing.cards())
+      model.replace_items(min(index, items.size), min(index, items.size), typing.cards(3))
     }
     :reword_card(which, typing) => {
-      from = which % (items.size + 1)
-      offset = items[from..].find_where(item => item is :card(_)) else return
-      editor.point_at(:film, from + offset)
+      (index, found) = drawn_card(items, which) else return
+      editor.point_at(:film, index)
       editor.reword_card(typing.typed)
-      model.replace_items(from + offset, from + offset + 1, typing.cards())
+      model.replace_items(index, index + 1, typing.cards(found.seconds))
+    }
+    :set_length(which, seconds) => {
+      (index, found) = drawn_card(items, which) else return
+      editor.point_at(:film, index)
+      editor.set_card_length(seconds)
+      if seconds != found.seconds {
+        model.replace_items(index, index + 1, [:card(Card { text: found.text, seconds })])
+      }
     }
     :correct(at, typing) => {
       index = at % (items.size + 1)

@@ -37,7 +37,7 @@ fn show_pane(edit editor: Editor, pane: Pane, title: Str, width: ui.Length, mode
       rows = layout.wrap(paragraphs, columns)
       ui.canvas((edit frame) => draw(edit frame, editor, pane, rows))
 
-      // The cursor has to stay on a title card while that's being reworded.
+      // The cursor has to stay on a title card while its words or its length are being typed.
       if editor.focus == pane and mode is :editing | :correcting {
         vertical_keys(edit editor, rows, height)
       }

@@ -2,6 +2,7 @@
 import extra/term_ui as ui
 import extra/tui { Color, Style }
 import ./app { App }
+import ./card
 
 pub fn title_card(edit app: App) {
   if not ask(edit app, "TITLE CARD", :magenta, "Type its words, and press Enter.") { return }
@@ -11,6 +12,21 @@ pub fn title_card(edit app: App) {
     app.editor.reword_card(app.draft)
   }
 
+  app.begin(:editing)
+}
+
+pub fn card_length(edit app: App) {
+  present = app.editor.card_at_cursor() else panic("the cursor stays on the card")
+  title = "CARD LENGTH, now {present.length_text()}"
+  if not ask(edit app, title, :magenta, "Type seconds, from 0 to 600.") { return }
+
+  seconds = card.parse_length(app.draft.trim()) else {
+    app.editor.notice =
+      "A length must be from 0 to 600 seconds, in digits with three decimals at most."
+    return
+  }
+
+  app.editor.set_card_length(seconds)
   app.begin(:editing)
 }
 

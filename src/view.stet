@@ -29,6 +29,7 @@ pub fn show(edit app: App) {
   match app.mode {
     :editing => editing_keys(edit app)
     :new_card | :rewording_card => prompts.title_card(edit app)
+    :setting_length => prompts.card_length(edit app)
     :correcting => prompts.correction(edit app)
     :searching => prompts.search(edit app)
     :choosing_tape(selected) => dialogs.choose_tape(edit app, selected)
@@ -116,6 +117,14 @@ fn card_keys(edit app: App) {
   if ui.is_pressed(:char('t')) { app.begin(:new_card) }
   if app.editor.card_at_cursor() is some(card) and ui.is_pressed(:enter) {
     app.begin(:rewording_card, card.text)
+  }
+
+  if ui.is_pressed(:char('L')) {
+    if app.editor.card_at_cursor() is none {
+      app.editor.notice = "Only a title card has a length to set. Move to one in the film first."
+    } else {
+      app.begin(:setting_length)
+    }
   }
 
   // Text from another program has no footage, and mustn't be taken for commands.

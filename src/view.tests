@@ -93,6 +93,46 @@ test "text that's pasted from outside is offered as a card" {
   expect press("\x1b[200~Dad\rand Mum\x1b[201~\r").app.editor.film.items == [title("Dad and Mum")]
 }
 
+// Types a card, and puts the cursor on it.
+const on_card = "t1994\r\t" + home
+
+test "L shows a card's length, and sets it in one step" {
+  expect press("{on_card}L").shows("CARD LENGTH, now 3 s")
+  expect press("{on_card}L 1.5 \rL").shows("CARD LENGTH, now 1.5 s")
+  expect press("{on_card}L1.5{down}\r").shows("1 title card 1.5 s (38 frames)")
+  expect press("{on_card}L1.5\rL1.50\ru").shows("1 title card 3 s (75 frames)")
+  expect press("{on_card}L0\r").shows("With cards 00:00:00:00 (0 frames)")
+}
+
+test "a card keeps its seconds when it's reworded or moved, and at another rate" {
+  expect press("{on_card}L1.5\r\r!\r").shows("1 title card 1.5 s (38 frames)")
+  expect press("t1994\rs\r\t{home}L1.5\rx\x1b[Fp").shows("2 title card 1.5 s (38 frames)")
+  expect press("{on_card}L1.5\rFF").shows("1 title card 1.5 s (45 frames)")
+}
+
+test "a pasted card has the first one's length, until it's given its own" {
+  expect press("{on_card}L1.5\ry{right}p").frame.text().count("1.5 s (38 frames)") == 2
+
+  screen = press("{on_card}L1.5\ry{right}p{home}{right}L2\r")
+  expect screen.shows("1 title card 1.5 s (38 frames)")
+    and screen.shows("2 title card 2 s (50 frames)")
+}
+
+test "a bad length changes nothing, says why, and can be typed again" {
+  keys = "{on_card}L{each("-1", "600.001", "1.2345", "1e2", "")}\r"
+  screen = press(keys)
+  expect screen.shows("must be from 0 to 600 seconds, in digits with three decimals at most.")
+  expect screen.app.editor.revision == 1 and press("{keys}\x152\r").shows("2 s (50 frames)")
+}
+
+test "Esc cancels a length, and L off a card says why it does nothing" {
+  canceled = press("{on_card}L1.5\x1b").app
+  expect canceled.mode is :editing and canceled.editor.revision == 1
+
+  screen = press("t1994\rs\r\t{home}{each("\t", right, "\x1b[F")}L")
+  expect screen.shows("Only a title card has a length") and screen.app.mode is :editing
+}
+
 test "a correction shows in both panes, moves to the next word, and can be undone" {
   screen = press("{whole_beach}c\x15They\r!\r\x1b")
   expect screen.frame.text().count("They met! um") == 2 and screen.shows("(235 frames, 1 clip,")
@@ -168,7 +208,7 @@ test "the list of keys fits a small terminal" { expect press("?").shows("saved a
 
 test "after any keys, the film can be saved, reopened and undone" (choices: List<u8>) {
   set_time_limit(120s)
-  var keys = "  ss\r\r\r\t\tdxyptcuro/nNg+-F?\x7f".char_list().map(char => "{char}")
+  var keys = "  ss\r\r\r\t\tdxyptcuro/nNg+-FL1?\x7f".char_list().map(char => "{char}")
   for ending in ["", "[A", "[B", "[C", "[D", "[H", "[F", "[5~", "[6~"] { keys.push("\x1b{ending}") }
 
   var editor = press(choices.map(choice => keys[choice % keys.size]).join("")).app.editor
@@ -222,6 +262,8 @@ const gestures: List<Text> = [
   "\x1b[F",
   "t|u|\r",
   "t|a|\r|\x1b[D|\r|r|\r",
+  "L|2|\r",
+  "t|a|\r|\x1b[D|L|0|\r",
   "c|d|\r|\x1b",
   "c|\x15|\t|\x1b",
   " |\x1b[C|x",
@@ -238,7 +280,7 @@ fn may_change(mode: Mode, key: Str, before: Film, after: Film) -> Bool {
       "+" | "-" | "F" => after == Film { ..before, settings: after.settings }
       else => false
     }
-    :new_card | :rewording_card => key == "\r"
+    :new_card | :rewording_card | :setting_length => key == "\r"
       and footage(after) == footage(before)
       and after == Film { ..before, items: after.items }
     :correcting => after == Film { ..before, corrections: after.corrections }
