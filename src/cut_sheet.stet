@@ -11,9 +11,15 @@ const indent = "      "
 pub fn write(film: Film) -> Text {
   list = film.cuts()
   rate = film.settings.rate
+  origin = if film.starts.is_empty() {
+    "the start of each tape"
+  } else {
+    "each tape's starting timecode"
+  }
+
   var sheet = """
     {totals(list, rate).join("\n")}
-    Times are hours:minutes:seconds:frames at {rate.title} fps, from the start of each tape.
+    Times are hours:minutes:seconds:frames at {rate.title} fps, from {origin}.
     A clip plays up to its stop time, and doesn't include that frame.
 
     """
@@ -64,9 +70,10 @@ pub fn warning(clip: Clip) -> Str? {
 fn describe_clip(film: Film, cut: Cut, clip: Clip) -> List<Text> {
   rate = film.settings.rate
   (start, stop) = (clip.frames.start, clip.frames.stop)
+  times = "{film.timecode_on(clip.tape, start)} to {film.timecode_on(clip.tape, stop)}"
   length = in_frames(clip.frames.count())
   var lines: List<Text> = [
-    "{film.tapes.value[clip.tape].name}  {rate.timecode(start)} to {rate.timecode(stop)}  {length}",
+    "{film.tapes.value[clip.tape].name}  {times}  {length}",
     "by the clock, {rate.clock_range(start, stop)}",
     "\"{quotation(film, cut)}\"",
   ]

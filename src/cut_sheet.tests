@@ -33,6 +33,16 @@ test "a clip that can't be cut cleanly is marked" {
   expect sheet.ends_with("CHECK: a deleted word is spoken over it\n")
 }
 
+test "a tape's timecodes count from its starting timecode, and its clock doesn't" {
+  var film = Film { ..Film.new([timed_tape([(1000, 2000)])]), items: cuts.passage(0, 0, 1) }
+  film.starts["tape"] = timecode.Label { hours: 10, minutes: 0, seconds: 0, frames: 10 }
+  sheet = write(film)
+  expect sheet.starts_with("Running time 00:00:01:05 (30 frames")
+  expect sheet.contains("at 25 fps, from each tape's starting timecode.")
+  expect sheet.contains("tape  10:00:01:05 to 10:00:02:10  30 frames")
+  expect sheet.contains("by the clock, 0:00:00.800 to 0:00:02.000")
+}
+
 // What a video editor knows of the rate that the sheet names. It shares nothing with `Rate`.
 data Standard { nominal: Int, is_slowed: Bool = false, skipped: Int = 0 }
 

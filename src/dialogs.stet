@@ -6,6 +6,7 @@ import ./timecode
 
 const tape_columns = [
   ui.TableColumn { title: "Tape" },
+  ui.TableColumn { title: "Starts at", width: :fixed(11), align: :right },
   ui.TableColumn { title: "Last word", width: :fixed(10), align: :right },
   ui.TableColumn { title: "Clips used", width: :fixed(11), align: :right },
 ]
@@ -13,12 +14,13 @@ const tape_columns = [
 pub fn choose_tape(edit app: App, selected: Size) {
   tapes = app.editor.film.tapes
   list = app.editor.film.cuts()
-  ui.dialog("tapes", "Open a tape", width: :fixed(64), height: :percent(70), () => {
+  ui.dialog("tapes", "Open a tape", width: :fixed(77), height: :percent(70), () => {
     chosen = ui.table_list("tapes", tape_columns, tapes.value.size, selected, (row, column) => {
       tape = tapes.value[row]
       match column {
         0 => ui.label(tape.name)
-        1 => ui.label(timecode.clock(tape.tokens.last()?.end else 0), align: :right)
+        1 => ui.label(app.editor.film.timecode_on(row, 0), align: :right)
+        2 => ui.label(timecode.clock(tape.tokens.last()?.end else 0), align: :right)
         else => {
           used = list.count(cut => cut.shot is :clip(clip) and clip.tape == row)
           ui.label("{used}", align: :right)

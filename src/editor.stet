@@ -416,6 +416,7 @@ fn describe(change: Change) -> Text {
     :splice(_) => "an edit"
     :correct(_, _) => "a correction"
     :configure(_) => "a setting"
+    :set_start(_, _) => "a starting timecode"
   }
 }
 

@@ -2,20 +2,28 @@
 import ./clip { Settings }
 import ./cuts { Cut, Item, Place }
 import ./tape { Tape, Token }
+import ./timecode { Start }
 
-// Corrections are kept beside the transcripts, where the code that cuts can't see them.
+// Corrections and starting timecodes are kept beside the transcripts, where the code that cuts
+// can't see them.
 pub data Film {
   tapes: Frozen<List<Tape>>,
   items: List<Item> = [],
   corrections: Map<Place, Text> = Map(),
   settings: Settings = Settings {},
+  // These go by the tape's name, so that one is kept while its transcript is missing.
+  starts: Map<Text, Start> = Map(),
 }
 
 // Replaces the items `from..to`.
 pub data Splice { from: Size, to: Size, items: List<Item> = [] }
 
-// A correction of none brings back the transcript's own word.
-pub type Change = splice(Splice) | correct(Place, Text?) | configure(Settings)
+// A correction of none brings back the transcript's own word, and a start of none is zero.
+pub type Change =
+  | splice(Splice)
+  | correct(Place, Text?)
+  | configure(Settings)
+  | set_start(tape: Text, Start?)
 
 pub fn Film.new(take tapes: List<Tape>) -> Film { Film { tapes: Frozen.of(tapes) } }
 
@@ -31,6 +39,17 @@ pub spec fn are_on_tapes(items: [Item], tapes: [Tape]) -> Bool {
 }
 
 pub fn Film.cuts(self) -> List<Cut> { cuts.list(@items, @tapes.value, @settings) }
+
+// Returns how many frames after timecode zero this tape begins.
+pub fn Film.first_frame(self, tape: Size) -> Size {
+  start = @starts.get(@tapes.value[tape].name) else return 0
+  @settings.rate.frame_at(start)
+}
+
+// Writes a frame of one tape in that tape's own timecode.
+pub fn Film.timecode_on(self, tape: Size, frame: Size) -> Text {
+  @settings.rate.timecode(@first_frame(tape) + frame)
+}
 
 // Returns the change that undoes this one.
 pub fn Film.apply(edit self, change: Change) -> Change {
@@ -49,6 +68,11 @@ pub fn Film.apply(edit self, change: Change) -> Change {
       :correct(place, previous)
     }
     :configure(settings) => :configure(replace(edit @settings, settings))
+    :set_start(name, start) => {
+      previous = @starts.swap_remove(name)
+      if start is some(typed) { @starts[name] = typed }
+      :set_start(name, previous)
+    }
   }
 }
 
@@ -64,6 +88,10 @@ pub spec fn turns_into(before: Film, change: Change, after: Film) -> Bool {
           == if other == place { text } else { before.corrections.get(other) }
       }
     :configure(settings) => after == Film { ..before, settings }
+    :set_start(name, start) => after == Film { ..before, starts: after.starts }
+      and every other: Text {
+        after.starts.get(other) == if other == name { start } else { before.starts.get(other) }
+      }
   }
 }
 

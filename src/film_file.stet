@@ -8,7 +8,7 @@ import ./cuts { Item, Place }
 import ./film { Film }
 import ./prose
 import ./tape { Tape }
-import ./timecode { Millis, Rate }
+import ./timecode { Millis, Rate, Start }
 
 data Saved {
   fps: Text,
@@ -20,6 +20,8 @@ data Saved {
   pauses: Map<Text, Text> = Map(),
   film: List<Piece>,
   corrections: List<Correction>,
+  // A tape that's only named here doesn't count as used, and needn't have a transcript.
+  starts: Map<Text, Start> = Map(),
 }
 
 Saved is Json { is_saved = true }
@@ -57,6 +59,7 @@ pub fn encode(film: Film) -> Text {
     pauses: Map.of(used.keys(), index => (tapes[index].name, pause_fingerprint(tapes[index]))),
     film: pieces,
     corrections,
+    starts: film.starts,
   }
 
   json.pretty(json.encode(saved)) + "\n"
@@ -72,6 +75,7 @@ pub fn decode(contents: [u8], take tapes: List<Tape>) -> Film {
 
   var film = Film.new(tapes)
   film.settings = Settings { rate, padding: saved.padding_ms }
+  film.starts = saved.starts
   for piece in saved.film {
     match piece {
       :card(text) => film.items.push(:card(Card { text: prose.tidy(text) }))

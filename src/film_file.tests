@@ -142,3 +142,19 @@ test "a card with an impossible length is refused" {
   expect refusal(saved.replace("3.000", each("-1", "600.001", "1.2345")), family_tapes())
     .contains("seconds")
 }
+
+test "a starting timecode is kept while its unused transcript is missing or made again" (
+  start: Start,
+) {
+  film = Film { ..toast(), starts: Map.of_pairs([("beach", start)]) }
+  others: List<Tape> = if each(true, false) { [] } else { [spoken_tape("beach", "- We met")] }
+  meanwhile = decode(encode(film), others + [family_tapes()[1]])
+  expect decode(encode(meanwhile), family_tapes()) == film
+}
+
+test "a starting timecode that no rate has is refused" {
+  saved = encode(Film { ..toast(), starts: Map.of_pairs([("beach", timecode.zero)]) })
+  (part, value) = each(("hours", 24), ("minutes", 60), ("seconds", -1), ("frames", 60))
+  expect refusal(saved.replace("\"{part}\": 0", "\"{part}\": {value}"), family_tapes())
+    .contains("starts")
+}

@@ -156,7 +156,9 @@ fn cut_heading(editor: Editor, number: Size, cut: Cut, columns: Size) -> List<Ru
   }
 
   // The times matter more than the end of a long name.
-  times = " {rate.timecode(clip.frames.start)}-{rate.timecode(clip.frames.stop)}"
+  start = editor.film.timecode_on(clip.tape, clip.frames.start)
+  stop = editor.film.timecode_on(clip.tape, clip.frames.stop)
+  times = " {start}-{stop}"
   name = "{number} {editor.film.tapes.value[clip.tape].name}"
   [
     Run { text: tui.truncate(name, max(columns - times.size, 8)), style: Style { color: :cyan } },

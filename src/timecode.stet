@@ -57,7 +57,7 @@ pub fn Rate.timecode(self, frame: Size) -> Text {
 }
 
 // The four numbers of a timecode.
-data Label { hours: Int, minutes: Int, seconds: Int, frames: Int }
+pub data Label { hours: Int, minutes: Int, seconds: Int, frames: Int }
 
 fn Rate.label(self, frame: Size) -> Label {
   claim @uses_label(result) and @frame_labeled(result) == frame
@@ -92,6 +92,30 @@ fn Rate.numbers_skipped(self, frame: Size) -> Int {
   ten_minutes = 10 * short_minute + @dropped
   short_minutes_begun = max(frame % ten_minutes - @dropped, 0) / short_minute
   @dropped * (9 * (frame / ten_minutes) + short_minutes_begun)
+}
+
+// The timecode of a tape's first frame. It exists at some rate, but maybe not at the film's.
+pub type Start = Label
+  where 0 <= it.hours < 24 and 0 <= it.minutes < 60 and 0 <= it.seconds < 60 and 0 <= it.frames < 60
+
+pub const zero: Start = Label { hours: 0, minutes: 0, seconds: 0, frames: 0 }
+
+// Returns the frame that has this timecode, or else the next timecode that exists at this rate.
+pub fn Rate.frame_at(self, start: Start) -> Size {
+  claim if @uses_label(start) { result == @frame_labeled(start) }
+  claim every other: Label {
+    if @uses_label(other) { (@frame_labeled(other) < result) == is_earlier(other, start) }
+  }
+
+  number =
+    ((start.hours * 60 + start.minutes) * 60 + start.seconds) * @frames + min(start.frames, @frames)
+  minutes = number / (60 * @frames)
+  first_of_minute = minutes * 60 * @frames + if minutes % 10 == 0 { 0 } else { @dropped }
+  max(number, first_of_minute) - @dropped * (minutes - minutes / 10)
+}
+
+spec fn is_earlier(a: Label, b: Label) -> Bool {
+  (a.hours, a.minutes, a.seconds, a.frames) < (b.hours, b.minutes, b.seconds, b.frames)
 }
 
 // Writes the frames `start..stop` by the clock. The times round inward, since one that's a fraction

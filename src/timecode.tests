@@ -27,3 +27,23 @@ test "a timecode matches a counter that ticks a frame at a time" {
     }
   }
 }
+
+test "a start is at the counter's frame, or at its next one if the counter skips that timecode" {
+  rate = each(Rate.all)
+  var frame = 0
+  for minutes in 0..62 {
+    for seconds in 0..60 {
+      first = if seconds == 0 and minutes % 10 != 0 { rate.dropped } else { 0 }
+      for frames in 0..60 {
+        expect rate.frame_at(Label { hours: minutes / 60, minutes: minutes % 60, seconds, frames })
+          == frame
+        if first <= frames < rate.frames { frame += 1 }
+      }
+    }
+  }
+}
+
+test "a start that's past the day's last frame doesn't wrap round" {
+  start = Label { hours: 23, minutes: 59, seconds: 59, frames: 29 }
+  expect Rate.fps_25.timecode(Rate.fps_25.frame_at(start)) == "24:00:00:00"
+}
