@@ -45,6 +45,7 @@ const keys = """
   s        select the sentence, or one more
   Enter    on the tape, add to the end of the film
   o        open another tape
+  T        set the starting timecode of the open tape
   / n N    find words, then the next or the previous match
   d Bksp   delete words or a [1.5s] pause from the film
   x y p    cut, copy, and paste into the film

@@ -7,7 +7,7 @@ import ./film { Change, Film, Splice, are_on_tapes, turns_into }
 import ./prose
 import ./search { Direction }
 import ./tape { Tape, Token }
-import ./timecode { Millis, Rate }
+import ./timecode { Millis, Rate, Start }
 
 pub type Pane = tape | film
 
@@ -357,6 +357,22 @@ pub fn Editor.use_next_rate(edit self) {
   rate = Rate.all[(Int(@film.settings.rate) + 1) % Rate.all.size]
   @perform(:configure(Settings { ..@film.settings, rate }))
   @notice = "The film is now cut at {rate.title} frames a second."
+}
+
+// Sets the timecode of the open tape's first frame.
+pub fn Editor.set_tape_start(edit self, start: Start) {
+  spec opened = (old self).open_tape().name
+  claim @film.cuts() == (old @film).cuts()
+  claim (@film.starts.get(opened) else timecode.zero) == start
+  claim every other: Text {
+    other == opened or @film.starts.get(other) == (old @film).starts.get(other)
+  }
+
+  claim @film == Film { ..old @film, starts: @film.starts }
+
+  name = @open_tape().name
+  wanted: Start? = if start == timecode.zero { none } else { start }
+  if @film.starts.get(name) != wanted { @perform(:set_start(name, wanted)) }
 }
 
 fn Editor.splice(edit self, from: Size, to: Size, take items: List<Item>) {

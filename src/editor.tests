@@ -139,6 +139,7 @@ type Step =
   | correct(at: u8, Typing)
   | pad(is_more: Bool)
   | next_rate
+  | set_start(Start)
   | undo
   | redo
 
@@ -254,6 +255,13 @@ fn take_step(edit editor: Editor, edit model: Versions, step: Step) {
       editor.use_next_rate()
       rate = Rate.all.get(Int(settings.rate) + 1) else Rate.all[0]
       model.record(Film { ..model.now, settings: Settings { ..settings, rate } })
+    }
+    :set_start(start) => {
+      editor.set_tape_start(start)
+      var next = copy model.now
+      next.starts["beach"] = start
+      if start.hours + start.minutes + start.seconds + start.frames == 0 { next.starts.clear() }
+      if next != model.now { model.record(next) }
     }
     :undo => {
       editor.undo()

@@ -126,6 +126,8 @@ test "each kind of change is on the disk within a second, and survives a kill" w
     ("\r", `"to": 3`, "65 frames, 1 clip"),
     ("tJune\r", "June", "1 title card"),
     ("c\x15Hail.\r", "Hail.", "1 clip"),
+    ("tJune\r\t\x1b[DL1.5\r", `"seconds": 1.500`, "TITLE CARD  38 frames"),
+    ("T10:00:00:10\r", `"hours": 10`, "beach  10:00:01:05"),
     ("+", `"padding_ms": 250`, "49 frames"),
     ("F", `"29.97"`, "29.97 fps"),
     ("u", `"film": []`, "0 clips"),
@@ -140,6 +142,37 @@ test "each kind of change is on the disk within a second, and survives a kill" w
     wait(1s)
     app.signal(:kill)
     expect saved_film_has(in_film) and cut_sheet_has(in_sheet)
+  })
+}
+
+const one_word = "start,end,word\n1,2,a\n"
+
+test "a starting timecode is saved as it was typed, even at a rate that lacks it" with scenarios {
+  with_tapes(() => {
+    write_file("tapes/beach.csv", one_word)
+    app = start()
+    press(app, "\rT00:01:00:00\r", "1 beach 00:01:00:20-")
+    press(app, "Fo", "00:01:00;02")
+    press(app, "\r", "1 beach 00:01:00;25-")
+    expect quit(app) == 0
+    press(start(), "F", "1 beach 00:01:00:24-")
+  })
+}
+
+test "a starting timecode outlasts its transcript's absence" with scenarios {
+  with_tapes(() => {
+    write_file("tapes/attic.csv", one_word)
+    first = start()
+    press(first, "T02:00:00:00\r", "Tape: attic")
+    expect quit(first) == 0
+
+    main_host().edit_disk(disk => _ = disk.files.swap_remove("tapes/attic.csv"))
+    second = start()
+    press(second, "s\r", "1 beach")
+    expect quit(second) == 0 and cut_sheet_has("1 clip")
+
+    write_file("tapes/attic.csv", one_word)
+    press(start(), "o", "02:00:00:00")
   })
 }
 
@@ -167,7 +200,13 @@ test "Alt-Backspace in a correction doesn't delete a word from the film" with sc
 
 // Once a prompt has closed, the letters that were meant for it are commands.
 test "no key that's pressed with Alt closes a prompt or changes the film" with scenarios {
-  (opener, title) = each(("c", "CORRECTING"), ("t", "TITLE CARD"), ("/", "FIND"))
+  (opener, title) = each(
+    ("c", "CORRECTING"),
+    ("t", "TITLE CARD"),
+    ("/", "FIND"),
+    ("ta\r\x1b[DL", "CARD LENGTH"),
+    ("T", "STARTING TIMECODE"),
+  )
   with_tapes(() => {
     app = start()
     press(app, "s\r\t\x1b[D{opener}", title)

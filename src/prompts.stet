@@ -30,6 +30,19 @@ pub fn card_length(edit app: App) {
   app.begin(:editing)
 }
 
+pub fn tape_start(edit app: App) {
+  title = "STARTING TIMECODE, now {app.editor.film.timecode_on(app.editor.tape_cursor.tape, 0)}"
+  if not ask(edit app, title, :cyan, "for {app.editor.open_tape().name}") { return }
+
+  start = app.editor.film.settings.rate.parse_start(app.draft.trim()) catch e {
+    app.editor.notice = e.message
+    return
+  }
+
+  app.editor.set_tape_start(start)
+  app.begin(:editing)
+}
+
 // No key in this mode can change the cut. Up and Down belong to the pane, and drop the draft.
 pub fn correction(edit app: App) {
   word = app.editor.word_at_cursor()

@@ -100,6 +100,34 @@ pub type Start = Label
 
 pub const zero: Start = Label { hours: 0, minutes: 0, seconds: 0, frames: 0 }
 
+pub table BadStart | message: Str {
+  malformed        | "A timecode is four pairs of digits, as in 10:00:00:00."
+  too_late         | "A starting timecode must be under 24 hours."
+  not_at_rate      | "That timecode doesn't exist at the film's frame rate."
+}
+
+// The last colon may be a semicolon, whether or not the rate is drop-frame.
+pub fn Rate.parse_start(self, text: Str) -> Start {
+  claim if succeeds { @uses_label(result) }
+
+  [_, _, ':', _, _, ':', _, _, ':' | ';', _, _] = text.bytes else fail BadStart.malformed
+  label = Label {
+    hours: pair_at(text, 0),
+    minutes: pair_at(text, 3),
+    seconds: pair_at(text, 6),
+    frames: pair_at(text, 9),
+  }
+
+  if label.hours >= 24 { fail BadStart.too_late }
+  start = Start.of(label) else fail BadStart.not_at_rate
+  if @label(@frame_at(start)) != start { fail BadStart.not_at_rate }
+  start
+}
+
+fn pair_at(text: [u8], at: Size) -> Int {
+  Int(text[at..at + 2].parse_digits(10) else fail BadStart.malformed)
+}
+
 // Returns the frame that has this timecode, or else the next timecode that exists at this rate.
 pub fn Rate.frame_at(self, start: Start) -> Size {
   claim if @uses_label(start) { result == @frame_labeled(start) }

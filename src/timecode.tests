@@ -47,3 +47,26 @@ test "a start that's past the day's last frame doesn't wrap round" {
   start = Label { hours: 23, minutes: 59, seconds: 59, frames: 29 }
   expect Rate.fps_25.timecode(Rate.fps_25.frame_at(start)) == "24:00:00:00"
 }
+
+test "every timecode of the day is read back, with either separator" (drawn: u32, rate: Rate) {
+  frame = Int(drawn) % (24 * (3600 * rate.frames - 54 * rate.dropped))
+  written = rate.timecode(frame)
+  expect rate.frame_at(rate.parse_start("{written[..8]}{each(":", ";")}{written[9..]}")) == frame
+}
+
+test "a start that's malformed, too late or not at the rate is refused" {
+  for text in [
+    "10:00:00", "", "1:00:00:00", "10;00:00:00", "10:00:00.00", "+1:00:00:00", "é:00:00:00",
+    "10:00:00:000",
+  ] {
+    expect Rate.fps_25.parse_start(text) fails :malformed
+  }
+
+  expect Rate.fps_25.parse_start("24:00:00:00") fails :too_late
+  for text in ["10:00:00:25", "00:60:00:00", "00:00:60:00", "00:00:00:99"] {
+    expect Rate.fps_25.parse_start(text) fails :not_at_rate
+  }
+
+  expect Rate.fps_29_97.parse_start("00:01:00;00") fails :not_at_rate
+  expect Rate.fps_59_94.parse_start("00:01:00:03") fails :not_at_rate
+}

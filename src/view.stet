@@ -30,6 +30,7 @@ pub fn show(edit app: App) {
     :editing => editing_keys(edit app)
     :new_card | :rewording_card => prompts.title_card(edit app)
     :setting_length => prompts.card_length(edit app)
+    :setting_start => prompts.tape_start(edit app)
     :correcting => prompts.correction(edit app)
     :searching => prompts.search(edit app)
     :choosing_tape(selected) => dialogs.choose_tape(edit app, selected)
@@ -74,6 +75,7 @@ fn editing_keys(edit app: App) {
   if ui.is_pressed(:char('y')) { app.editor.copy_selection() }
   if ui.is_pressed(:char('u')) { app.editor.undo() }
   if ui.is_pressed(:char('r')) { app.editor.redo() }
+  if ui.is_pressed(:char('T')) { app.begin(:setting_start) }
   setting_keys(edit app.editor)
 }
 

@@ -189,6 +189,48 @@ test "at every rate, a clip's heading has the times that are on the sheet" {
   }
 }
 
+// The tape has one word, which Enter has put in the film.
+fn with_one_word(keys: Str) -> Screen {
+  press("\r{keys}", tapes: [helpers.timed_tape([(1000, 2000)])])
+}
+
+test "T shows a tape's starting timecode, and sets it in one step" {
+  expect with_one_word("T").shows("STARTING TIMECODE, now 00:00:00:00")
+
+  keys = "T10:00:00:10\r"
+  expect with_one_word(keys).shows("1 tape 10:00:01:05-10:00:02:10")
+  expect with_one_word(keys).shows("Running time 00:00:01:05 (30 frames")
+  expect with_one_word("{keys}T").shows("STARTING TIMECODE, now 10:00:00:10")
+  expect with_one_word("{keys}o").shows("10:00:00:10")
+  expect with_one_word("{keys}{keys}u").shows("1 tape 00:00:00:20-")
+}
+
+test "T sets the open tape's timecode and no other, from either pane" {
+  screen = press("\ro{down}\r\r{each("", "\t{home}")}T02:00:00:00\r")
+  expect screen.shows("1 beach 00:00:00:00-") and screen.shows("2 wedding 02:00:00:00-")
+}
+
+test "a bad timecode changes nothing and says why, and Esc cancels" {
+  (answer, message) = each(
+    ("10:00:00:25\r", "doesn't exist at the film's frame rate"),
+    ("24:00:00:00\r", "must be under 24 hours"),
+    ("00:60:00:00\r", "doesn't exist"),
+    ("10:00:00\r", "four pairs of digits"),
+    ("10:00:00:10\x1b", "? all keys"),
+  )
+  screen = with_one_word("T{answer}")
+  expect screen.shows(message) and screen.app.editor.revision == 1
+}
+
+test "a starting timecode stays as it was typed, though a rate may lack it" {
+  expect with_one_word("FT00:01:00;00\r").shows("doesn't exist")
+
+  keys = "FFT00:00:10:29\r"
+  expect with_one_word(keys).shows("1 tape 00:00:11:23-")
+  expect with_one_word("{keys}FFFFFF").shows("1 tape 00:00:11:20-")
+  expect with_one_word("{keys}FFFFFFFF").shows("1 tape 00:00:11:23-")
+}
+
 test "a clip is flagged on the screen for as long as a deleted word is spoken over it" {
   tapes = [helpers.timed_tape([(0, 1000), (800, 1500)])]
   expect press("\r", tapes: tapes).shows("! a deleted word is spoken over it")
@@ -204,11 +246,13 @@ test "Down reaches every word of a long tape, however it's punctuated" {
   expect screen.app.editor.film.items == cuts.passage(0, 0, count)
 }
 
-test "the list of keys fits a small terminal" { expect press("?").shows("saved as you work") }
+test "the list of keys fits a small terminal" {
+  expect press("?").shows(each("Arrows", "L        set", "T        set", "saved as you work"))
+}
 
 test "after any keys, the film can be saved, reopened and undone" (choices: List<u8>) {
   set_time_limit(120s)
-  var keys = "  ss\r\r\r\t\tdxyptcuro/nNg+-FL1?\x7f".char_list().map(char => "{char}")
+  var keys = "  ss\r\r\r\t\tdxyptcuro/nNg+-FLT1?\x7f".char_list().map(char => "{char}")
   for ending in ["", "[A", "[B", "[C", "[D", "[H", "[F", "[5~", "[6~"] { keys.push("\x1b{ending}") }
 
   var editor = press(choices.map(choice => keys[choice % keys.size]).join("")).app.editor
@@ -264,6 +308,7 @@ const gestures: List<Text> = [
   "t|a|\r|\x1b[D|\r|r|\r",
   "L|2|\r",
   "t|a|\r|\x1b[D|L|0|\r",
+  "T|01:01:00:00|\r",
   "c|d|\r|\x1b",
   "c|\x15|\t|\x1b",
   " |\x1b[C|x",
@@ -284,6 +329,7 @@ fn may_change(mode: Mode, key: Str, before: Film, after: Film) -> Bool {
       and footage(after) == footage(before)
       and after == Film { ..before, items: after.items }
     :correcting => after == Film { ..before, corrections: after.corrections }
+    :setting_start => key == "\r" and after == Film { ..before, starts: after.starts }
     :searching | :choosing_tape(_) | :help => false
   }
 }
