@@ -24,13 +24,20 @@ pub fn write(film: Film) -> Text {
 
     """
 
+  var now: Size = 0
   for index, cut in list {
+    position = "in the film at {rate.timecode(now)}"
     lines = match cut.shot {
-      :clip(clip) => describe_clip(film, cut, clip)
-      :card(card) => ["TITLE CARD  {in_frames(card.frame_count(rate))}", "\"{card.text}\""]
+      :clip(clip) => describe_clip(film, cut, clip, position)
+      :card(card) => [
+        "TITLE CARD  {in_frames(card.frame_count(rate))}",
+        position,
+        "\"{card.text}\"",
+      ]
     }
 
     sheet.add("\n{"{index + 1}".pad_start(4)}  {lines.join("\n{indent}")}\n")
+    now += cut.frame_count(rate)
   }
 
   sheet
@@ -67,7 +74,7 @@ pub fn warning(clip: Clip) -> Str? {
   none
 }
 
-fn describe_clip(film: Film, cut: Cut, clip: Clip) -> List<Text> {
+fn describe_clip(film: Film, cut: Cut, clip: Clip, position: Str) -> List<Text> {
   rate = film.settings.rate
   (start, stop) = (clip.frames.start, clip.frames.stop)
   times = "{film.timecode_on(clip.tape, start)} to {film.timecode_on(clip.tape, stop)}"
@@ -75,6 +82,7 @@ fn describe_clip(film: Film, cut: Cut, clip: Clip) -> List<Text> {
   var lines: List<Text> = [
     "{film.tapes.value[clip.tape].name}  {times}  {length}",
     "by the clock, {rate.clock_range(start, stop)}",
+    position,
     "\"{quotation(film, cut)}\"",
   ]
 

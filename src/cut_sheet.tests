@@ -13,14 +13,17 @@ test "the sheet lists each card and clip, under their total" {
     A clip plays up to its stop time, and doesn't include that frame.
 
        1  TITLE CARD  75 frames
+          in the film at 00:00:00:00
           "Thirty years"
 
        2  beach  00:00:03:20 to 00:00:07:15  95 frames
           by the clock, 0:00:03.800 to 0:00:07.600
+          in the film at 00:00:03:00
           "the pier. [1.6s] It"
 
        3  toast  00:00:00:00 to 00:00:11:10  285 frames
           by the clock, 0:00:00.000 to 0:00:11.400
+          in the film at 00:00:06:20
           "a b c d e ... h i j k l"
 
     """
@@ -152,18 +155,21 @@ test "at every rate, the sheet reads back as the proved cuts, and adds up to its
   for index, lines in paragraphs[1..] {
     heading = lines[0].words().list()
     expect number(heading[0]) == index + 1
+    position = lines[if list[index].shot is :card(_) { 1 } else { 2 }]
+    expect standard.read_timecode(position.trim_prefix("      in the film at "))
+      == total + card_frames
     :clip(played) = list[index].shot else {
       :card(shown) = list[index].shot else panic("it isn't a clip")
       length = standard.frames_in(shown.seconds)
       expect heading[1..].join(" ") == "TITLE CARD {length.with_noun("frame", "frames")}"
-      expect lines.size == 2
+      expect lines.size == 3
       card_frames += length
       continue
     }
 
     listed = standard.read_clip(lines)
     expect heading[1] == tapes[played.tape].name and listed == played.frames
-    expect lines[3..].map(line => line.trim())
+    expect lines[4..].map(line => line.trim())
       == if listed.start == listed.stop {
         ["CHECK: too short to fill a frame"]
       } else if played.has_crosstalk {

@@ -17,6 +17,13 @@ pub type Shot = clip(Clip) | card(Card)
 // What's shown for the film's items `from..to`.
 pub data Cut { from: Size, to: Size, shot: Shot }
 
+pub fn Cut.frame_count(self, rate: Rate) -> Size {
+  match @shot {
+    :clip(played) => played.frames.count()
+    :card(shown) => shown.frame_count(rate)
+  }
+}
+
 pub fn list(items: [Item], tapes: [Tape], settings: Settings) -> List<Cut> {
   claim result.map(cut => Run { from: cut.from, to: cut.to }) == runs(items)
   claim every cut in result { is_faithful(cut, items, tapes, settings) }
