@@ -94,6 +94,13 @@ fn Rate.numbers_skipped(self, frame: Size) -> Int {
   @dropped * (9 * (frame / ten_minutes) + short_minutes_begun)
 }
 
+pub fn Rate.is_under_24_hours(self, frame: Size) -> Bool {
+  claim result == (@label(frame).hours < 24)
+
+  short_minutes_an_hour = 54
+  frame < 24 * (3600 * @frames - short_minutes_an_hour * @dropped)
+}
+
 // The timecode of a tape's first frame. It exists at some rate, but maybe not at the film's.
 pub type Start = Label
   where 0 <= it.hours < 24 and 0 <= it.minutes < 60 and 0 <= it.seconds < 60 and 0 <= it.frames < 60
