@@ -56,7 +56,7 @@ const keys = """
   u r      undo and redo
   + -      more or less padding around each clip
   F        the next frame rate
-  q        quit (the film and cuts.txt are saved as you work)
+  q        quit (the film and its lists are saved as you work)
   """
 
 pub fn help(edit app: App) {

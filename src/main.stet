@@ -16,7 +16,7 @@ import ./view
 // Cuts a film by editing the transcripts of its tapes.
 data Options {
   tapes: cli.File,  // a folder with a .csv or .json transcript for each tape
-  film: cli.File,   // a folder for the film and its list of cuts, made if it's missing
+  film: cli.File,  // a folder for the film, its list of cuts and its timeline, made if it's missing
 }
 
 Options is cli.Cli { tapes as "TAPES", film as "FILM" }
@@ -25,7 +25,7 @@ Options is cli.Cli { tapes as "TAPES", film as "FILM" }
 const time_to_stop = 5s
 const save_interval = 500ms
 
-// Nothing counts as saved at first, since a crash may have left cuts.txt behind the film.
+// Nothing counts as saved at first, since a crash may have left the two lists behind the film.
 type State { app: App, saved_revision: Size? = none }
 
 fn save_changes(folder: Path, edit state: State) {

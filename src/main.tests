@@ -100,6 +100,10 @@ fn cut_sheet_has(text: Str) -> Bool {
   read_file("film/cuts.txt") is some(sheet) and sheet.contains(text)
 }
 
+fn timeline_has(text: Str) -> Bool {
+  read_file("film/film.edl") is some(timeline) and timeline.contains(text)
+}
+
 test "the last edit is saved however the program is told to stop" with scenarios {
   ending = each("q", "\x03", "terminate", "hang up")
   with_tapes(() => {
@@ -113,6 +117,7 @@ test "the last edit is saved however the program is told to stop" with scenarios
 
     expect app.wait_for_exit(10s) is not none
     expect cut_sheet_has("beach  00:00:00:20 to 00:00:02:15  45 frames")
+    expect timeline_has("00:00:00:20 00:00:02:15 00:00:00:00 00:00:01:20")
     press(start(), "", "(45 frames, 1 clip")
   })
 }
@@ -230,7 +235,7 @@ test "a film can be open in only one window" with scenarios {
 }
 
 test "files that can't be opened as a film are left alone" with scenarios {
-  name = each("film/film.json", "film/cuts.txt")
+  name = each("film/film.json", "film/cuts.txt", "film/film.edl")
   with_tapes(() => {
     write_file(name, "shopping list")
     expect start().wait_for_exit(10s) == 1 and read_file(name) == "shopping list"
@@ -250,6 +255,43 @@ test "a full disk is reported, and the save is tried again" with scenarios {
     main_host().edit_disk(disk => disk.free_bytes = 0)
     press(app, "\r", "NOT SAVED")
     expect quit(app) == 1 and app.terminal_output().contains(`"to": 3`)
+  })
+}
+
+test "a timeline that can't be written is a failed save, and is tried again" with scenarios {
+  with_tapes(() => {
+    app = start()
+    press(app, "", "Running time")
+    main_host().edit_disk(disk => disk.folders["film/film.edl"] = true)
+    press(app, "s\r", "NOT SAVED")
+    expect saved_film_has(`"to": 2`) and cut_sheet_has("1 clip")
+    if each(true, false) {
+      expect quit(app) == 1 and app.terminal_output().contains(`"to": 2`)
+    } else {
+      main_host().edit_disk(disk => _ = disk.folders.swap_remove("film/film.edl"))
+      expect becomes_true(5s, () => timeline_has("001") and not screen(app).contains("NOT SAVED"))
+    }
+  })
+}
+
+test "the screen says why the timeline is empty for as long as it is, and the rest is saved"
+    with scenarios {
+  why = "film.edl is empty: clip 1 reaches 24 hours by the timecode of beach"
+  with_tapes(() => {
+    write_file("tapes/beach.csv", one_word)
+    app = start()
+    press(app, "\rT23:59:57:24\rT23:59:58:00\r\t", why)
+    wait(1s)
+    expect read_file("film/film.edl") == "TITLE: papercut\nFCM: NON-DROP FRAME\n"
+    expect saved_film_has(`"seconds": 58`) and cut_sheet_has("23:59:58:20 to 24:00:00:00")
+
+    app.type_text("u")
+    wait(1s)
+    expect timeline_has("23:59:58:19 23:59:59:24") and not screen(app).contains("is empty")
+
+    press(app, "r", why)
+    expect quit(app) == 0
+    press(start(), "", why)
   })
 }
 
@@ -273,10 +315,11 @@ test "after a crash or a failing disk, the film is whole and the cuts match it" 
     has_edit = screen(last).contains("(65 frames")
     expect has_edit or (exit_code != 0 and screen(last).contains("(45 frames"))
     expect quit(last) == 0 and cut_sheet_has(if has_edit { "(65 frames" } else { "(45 frames" })
+    expect timeline_has(if has_edit { "00:00:02:15\n" } else { "00:00:01:20\n" })
   })
 }
 
-// A cuts.txt with no film.json beside it would be refused as someone else's file.
+// Either list with no film.json beside it would be refused as someone else's file.
 test "a new film still opens after a crash or a failing disk in its first save" with scenarios {
   with_tapes(() => {
     simulate(() => {
@@ -287,6 +330,6 @@ test "a new film still opens after a crash or a failing disk in its first save" 
 
     last = start()
     press(last, "", "(0 frames")
-    expect quit(last) == 0 and cut_sheet_has("(0 frames")
+    expect quit(last) == 0 and cut_sheet_has("(0 frames") and timeline_has("FCM")
   })
 }

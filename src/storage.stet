@@ -1,6 +1,7 @@
 // The files: a folder of transcripts, which is only read, and the film's own folder.
 import io
 import ./cut_sheet
+import ./edl
 import ./film { Film }
 import ./film_file
 import ./prose
@@ -24,16 +25,19 @@ pub fn open(transcripts: Path, folder: Path) -> (Film, io.Lock) {
   (read_film(folder, tapes), lock)
 }
 
-// The film goes first, since the list of cuts can be made again from it.
+// The film goes first, since both lists can be made again from it.
 pub fn save(folder: Path, film: Film) {
   io.save("{folder}/film.json", film_file.encode(film))
   io.save("{folder}/cuts.txt", cut_sheet.write(film))
+  io.save("{folder}/film.edl", edl.write(film))
 }
 
 fn read_film(folder: Path, take tapes: List<Tape>) -> Film {
   contents = io.read("{folder}/film.json") catch io.Error { reason: :missing, .. } {
-    if io.exists("{folder}/cuts.txt") {
-      fail CantOpen { message: "film.json is missing, and a new film would overwrite cuts.txt" }
+    for name in ["cuts.txt", "film.edl"] {
+      if io.exists("{folder}/{name}") {
+        fail CantOpen { message: "film.json is missing, and a new film would overwrite {name}" }
+      }
     }
 
     return Film.new(tapes)

@@ -5,6 +5,7 @@ import ./app { App }
 import ./cut_sheet
 import ./dialogs
 import ./editor { Editor, Pane }
+import ./edl
 import ./panes
 import ./prompts
 import ./prose
@@ -41,8 +42,13 @@ pub fn show(edit app: App) {
 }
 
 fn header(editor: Editor) {
-  for line in cut_sheet.totals(editor.film.cuts(), editor.film.settings.rate) {
+  list = editor.film.cuts()
+  for line in cut_sheet.totals(list, editor.film.settings.rate) {
     ui.label(" {line}", style: Style { bold: true })
+  }
+
+  if edl.problem(editor.film, list) is some(problem) {
+    ui.text("film.edl is empty: {problem}", style: Style { color: :red, bold: true })
   }
 }
 
