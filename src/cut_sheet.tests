@@ -1,5 +1,6 @@
 import ./card { Card, Length }
 import ./clip { Frames, Settings }
+import ./edl
 import ./helpers { Utterance, family_tapes, timed_tape, times_of, title }
 import ./tape { Tape, Word }
 
@@ -116,12 +117,7 @@ fn late_tape(name: Str, speech: [Utterance], minute: Size) -> Tape {
   Tape.new(name, [Word { text: "first", start: 0, end: 300 }] + late)
 }
 
-test "at every rate, the sheet reads back as the proved cuts, and adds up to its running time" (
-  speech: [Utterance; 4],
-  minutes: (u8, u8),
-  pieces: List<Piece>,
-  padding: u8,
-) {
+fn drawn_film(speech: [Utterance], minutes: (u8, u8), pieces: [Piece], padding: u8) -> Film {
   tapes = [late_tape("beach", speech, Int(minutes.0)), late_tape("wedding", speech, Int(minutes.1))]
   var film = Film {
     ..Film.new(tapes),
@@ -141,6 +137,16 @@ test "at every rate, the sheet reads back as the proved cuts, and adds up to its
     }
   }
 
+  film
+}
+
+test "at every rate, the sheet reads back as the proved cuts, and adds up to its running time" (
+  speech: [Utterance; 4],
+  minutes: (u8, u8),
+  pieces: List<Piece>,
+  padding: u8,
+) {
+  film = drawn_film(speech, minutes, pieces, padding)
   sheet = write(film)
   paragraphs = sheet.split_text("\n\n").map(paragraph => paragraph.lines())
   [_, _, running_time, frames, _, clips, _, cards, ..] =
@@ -168,7 +174,7 @@ test "at every rate, the sheet reads back as the proved cuts, and adds up to its
     }
 
     listed = standard.read_clip(lines)
-    expect heading[1] == tapes[played.tape].name and listed == played.frames
+    expect heading[1] == film.tapes.value[played.tape].name and listed == played.frames
     expect lines[4..].map(line => line.trim())
       == if listed.start == listed.stop {
         ["CHECK: too short to fill a frame"]
@@ -190,4 +196,85 @@ test "at every rate, the sheet reads back as the proved cuts, and adds up to its
   } else {
     expect clip_count == list.size
   }
+}
+
+// An event, with its four timecodes as frames.
+data Event { columns: Text, frames: List<Int>, comments: List<Text> }
+
+// Returns the events that someone would make by following the sheet.
+fn Standard.follow_sheet(self, sheet: Str) -> List<Event> {
+  var events = List<Event>(), now = 0
+  for lines in sheet.split_text("\n\n").map(entry => entry.lines())[1..] {
+    heading = lines[0].words().list()
+    length = number(heading[heading.size - 2])
+    if length == 0 { continue }
+
+    count = (events.size + 1).zero_pad(3)
+    if heading[1] == "TITLE" {
+      events.push(Event {
+        columns: "{count}  BL       V     C        ",
+        frames: [0, length, now, now + length],
+        comments: ["* TITLE CARD: {lines[2].trim().trim_chars("\"")}"],
+      })
+    } else {
+      events.push(Event {
+        columns: "{count}  AX       AA/V  C        ",
+        frames: [@read_timecode(heading[2]), @read_timecode(heading[4]), now, now + length],
+        comments: ["* FROM CLIP NAME: {heading[1]}"] + lines[4..].map(line => "* {line.trim()}"),
+      })
+    }
+
+    now += length
+  }
+
+  events
+}
+
+fn Standard.read_event(self, lines: [Str]) -> Event {
+  Event {
+    columns: lines[0][..29],
+    frames: lines[0][29..].split(' ').map(time => @read_timecode(time)),
+    comments: lines[1..].map(line => "{line}"),
+  }
+}
+
+test "at every rate, the timeline plays what the sheet lists, or is empty for reaching 24 hours" (
+  speech: [Utterance; 4],
+  minutes: (u8, u8),
+  pieces: List<Piece>,
+  padding: u8,
+  start: timecode.Start,
+) {
+  var film = drawn_film(speech, minutes, pieces, padding)
+  film.starts["beach"] = timecode.Label { ..start, hours: each(start.hours, 23) }
+  standard = standard_named(film.settings.rate.title)
+  expected = standard.follow_sheet(write(film))
+  day = 24 * (3600 * standard.nominal - 54 * standard.skipped)
+  is_too_late = expected.any(event => event.frames.any(frame => frame >= day))
+
+  paragraphs = edl.write(film).split_text("\n\n").map(paragraph => "{paragraph}")
+  expect paragraphs[0].lines()[1]
+    == if standard.skipped > 0 { "FCM: DROP FRAME" } else { "FCM: NON-DROP FRAME" }
+  expect paragraphs[1..].map(event => standard.read_event(event.lines()))
+    == if is_too_late { [] } else { expected }
+  expect (edl.problem(film, film.cuts()) is not none) == is_too_late
+}
+
+fn clips_of(film: Film) -> List<Cut> { film.cuts().filter(cut => cut.shot is :clip(_)) }
+
+test "no card's length or starting timecode changes the footage, or the running time" (
+  speech: [Utterance; 4],
+  pieces: List<Piece>,
+  padding: u8,
+  seconds: Length,
+  start: timecode.Start,
+) {
+  before = drawn_film(speech, (0, 0), pieces, padding)
+  var after = copy before
+  after.starts["beach"] = start
+  for edit item in after.items {
+    if edit item is :card(typed) { typed.seconds = seconds }
+  }
+
+  expect clips_of(after) == clips_of(before) and write(after).lines()[0] == write(before).lines()[0]
 }

@@ -1,5 +1,5 @@
 #!/usr/bin/env python3
-"""Cuts a long film from 200 tapes, and checks its sheet against the transcripts' own times."""
+"""Cuts a long film from 200 tapes, and checks both lists against the transcripts' own times."""
 import random
 import re
 import time
@@ -79,3 +79,21 @@ expected += [(name, *pair) for pair in zip(edges, edges[1:])]
 sheet = Path("film/cuts.txt").read_text()
 assert clips_in(sheet) == expected
 assert sheet.split()[2] == running_time and sheet.count("TITLE CARD") == CARDS
+
+# Start the first tape at ten hours, and shorten the last card. Then play the timeline through.
+assert Papercut("tapes", "film").finish(f"T10:00:00:00\r\t{LEFT * 2}L1\rq") == 0
+
+played, cards, now = [], [], 0
+for number, event in enumerate(Path("film/film.edl").read_text().split("\n\n")[1:], 1):
+    fields = event.split()
+    start, stop, begins, ends = map(frame, fields[4:8])
+    assert int(fields[0]) == number and begins == now and ends - begins == stop - start, event
+    now = ends
+    if fields[1] == "BL":
+        cards.append(stop)
+    else:
+        first = frame("10:00:00:00") if fields[-1] == "tape000" else 0
+        played.append((fields[-1], start - first, stop - first))
+
+assert played == expected and cards == [75] * (CARDS - 1) + [25]
+assert now == frame(running_time) + sum(cards)
