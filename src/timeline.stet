@@ -19,6 +19,8 @@ pub fn events(film: Film, list: [Cut]) -> List<Event> {
   claim has_no_gap_or_overlap(result)
   claim (result.last()?.in_film.stop else 0) == cuts.length_with_cards(list, film.settings.rate)
 
+  // This runs for every key, so each tape's start is looked up just once.
+  first_frames = List.filled_by(film.tapes.value.size, tape => film.first_frame(tape))
   var found = List<Event>(), now: Size = 0
   found.reserve(list.size)
   for index, cut in list {
@@ -26,7 +28,7 @@ pub fn events(film: Film, list: [Cut]) -> List<Event> {
     if length == 0 { continue }
 
     start = if cut.shot is :clip(played) {
-      film.first_frame(played.tape) + played.frames.start
+      first_frames[played.tape] + played.frames.start
     } else {
       0
     }
