@@ -11,6 +11,7 @@ pub fn Card.frame_count(self, rate: Rate) -> Size {
   // Both sides are doubled, to compare the length with half a frame less and more than the result.
   claim rate.begins_by(2 * result - 1, 2 * @seconds.units)
     and not rate.begins_by(2 * result + 1, 2 * @seconds.units)
+  claim never panics
 
   rate.round_middle(@seconds.units, @seconds.units)
 }

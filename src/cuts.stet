@@ -313,11 +313,7 @@ spec fn are_consecutive(first: Item, second: Item) -> Bool {
 
 // Returns the length of the film's clips in frames.
 pub fn running_time(cuts: [Cut]) -> Size {
-  claim result == cuts.sum(cut => if cut.shot is :clip(played) {
-    played.frames.stop - played.frames.start
-  } else {
-    0
-  })
+  claim result == clip_frames(cuts)
 
   var total: Size = 0
   for cut in cuts {
@@ -328,8 +324,22 @@ pub fn running_time(cuts: [Cut]) -> Size {
 }
 
 pub fn length_with_cards(cuts: [Cut], rate: Rate) -> Size {
+  claim result == clip_frames(cuts) + card_frames(cuts, rate)
+
   running_time(cuts)
     + cuts.sum(cut => if cut.shot is :card(shown) { shown.frame_count(rate) } else { 0 })
+}
+
+pub spec fn clip_frames(cuts: [Cut]) -> Int {
+  cuts.sum(cut => if cut.shot is :clip(played) {
+    played.frames.stop - played.frames.start
+  } else {
+    0
+  })
+}
+
+pub spec fn card_frames(cuts: [Cut], rate: Rate) -> Int {
+  cuts.sum(cut => if cut.shot is :card(shown) { shown.frame_count(rate) } else { 0 })
 }
 
 // Returns the items for the tokens `from..to` of one tape.

@@ -17,13 +17,18 @@ pub fn events(film: Film, list: [Cut]) -> List<Event> {
   }
 
   claim has_no_gap_or_overlap(result)
-  claim (result.last()?.in_film.stop else 0) == cuts.length_with_cards(list, film.settings.rate)
+  claim (result.last()?.in_film.stop else 0)
+    == cuts.clip_frames(list) + cuts.card_frames(list, film.settings.rate)
 
   // This runs for every key, so each tape's start is looked up just once.
   first_frames = List.filled_by(film.tapes.value.size, tape => film.first_frame(tape))
   var found = List<Event>(), now: Size = 0
   found.reserve(list.size)
   for index, cut in list {
+    invariant now == (found.last()?.in_film.stop else 0)
+    invariant now
+      == cuts.clip_frames(list[..index]) + cuts.card_frames(list[..index], film.settings.rate)
+
     length = cut.frame_count(film.settings.rate)
     if length == 0 { continue }
 
