@@ -1,4 +1,6 @@
 // Turns the film's text into its list of cuts.
+part card_lengths
+
 import ./card { Card }
 import ./clip { Frames, Settings, Unbroken }
 import ./tape { Tape }
@@ -25,7 +27,11 @@ pub fn Cut.frame_count(self, rate: Rate) -> Size {
 }
 
 pub fn list(items: [Item], tapes: [Tape], settings: Settings) -> List<Cut> {
-  claim result.map(cut => Run { from: cut.from, to: cut.to }) == runs(items)
+  claim result.size == runs(items).size
+  claim every index, cut in result {
+    cut.from == runs(items)[index].from and cut.to == runs(items)[index].to
+  }
+
   claim every cut in result { is_faithful(cut, items, tapes, settings) }
   claim every index in 0..result.size { is_linked(result, index, runs(items), items, tapes) }
 
@@ -48,6 +54,7 @@ spec fn is_faithful(cut: Cut, items: [Item], tapes: [Tape], settings: Settings) 
         and tapes.get(first.tape) is some(source)
         and played.tape == first.tape
         and clip.is_share(played.frames, played.unbroken, source, first.token, to, settings.rate)
+        and is_part_of(cut, played.unbroken, items, tapes, settings)
         and is_clean(played.unbroken, played.has_crosstalk, source, settings)
         and played.has_crosstalk == clip.is_talked_over(source, first.token, to)
         and (not played.has_crosstalk

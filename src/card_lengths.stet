@@ -1,0 +1,131 @@
+// Proves that what's on a film's cards, including their lengths, makes no difference to its clips.
+part of cuts
+
+pub proof fn cards_leave_the_clips_alone(a: [Item], b: [Item], tapes: [Tape], settings: Settings) {
+  require differ_only_in_cards(a, b)
+
+  // `list` begins by calling `runs`, so this covers every film that can be cut.
+  claim if runs(a) returns _
+      and runs(b) returns _
+      and list(a, tapes, settings) returns x
+      and list(b, tapes, settings) returns y {
+    have_same_clips(x, y) and clip_frames(x) == clip_frames(y)
+  }
+
+  if runs(a) returns _
+      and runs(b) returns _
+      and list(a, tapes, settings) returns x
+      and list(b, tapes, settings) returns y {
+    same_runs(runs(a), runs(b), a, b, runs(a).size)
+    same_clips(x, y, runs(a), a, b, tapes, settings)
+    same_total(x, y)
+  }
+}
+
+spec fn differ_only_in_cards(a: [Item], b: [Item]) -> Bool {
+  a.size == b.size and every index in 0..a.size {
+    a[index] == b[index] or a[index] is :card(_) and b[index] is :card(_)
+  }
+}
+
+spec fn have_same_clips(x: [Cut], y: [Cut]) -> Bool {
+  x.size == y.size and every index in 0..x.size {
+    x[index] == y[index] or x[index].shot is :card(_) and y[index].shot is :card(_)
+  }
+}
+
+proof fn same_runs(x: [Run], y: [Run], a: [Item], b: [Item], count: Int) {
+  require differ_only_in_cards(a, b), 0 <= count <= x.size
+  require covers_in_order(x, a.size), every run in x { is_whole(run, a) }
+  require covers_in_order(y, b.size), every run in y { is_whole(run, b) }
+
+  claim count <= y.size and every index in 0..count { x[index] == y[index] }
+  claim count < x.size or x == y
+
+  if count > 0 { same_runs(x, y, a, b, count - 1) }
+}
+
+// This is what `list` claims of its result.
+spec fn are_cuts_of(
+  cuts: [Cut],
+  all: [Run],
+  items: [Item],
+  tapes: [Tape],
+  settings: Settings,
+) -> Bool {
+  cuts.size == all.size
+    and (every run in all { run.to <= items.size })
+    and every index in 0..cuts.size {
+      cuts[index].from == all[index].from
+        and cuts[index].to == all[index].to
+        and is_faithful(cuts[index], items, tapes, settings)
+        and is_linked(cuts, index, all, items, tapes)
+    }
+}
+
+proof fn same_clips(
+  x: [Cut],
+  y: [Cut],
+  all: [Run],
+  a: [Item],
+  b: [Item],
+  tapes: [Tape],
+  settings: Settings,
+) {
+  require differ_only_in_cards(a, b)
+  require are_cuts_of(x, all, a, tapes, settings), are_cuts_of(y, all, b, tapes, settings)
+
+  claim have_same_clips(x, y)
+
+  same_chains(x, y, all, a, b, tapes, settings, all.size)
+}
+
+// The first `count` clips agree on where their unbroken clips begin, and the last on where they
+// end.
+proof fn same_chains(
+  x: [Cut],
+  y: [Cut],
+  all: [Run],
+  a: [Item],
+  b: [Item],
+  tapes: [Tape],
+  settings: Settings,
+  count: Int,
+) {
+  require differ_only_in_cards(a, b), 0 <= count <= all.size
+  require are_cuts_of(x, all, a, tapes, settings), are_cuts_of(y, all, b, tapes, settings)
+
+  claim every index in 0..count {
+    if x[index].shot is :clip(p) and y[index].shot is :clip(q) {
+      p.unbroken.from == q.unbroken.from
+    }
+  }
+
+  claim every index in all.size - count..all.size {
+    if x[index].shot is :clip(p) and y[index].shot is :clip(q) { p.unbroken.to == q.unbroken.to }
+  }
+
+  if count > 0 {
+    same_chains(x, y, all, a, b, tapes, settings, count - 1)
+    at = all.size - count
+    prove every later in at + 1..all.size {
+      are_joined(all, at, later, a, tapes) == are_joined(all, at, later, b, tapes)
+    }
+
+    if x[at].shot is :clip(p) and y[at].shot is :clip(q) {
+      prove every later in at + 1..all.size {
+        if are_joined(all, at, later, a, tapes) { p.unbroken.to == q.unbroken.to }
+      }
+
+      prove p.unbroken.to == q.unbroken.to
+    }
+  }
+}
+
+proof fn same_total(x: [Cut], y: [Cut]) {
+  require have_same_clips(x, y)
+
+  claim clip_frames(x) == clip_frames(y)
+
+  if x.size > 0 { same_total(x[..x.size - 1], y[..y.size - 1]) }
+}
