@@ -2,13 +2,14 @@
 
 Cut a film by editing the transcripts of its tapes. Paste passages together, delete the rambling
 and keep the pauses you like, while the running time updates. papercut writes the tape names and
-the start and stop times for you to follow in a video editor.
+the start and stop times as a list to follow, and as a timeline that a video editor can import.
 
     stet build
     tmp/main sample-tapes tmp/anniversary
 
 The first folder holds the transcripts, and is only read. The second gets `film.json`, which is your
-work, and `cuts.txt`, the list of cuts. Both are saved as you go. Run the same command to carry on.
+work, `cuts.txt`, the list of cuts, and `film.edl`, the timeline. All are saved as you go. Run the
+same command to carry on.
 
 ## Try it
 A tape is on the left, and your film is on the right. `?` lists all the keys.
@@ -21,18 +22,22 @@ A tape is on the left, and your film is on the right. `?` lists all the keys.
 
 ```
 Running time 00:00:03:05 (80 frames, 2 clips, 1 title card)
+With cards 00:00:06:05 (155 frames)
 Times are hours:minutes:seconds:frames at 25 fps, from the start of each tape.
 A clip plays up to its stop time, and doesn't include that frame.
 
-   1  TITLE CARD
+   1  TITLE CARD  75 frames
+      in the film at 00:00:00:00
       "Thirty years"
 
    2  2006-beach  00:01:05:19 to 00:01:06:20  26 frames
       by the clock, 0:01:05.760 to 0:01:06.800
+      in the film at 00:00:03:00
       "We met,"
 
    3  2006-beach  00:01:07:05 to 00:01:09:09  54 frames
       by the clock, 0:01:07.200 to 0:01:09.360
+      in the film at 00:00:04:01
       "at the end of the pier."
 ```
 
@@ -42,6 +47,26 @@ your tapes', and `+` and `-` set the padding around each clip.
 
 A title card in the middle of a passage parts it into two clips that meet, so the film plays the
 same frames as before. The exception is a card beside a clip that's flagged as spoken over.
+
+## The timeline
+`film.edl` is a CMX 3600 edit decision list, with an event for each clip or card that has any frames.
+
+1. Press `F` until the film has your recordings' frame rate. **Every recording must have the film's
+   rate,** so convert any that doesn't.
+2. If a recording's own timecode doesn't start at zero, open its tape with `o`, press `T`, and type
+   the timecode that your video editor shows for its first frame, such as `10:00:00:00`. That tape's
+   timecodes then count from there. Times by the clock don't move.
+3. A card lasts 3 seconds. To change that, move to it in the film, press `L`, and type from 0 to 600
+   seconds, such as `1.5`. Zero suits a caption over footage, and `cuts.txt` says where it goes. The
+   running time is the clips alone, and the line below it gives the length with cards.
+4. In the video editor, make a project at the film's rate, with drop-frame timecode at 29.97 or 59.94
+   fps. Add the recordings, and import `film.edl` as an EDL. Each clip has its tape's name as its clip
+   name, and all have the reel `AX`, so link them to the recordings by name.
+5. A card comes in as black, with its words as a comment. Put your title there.
+
+**Some editors stop at 999 events.** papercut goes on past that, so check that a long film came in
+whole. While an event's timecode would reach 24 hours, on a tape or in the film, `film.edl` has no
+events, and the top of the screen says why. The other two files are still saved.
 
 ## Transcripts
 Each `.csv` or `.json` file is one tape, named after the file. JSON is Whisper's, with word
@@ -89,9 +114,20 @@ The cuts:
 - The running time, in frames, is the sum of the clips.
 - The four numbers of a timecode are valid, and name the right frame at every rate.
 
+The timeline:
+- Its events are just the clips and cards that have any frames, in order. A clip's event has exactly
+  that clip's frames, moved along by its tape's start.
+- It begins at zero, has no gap or overlap, and lasts the running time plus the cards.
+- There's a reason to leave it empty exactly when one of its timecodes would reach 24 hours.
+- A card takes the nearest whole number of frames, or the greater on a tie.
+- Neither a card's length nor a starting timecode changes any clip, or the running time.
+- A starting timecode stands for its own frame, or for the next that exists at a rate that lacks it.
+
 The editing:
 - Typing or rewording a title card changes that card and nothing else in the text, so no word or
   pause is added, repeated, moved or dropped. A card never becomes a clip.
+- Rewording a card keeps its length. Setting a card's length, or a tape's starting timecode, changes
+  that and nothing else.
 - Correcting a word changes how that word reads and nothing else, so the cuts stay as they were.
 - Any command that changes the film can be undone in one step, which restores the film as it was.
   Undo and redo take the latest step first, and each reverses the other.
@@ -115,6 +151,10 @@ Everything else is only tested:
 - **The text of `cuts.txt`, and the table of frame rates.** Drawn sheets are read back at every rate,
   by a reader with its own table. Their tapes, times and warnings must be those of the proved cuts,
   and add up to the running time shown.
+- **The text of `film.edl`, leaving it empty, and finding each tape's start.** Drawn timelines are
+  read back at every rate, and must play what the sheet lists, or be empty if that reaches 24 hours.
+  No real video editor was at hand to import one.
+- **Reading a typed length or timecode.**
 - **What each key and command does,** including selecting, cutting, pasting and tidying typed text.
   Drawn edits, cards, corrections, settings, undos and redos are compared with a list of the film's
   versions after each step. Random keys are checked one at a time, and Alt keys at each prompt.
