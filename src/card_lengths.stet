@@ -18,7 +18,6 @@ pub proof fn cards_leave_the_clips_alone(a: [Item], b: [Item], tapes: [Tape], se
       and list(b, tapes, settings) returns y {
     same_runs(runs(a), runs(b), a, b, runs(a).size)
     same_clips(x, y, runs(a), a, b, tapes, settings)
-    same_total(x, y)
   }
 }
 
@@ -120,12 +119,4 @@ proof fn same_chains(
       prove p.unbroken.to == q.unbroken.to
     }
   }
-}
-
-proof fn same_total(x: [Cut], y: [Cut]) {
-  require have_same_clips(x, y)
-
-  claim clip_frames(x) == clip_frames(y)
-
-  if x.size > 0 { same_total(x[..x.size - 1], y[..y.size - 1]) }
 }
