@@ -36,8 +36,9 @@ None.
   shown whenever there's a card, even one of no length.
 - A card lasts 3 s at first, or from 0 to 600 s with three decimals at most. It keeps its seconds at
   any rate, and takes the nearest whole number of frames, or the greater on a tie.
-- `L` and `T` show the present value beside an empty line. Spaces around an answer are ignored. A bad
-  answer leaves the prompt open, and one that changes nothing is no step to undo. The cursor stays put.
+- `L` and `T` show the present value beside an empty line. Spaces around an answer are ignored. A
+  bad answer leaves the prompt open, and one that changes nothing is no step to undo. The cursor
+  stays put.
 - `film.edl` has an event for each clip or card that has any frames. While an event's timecode would
   reach 24 hours, on a tape or in the film, it has none, and the screen gives the first such cause.
 - Deleting a pause splits a clip. Each side may pad into the half of the pause that's next to it.

@@ -59,9 +59,9 @@ same frames as before. The exception is a card beside a clip that's flagged as s
 3. A card lasts 3 seconds. To change that, move to it in the film, press `L`, and type from 0 to 600
    seconds, such as `1.5`. Zero suits a caption over footage, and `cuts.txt` says where it goes. The
    running time is the clips alone, and the line below it gives the length with cards.
-4. In the video editor, make a project at the film's rate, with drop-frame timecode at 29.97 or 59.94
-   fps. Add the recordings, and import `film.edl` as an EDL. Each clip has its tape's name as its clip
-   name, and all have the reel `AX`, so link them to the recordings by name.
+4. In the video editor, make a project at the film's rate, with drop-frame timecode at 29.97 or
+   59.94 fps. Add the recordings, and import `film.edl` as an EDL. Each clip has its tape's name as
+   its clip name, and all have the reel `AX`, so link them to the recordings by name.
 5. A card comes in as black, with its words as a comment. Put your title there.
 
 **Some editors stop at 999 events.** papercut goes on past that, so check that a long film came in
@@ -148,9 +148,9 @@ Everything else is only tested:
   decides each frame in turn, on drawn speech with overlaps and pauses.
 - **Where in a gap or a pause two clips meet at a card.** Drawn films are compared with a model. A
   card is also typed at each place in them, and the frames before and after are compared.
-- **The text of `cuts.txt`, and the table of frame rates.** Drawn sheets are read back at every rate,
-  by a reader with its own table. Their tapes, times and warnings must be those of the proved cuts,
-  and add up to the running time shown.
+- **The text of `cuts.txt`, and the table of frame rates.** Drawn sheets are read back at every
+  rate, by a reader with its own table. Their tapes, times and warnings must be those of the proved
+  cuts, and add up to the running time shown.
 - **The text of `film.edl`, leaving it empty, and finding each tape's start.** Drawn timelines are
   read back at every rate, and must play what the sheet lists, or be empty if that reaches 24 hours.
   No real video editor was at hand to import one.

@@ -33,7 +33,8 @@ pub fn problem(film: Film, list: [Cut]) -> Text? {
   rate = film.settings.rate
   for event in timeline.events(film, list) {
     if not rate.is_under_24_hours(event.source.stop) and list[event.cut].shot is :clip(clip) {
-      return "clip {event.cut + 1} reaches 24 hours by the timecode of {film.tapes.value[clip.tape].name}"
+      name = film.tapes.value[clip.tape].name
+      return "clip {event.cut + 1} reaches 24 hours by the timecode of {name}"
     }
 
     if not rate.is_under_24_hours(event.in_film.stop) {
