@@ -21,6 +21,8 @@ None.
    lasts the running time plus the cards. Or it's empty, and I'm told why.
 10. Neither a card's length nor a starting timecode ever changes which footage plays, or the running
     time.
+11. A hold never changes my film's text, or which words make up each clip.
+12. A film with no holds has the same `cuts.txt` and `film.edl` as before there were holds.
 
 ## Other rules
 - A silence of 0.7 s or more is a pause. One of 2 s or more also ends a sentence and a paragraph.
@@ -36,19 +38,26 @@ None.
   shown whenever there's a card, even one of no length.
 - A card lasts 3 s at first, or from 0 to 600 s with three decimals at most. It keeps its seconds at
   any rate, and takes the nearest whole number of frames, or the greater on a tie.
-- `L` and `T` show the present value beside an empty line. Spaces around an answer are ignored. A
-  bad answer leaves the prompt open, and one that changes nothing is no step to undo. The cursor
+- `L`, `H` and `T` show the present value beside an empty line. Spaces around an answer are ignored.
+  A bad answer leaves the prompt open, and one that changes nothing is no step to undo. The cursor
   stays put.
 - `film.edl` has an event for each clip or card that has any frames. While an event's timecode would
   reach 24 hours, on a tape or in the film, it has none, and the screen gives the first such cause.
 - Deleting a pause splits a clip. Each side may pad into the half of the pause that's next to it.
-- There's no padding after a tape's last word.
+  A hold may take all of the pause, and the word after it still has its own padding.
+- There's no padding after a tape's last word, unless it has a hold.
+- A clip has the hold of the last word in its text. Like padding, that counts from when all of the
+  clip's words have ended, and stops short of a deleted word (rule 2).
+- A hold shows only in the film's pane, and as it was set, even where there's no room for it.
+- A tape with a hold or a correction counts as used, even if the film has none of its words.
 - A kept word wins over one that's spoken across it, with no padding on that side, and the clip is
   flagged. The flag goes by the transcript's times, even if the cut happens to miss the overlap.
 - Where only cards part two clips that are consecutive on one tape, both are listed, and they meet:
   - between two words, at the frame boundary nearest the middle of the gap, or the later of two. The
-    gap runs from when all earlier words have ended, and may be longer than the padding.
-  - between a word and a kept pause, where the word's padding would end if the pause were deleted.
+    gap runs from when all earlier words have ended, and may be longer than the padding or a hold.
+  - between a word and a kept pause, where the word's padding or hold would end if the pause were
+    deleted. With a card on each side of the pause, a hold wins over the next word's padding, so
+    that no frame plays twice (rule 5).
   - at the nearer end of the unbroken clip, if that point is outside it. This can leave no frames.
 - Words across such a card aren't deleted words, so part of a frame of one may be on the other side.
 - A clip is flagged as spoken over even by a word across a card, and then meets neither neighbor.
