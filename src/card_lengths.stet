@@ -1,23 +1,29 @@
 // Proves that what's on a film's cards, including their lengths, makes no difference to its clips.
 part of cuts
 
-pub proof fn cards_leave_the_clips_alone(a: [Item], b: [Item], tapes: [Tape], settings: Settings) {
+pub proof fn cards_leave_the_clips_alone(
+  a: [Item],
+  b: [Item],
+  tapes: [Tape],
+  holds: Holds,
+  settings: Settings,
+) {
   require differ_only_in_cards(a, b)
 
   // `list` begins by calling `runs`, so this covers every film that can be cut.
   claim if runs(a) returns _
       and runs(b) returns _
-      and list(a, tapes, settings) returns x
-      and list(b, tapes, settings) returns y {
+      and list(a, tapes, holds, settings) returns x
+      and list(b, tapes, holds, settings) returns y {
     have_same_clips(x, y) and clip_frames(x) == clip_frames(y)
   }
 
   if runs(a) returns _
       and runs(b) returns _
-      and list(a, tapes, settings) returns x
-      and list(b, tapes, settings) returns y {
+      and list(a, tapes, holds, settings) returns x
+      and list(b, tapes, holds, settings) returns y {
     same_runs(runs(a), runs(b), a, b, runs(a).size)
-    same_clips(x, y, runs(a), a, b, tapes, settings)
+    same_clips(x, y, runs(a), a, b, tapes, holds, settings)
   }
 }
 
@@ -50,6 +56,7 @@ spec fn are_cuts_of(
   all: [Run],
   items: [Item],
   tapes: [Tape],
+  holds: Holds,
   settings: Settings,
 ) -> Bool {
   cuts.size == all.size
@@ -57,7 +64,7 @@ spec fn are_cuts_of(
     and every index in 0..cuts.size {
       cuts[index].from == all[index].from
         and cuts[index].to == all[index].to
-        and is_faithful(cuts[index], items, tapes, settings)
+        and is_faithful(cuts[index], items, tapes, holds, settings)
         and is_linked(cuts, index, all, items, tapes)
     }
 }
@@ -69,14 +76,16 @@ proof fn same_clips(
   a: [Item],
   b: [Item],
   tapes: [Tape],
+  holds: Holds,
   settings: Settings,
 ) {
   require differ_only_in_cards(a, b)
-  require are_cuts_of(x, all, a, tapes, settings), are_cuts_of(y, all, b, tapes, settings)
+  require are_cuts_of(x, all, a, tapes, holds, settings),
+    are_cuts_of(y, all, b, tapes, holds, settings)
 
   claim have_same_clips(x, y)
 
-  same_chains(x, y, all, a, b, tapes, settings, all.size)
+  same_chains(x, y, all, a, b, tapes, holds, settings, all.size)
 }
 
 // The first `count` clips agree on where their unbroken clips begin, and the last on where they
@@ -88,11 +97,13 @@ proof fn same_chains(
   a: [Item],
   b: [Item],
   tapes: [Tape],
+  holds: Holds,
   settings: Settings,
   count: Int,
 ) {
   require differ_only_in_cards(a, b), 0 <= count <= all.size
-  require are_cuts_of(x, all, a, tapes, settings), are_cuts_of(y, all, b, tapes, settings)
+  require are_cuts_of(x, all, a, tapes, holds, settings),
+    are_cuts_of(y, all, b, tapes, holds, settings)
 
   claim every index in 0..count {
     if x[index].shot is :clip(p) and y[index].shot is :clip(q) {
@@ -105,7 +116,7 @@ proof fn same_chains(
   }
 
   if count > 0 {
-    same_chains(x, y, all, a, b, tapes, settings, count - 1)
+    same_chains(x, y, all, a, b, tapes, holds, settings, count - 1)
     at = all.size - count
     prove every later in at + 1..all.size {
       are_joined(all, at, later, a, tapes) == are_joined(all, at, later, b, tapes)

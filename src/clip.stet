@@ -12,14 +12,14 @@ pub data Frames { start: Size, stop: Size } where start <= stop
 pub fn Frames.count(self) -> Size { @stop - @start }
 
 // Returns the frames for the tokens `from..to`. There are none if a very short word has no whole
-// frame to itself between its neighbors.
-pub fn frames(tape: Tape, from: Size, to: Size, settings: Settings) -> Frames {
+// frame to itself between its neighbors. `hold` is the padding at the end, unless it's zero.
+pub fn frames(tape: Tape, from: Size, to: Size, hold: Millis, settings: Settings) -> Frames {
   require from < to <= tape.tokens.size
 
   claim spares_deleted_words(result, tape, from, to, settings.rate)
-  claim spares_half_of_pauses(result, tape, from, to, settings.rate)
+  claim spares_half_of_pauses(result, tape, from, to, hold, settings.rate)
   claim plays_kept_words(result, tape, from, to, settings.rate)
-  claim adds_only_padding(result, tape, from, to, settings)
+  claim adds_only_padding(result, tape, from, to, hold, settings)
   claim is_talked_over(tape, from, to)
     or not plays_deleted_word(result, tape, from, to, settings.rate)
 
@@ -29,12 +29,14 @@ pub fn frames(tape: Tape, from: Size, to: Size, settings: Settings) -> Frames {
 
   // Padding rounds outward, and the limits on it round inward.
   padded_start = rate.round_down(max(kept_start - settings.padding, 0))
-  padded_stop = rate.round_up(kept_end + settings.padding)
+  padded_stop = rate.round_up(kept_end + end_padding(hold, settings))
   start = max(padded_start, rate.round_up(silence_begins(tape, from)))
   latest_stop = if is_spoken_over(tape, from, kept_end) {
     rate.round_down(kept_end)
   } else if tape.tokens.get(to) is some(next) {
-    rate.round_down(max(silence_ends(next), kept_end))
+    rate.round_down(max(silence_ends(next, hold), kept_end))
+  } else if hold > 0 {
+    padded_stop
   } else {
     rate.round_up(kept_end)  // This is the last frame that the tape is known to have.
   }
@@ -58,13 +60,14 @@ pub spec fn spares_deleted_words(clip: Frames, tape: Tape, from: Int, to: Int, r
   }
 }
 
-// A clip goes no further than the middle of a deleted pause. Both sides are doubled, since the
-// middle may fall between two milliseconds.
+// A clip goes no further than the middle of a deleted pause, or with a hold, than its end. Both
+// sides are doubled, since the middle may fall between two milliseconds.
 pub spec fn spares_half_of_pauses(
   clip: Frames,
   tape: Tape,
   from: Int,
   to: Int,
+  hold: Int,
   rate: Rate,
 ) -> Bool {
   clip.start == clip.stop or every index, deleted in tape.tokens {
@@ -72,6 +75,8 @@ pub spec fn spares_half_of_pauses(
       true
     } else if index < from {
       rate.begins_from(2 * clip.start, deleted.start + deleted.end)
+    } else if hold > 0 {
+      index < to or rate.begins_by(clip.stop, deleted.end)
     } else {
       index < to or rate.begins_by(2 * clip.stop, deleted.start + deleted.end)
     }
@@ -84,12 +89,13 @@ pub spec fn adds_only_padding(
   tape: Tape,
   from: Int,
   to: Int,
+  hold: Int,
   settings: Settings,
 ) -> Bool {
   (rate, padding) = (settings.rate, settings.padding)
   not rate.begins_by(clip.start + 1, tape.tokens[from].start - padding)
     and any kept in tape.tokens[from..to] {
-      not rate.begins_from(clip.stop - 1, kept.end + padding)
+      not rate.begins_from(clip.stop - 1, kept.end + if hold == 0 { padding } else { hold })
     }
 }
 
@@ -156,12 +162,20 @@ fn silence_begins(tape: Tape, from: Size) -> Millis {
   }
 }
 
-// Returns how far padding may reach toward the token that follows a clip.
-fn silence_ends(next: Token) -> Millis {
-  if next.sound is :pause { next.start + share_of_pause(next.start, next.end) } else { next.start }
+fn end_padding(hold: Millis, settings: Settings) -> Millis {
+  if hold > 0 { hold } else { settings.padding }
 }
 
-// The clips on both sides of a deleted pause get half of it each, so they never repeat a frame.
+// Returns how far padding may reach toward the token that follows a clip.
+fn silence_ends(next: Token, hold: Millis) -> Millis {
+  match next.sound {
+    :word(_) => next.start
+    :pause if hold > 0 => next.end
+    :pause => next.start + share_of_pause(next.start, next.end)
+  }
+}
+
+// The film's padding gets half of a deleted pause on each side, so that it never repeats a frame.
 fn share_of_pause(start: Millis, end: Millis) -> Millis { (end - start) / 2 }
 
 // The tokens `from..to`, and the frames that they play as one clip.
@@ -216,9 +230,9 @@ pub fn Unbroken.cut_before(self, tape: Tape, token: Size, settings: Settings) ->
 fn meeting_point(tape: Tape, token: Size, settings: Settings) -> Size {
   (rate, next) = (settings.rate, tape.tokens[token])
   if next.sound is :pause {
-    min(rate.round_up(next.start + settings.padding), rate.round_down(silence_ends(next)))
+    min(rate.round_up(next.start + settings.padding), rate.round_down(silence_ends(next, 0)))
   } else if tape.tokens[token - 1].sound is :pause {
-    frames(tape, token, token + 1, settings).start
+    frames(tape, token, token + 1, 0, settings).start
   } else {
     rate.round_middle(next.heard_until, next.start)
   }

@@ -1,16 +1,26 @@
 // Turns the film's text into its list of cuts.
 part card_lengths
 
-import ./card { Card }
+import ./card { Card, Length }
 import ./clip { Frames, Settings, Unbroken }
 import ./tape { Tape }
-import ./timecode { Rate }
+import ./timecode { Millis, Rate }
 
 // A word or a pause, by the position of its tape and its position on that tape.
 pub data Place { tape: Size, token: Size }
 
 // One piece of the film's text. What was typed has no Place, so it has no way to name any footage.
 pub type Item = footage(Place) | card(Card)
+
+// How long a shot lingers after each of these words. Any other has a hold of zero, which is none.
+pub type Holds = Map<Place, Length>
+
+// Returns the hold of a clip that has this tape's tokens up to `to`.
+fn hold_before(holds: Holds, tape: Size, to: Size) -> Millis {
+  require to > 0
+
+  holds.get(Place { tape, token: to - 1 })?.units else 0
+}
 
 // `unbroken` is the clip together with those that it meets across title cards, if there are any.
 pub data Clip { tape: Size, frames: Frames, has_crosstalk: Bool, unbroken: Unbroken }
@@ -26,26 +36,32 @@ pub fn Cut.frame_count(self, rate: Rate) -> Size {
   }
 }
 
-pub fn list(items: [Item], tapes: [Tape], settings: Settings) -> List<Cut> {
+pub fn list(items: [Item], tapes: [Tape], holds: Holds, settings: Settings) -> List<Cut> {
   claim result.size == runs(items).size
   claim every index, cut in result {
     cut.from == runs(items)[index].from and cut.to == runs(items)[index].to
   }
 
-  claim every cut in result { is_faithful(cut, items, tapes, settings) }
+  claim every cut in result { is_faithful(cut, items, tapes, holds, settings) }
   claim every index in 0..result.size { is_linked(result, index, runs(items), items, tapes) }
 
   all = runs(items)
   var found = List<Cut>()
   found.reserve(all.size)
-  while found.size < all.size { add_chain(edit found, all, items, tapes, settings) }
+  while found.size < all.size { add_chain(edit found, all, items, tapes, holds, settings) }
 
   found
 }
 
 // A card shows just what was typed. A clip comes from its words' own tape, and has its share of an
 // unbroken clip that's cut cleanly. A clip that's flagged has the whole of one.
-spec fn is_faithful(cut: Cut, items: [Item], tapes: [Tape], settings: Settings) -> Bool {
+spec fn is_faithful(
+  cut: Cut,
+  items: [Item],
+  tapes: [Tape],
+  holds: Holds,
+  settings: Settings,
+) -> Bool {
   match items[cut.from] {
     :card(typed) => cut.shot is :card(shown) and shown == typed
     :footage(first) => {
@@ -55,7 +71,7 @@ spec fn is_faithful(cut: Cut, items: [Item], tapes: [Tape], settings: Settings) 
         and played.tape == first.tape
         and clip.is_share(played.frames, played.unbroken, source, first.token, to, settings.rate)
         and is_part_of(cut, played.unbroken, items, tapes, settings)
-        and is_clean(played.unbroken, played.has_crosstalk, source, settings)
+        and is_clean(played.unbroken, played.has_crosstalk, first.tape, tapes, holds, settings)
         and played.has_crosstalk == clip.is_talked_over(source, first.token, to)
         and (not played.has_crosstalk
           or played.unbroken.from == first.token and played.unbroken.to == to)
@@ -65,13 +81,21 @@ spec fn is_faithful(cut: Cut, items: [Item], tapes: [Tape], settings: Settings) 
 
 // It has the frames that its words would have with no cards. They play those words and spare all
 // the others, unless there's a flag to say otherwise.
-spec fn is_clean(unbroken: Unbroken, is_flagged: Bool, source: Tape, settings: Settings) -> Bool {
+spec fn is_clean(
+  unbroken: Unbroken,
+  is_flagged: Bool,
+  tape: Size,
+  tapes: [Tape],
+  holds: Holds,
+  settings: Settings,
+) -> Bool {
   Unbroken { from, to, frames } = unbroken
-  frames == clip.frames(source, from, to, settings)
+  (source, hold) = (tapes[tape], hold_before(holds, tape, to))
+  frames == clip.frames(source, from, to, hold, settings)
     and clip.plays_kept_words(frames, source, from, to, settings.rate)
     and clip.spares_deleted_words(frames, source, from, to, settings.rate)
-    and clip.spares_half_of_pauses(frames, source, from, to, settings.rate)
-    and clip.adds_only_padding(frames, source, from, to, settings)
+    and clip.spares_half_of_pauses(frames, source, from, to, hold, settings.rate)
+    and clip.adds_only_padding(frames, source, from, to, hold, settings)
     and (is_flagged or not clip.plays_deleted_word(frames, source, from, to, settings.rate))
 }
 
@@ -120,7 +144,14 @@ spec fn is_break(all: [Run], position: Int, items: [Item], tapes: [Tape]) -> Boo
 }
 
 // Adds the cuts for the next chain, which is one card, or clips that meet and the cards between.
-fn add_chain(edit found: List<Cut>, all: [Run], items: [Item], tapes: [Tape], settings: Settings) {
+fn add_chain(
+  edit found: List<Cut>,
+  all: [Run],
+  items: [Item],
+  tapes: [Tape],
+  holds: Holds,
+  settings: Settings,
+) {
   require found.size < all.size
   proved require every run in all { run.to <= items.size }
   proved require is_break(all, found.size, items, tapes)
@@ -131,7 +162,7 @@ fn add_chain(edit found: List<Cut>, all: [Run], items: [Item], tapes: [Tape], se
   claim every index in had..found.size {
     found[index].from == all[index].from
       and found[index].to == all[index].to
-      and is_faithful(found[index], items, tapes, settings)
+      and is_faithful(found[index], items, tapes, holds, settings)
       and is_linked(found, index, all, items, tapes)
   }
 
@@ -143,18 +174,19 @@ fn add_chain(edit found: List<Cut>, all: [Run], items: [Item], tapes: [Tape], se
   }
 
   (last, to) = chain_end(all, from, first, items, tapes)
-  frames = clip.frames(tapes[first.tape], first.token, to, settings)
+  hold = hold_before(holds, first.tape, to)
+  frames = clip.frames(tapes[first.tape], first.token, to, hold, settings)
   unbroken = Unbroken { from: first.token, to, frames }
   for index in from..last + 1 {
     invariant found.size == index and found[..from] == old found
     invariant every done in from..index {
       found[done].from == all[done].from
         and found[done].to == all[done].to
-        and is_faithful(found[done], items, tapes, settings)
+        and is_faithful(found[done], items, tapes, holds, settings)
         and is_part_of(found[done], unbroken, items, tapes, settings)
     }
 
-    found.push(cut_for(all[index], unbroken, items, tapes, settings))
+    found.push(cut_for(all[index], unbroken, items, tapes, holds, settings))
   }
 }
 
@@ -176,19 +208,33 @@ spec fn is_part_of(
   }
 }
 
-fn cut_for(run: Run, unbroken: Unbroken, items: [Item], tapes: [Tape], settings: Settings) -> Cut {
+fn cut_for(
+  run: Run,
+  unbroken: Unbroken,
+  items: [Item],
+  tapes: [Tape],
+  holds: Holds,
+  settings: Settings,
+) -> Cut {
   proved require run.to <= items.size
   proved require if items[run.from] is :footage(first) {
     to = first.token + run.size()
     tapes.get(first.tape) is some(source)
       and unbroken.from <= first.token
       and to <= unbroken.to <= source.tokens.size
-      and is_clean(unbroken, clip.is_talked_over(source, first.token, to), source, settings)
+      and is_clean(
+        unbroken,
+        clip.is_talked_over(source, first.token, to),
+        first.tape,
+        tapes,
+        holds,
+        settings,
+      )
       and (unbroken.from == first.token and unbroken.to == to or is_clear(first, run.size(), tapes))
   }
 
   claim result.from == run.from and result.to == run.to
-  claim is_faithful(result, items, tapes, settings)
+  claim is_faithful(result, items, tapes, holds, settings)
   claim is_part_of(result, unbroken, items, tapes, settings)
 
   shot: Shot = match items[run.from] {

@@ -2,7 +2,7 @@ import ./helpers { Utterance, family_tapes, timed_tape, times_of, title }
 import ./tape { Token }
 import ./timecode { Millis, Rate }
 
-fn cut(items: [Item]) -> List<Cut> { list(items, family_tapes(), Settings {}) }
+fn cut(items: [Item]) -> List<Cut> { list(items, family_tapes(), Map(), Settings {}) }
 
 fn shots(items: [Item]) -> List<Text> {
   cut(items).map(each => match each.shot {
@@ -36,14 +36,16 @@ test "typing a deleted word back makes a card, which adds no running time" {
   expect running_time(cut(items)) == 40
 }
 
-// In the text, a digit is the position of a token on the tape, and a bar is a title card.
-fn clips_of(times: [(Millis, Millis)], text: Str) -> Text {
+// In the text, a digit is the position of a token on the tape, and a bar is a title card. `held`
+// has the positions of the words with holds, and their seconds.
+fn clips_of(times: [(Millis, Millis)], text: Str, held: [(Size, Length)] = []) -> Text {
   items = text.bytes.map(mark => match mark.to_digit(10) {
     some(token) => Item.footage(Place { tape: 0, token })
     none => title("card")
   })
 
-  list(items, [timed_tape(times)], Settings {})
+  holds = Map.of(held, ((token, seconds)) => (Place { tape: 0, token }, seconds))
+  list(items, [timed_tape(times)], holds, Settings {})
     .map(each => match each.shot {
       :clip(played) => "{played.frames.start}-{played.frames.stop}"
         + if played.has_crosstalk { " flagged" } else { "" }
@@ -98,6 +100,18 @@ test "a card doesn't join clips that aren't consecutive" {
     == ["0: 20-40", "card 1994", "1: 45-65"]
 }
 
+test "only the hold of a clip's last word counts" {
+  expect clips_of([(1000, 2000), (5000, 6000)], "02", [(0, 2.9)]) == "20-123 120-150"
+  expect clips_of([(1000, 2000), (5000, 6000)], "012", [(0, 2)]) == "20-150"
+  expect clips_of([(1000, 2000), (5000, 6000)], "01", [(0, 2)]) == "20-125"
+  expect clips_of([(1000, 2000), (5000, 6000)], "0120", [(0, 2), (2, 1)]) == "20-175 20-100"
+}
+
+test "a hold adds frames before a card, unless its clip meets the next one there" {
+  expect clips_of([(1000, 2000), (5000, 6000)], "0|2", [(0, 2)]) == "20-100 | 120-150"
+  expect clips_of([(1000, 2000), (2640, 3000)], "0|1|", [(0, 2), (1, 1)]) == "20-58 | 58-100 |"
+}
+
 // A drawn film goes on along its tape, so that it has long chains, until it skips or turns back.
 type Step = next | card_and_next | card | skip | back | other_tape
 
@@ -122,6 +136,18 @@ fn drawn_tape(speech: [Utterance], scale: Int) -> Tape {
   timed_tape(times_of(speech, 500).map(((start, end)) => (start / scale, end / scale)))
 }
 
+// Each is a drawn token of either tape, and a hold that may be longer than any drawn pause.
+fn drawn_holds(held: [(u8, u8)], tape: Tape) -> Holds {
+  step: card.Seconds = 0.005
+  var holds: Holds = Map()
+  for (which, length) in held {
+    place = Place { tape: which % 2, token: which / 2 % tape.tokens.size }
+    if tape.tokens[place.token].sound is :word(_) { holds[place] = step * Int(length) }
+  }
+
+  holds
+}
+
 fn clips_in(cuts: [Cut]) -> List<Clip> {
   cuts.filter_map(each => if each.shot is :clip(played) { played } else { none })
 }
@@ -139,14 +165,16 @@ test "a card never changes the frames that are played, unless a clip beside it i
   speech: [Utterance; 5],
   steps: [Step; 10],
   padding: u8,
+  held: [(u8, u8); 6],
   rate: Rate,
 ) {
   tape = drawn_tape(speech, each(1, 8))
   settings = Settings { rate, padding: Int(padding) * each(1, 7) }
   items = drawn_film(steps, tape.tokens.size)
-  before = list(items, [tape, tape], settings)
+  holds = drawn_holds(held[..each(0, 6)], tape)
+  before = list(items, [tape, tape], holds, settings)
   for at in 0..=items.size {
-    after = list(items[..at] + [title("new")] + items[at..], [tape, tape], settings)
+    after = list(items[..at] + [title("new")] + items[at..], [tape, tape], holds, settings)
     card = after.partition_point(each => each.from < at)
     beside = clips_in(after[..card]).last_items(1) + clips_in(after[card..]).first_items(1)
     if not beside.any(each => each.has_crosstalk) {
@@ -172,13 +200,15 @@ test "clips meet where the model says, and are otherwise cut and flagged as they
   speech: [Utterance; 5],
   steps: [Step; 10],
   padding: u8,
+  held: [(u8, u8); 6],
   rate: Rate,
 ) {
   tape = drawn_tape(speech, each(1, 8))
   (tapes, settings) = ([tape, tape], Settings { rate, padding: Int(padding) * each(1, 7) })
   items = drawn_film(steps, tape.tokens.size)
-  cuts = list(items, tapes, settings).filter(each => each.shot is :clip(_))
-  alone = cuts.flat_map(each => clips_in(list(items[each.from..each.to], tapes, settings)))
+  holds = drawn_holds(held[..each(0, 6)], tape)
+  cuts = list(items, tapes, holds, settings).filter(each => each.shot is :clip(_))
+  alone = cuts.flat_map(each => clips_in(list(items[each.from..each.to], tapes, Map(), settings)))
 
   var expected = List<(Int, Int)>(), first = 0
   while first < alone.size {
@@ -190,7 +220,9 @@ test "clips meet where the model says, and are otherwise cut and flagged as they
       end += 1
     }
 
-    whole = clip.frames(tape, alone[first].unbroken.from, alone[end - 1].unbroken.to, settings)
+    last = Place { tape: alone[first].tape, token: alone[end - 1].unbroken.to - 1 }
+    hold = holds.get(last)?.units else 0
+    whole = clip.frames(tape, alone[first].unbroken.from, last.token + 1, hold, settings)
     var start: Int = whole.start
     for index in first + 1..end {
       next = alone[index].unbroken.from

@@ -1,6 +1,6 @@
 // The film as its maker has written it, and the changes that can be made to it.
 import ./clip { Settings }
-import ./cuts { Cut, Item, Place }
+import ./cuts { Cut, Holds, Item, Place }
 import ./tape { Tape, Token }
 import ./timecode { Start }
 
@@ -10,6 +10,7 @@ pub data Film {
   tapes: Frozen<List<Tape>>,
   items: List<Item> = [],
   corrections: Map<Place, Text> = Map(),
+  holds: Holds = Map(),
   settings: Settings = Settings {},
   // These go by the tape's name, so that one is kept while its transcript is missing.
   starts: Map<Text, Start> = Map(),
@@ -38,7 +39,7 @@ pub spec fn are_on_tapes(items: [Item], tapes: [Tape]) -> Bool {
   }
 }
 
-pub fn Film.cuts(self) -> List<Cut> { cuts.list(@items, @tapes.value, @settings) }
+pub fn Film.cuts(self) -> List<Cut> { cuts.list(@items, @tapes.value, @holds, @settings) }
 
 // Returns how many frames after timecode zero this tape begins.
 pub fn Film.first_frame(self, tape: Size) -> Size {
