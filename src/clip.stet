@@ -182,17 +182,37 @@ fn share_of_pause(start: Millis, end: Millis) -> Millis { (end - start) / 2 }
 pub data Unbroken { from: Size, to: Size, frames: Frames }
 
 // Returns the share of the frames that goes to the tokens `from..to`, which cards have parted from
-// the rest. Nobody may be talking across those cards.
-pub fn Unbroken.part(self, tape: Tape, from: Size, to: Size, settings: Settings) -> Frames {
+// the rest. Nobody may be talking across those cards. `start` is where the part before stopped.
+pub fn Unbroken.part(
+  self,
+  tape: Tape,
+  from: Size,
+  to: Size,
+  start: Size,
+  hold: Millis,
+  settings: Settings,
+) -> Frames {
   require @from <= from < to <= @to <= tape.tokens.size
   proved require plays_kept_words(@frames, tape, @from, @to, settings.rate)
   proved require from == @from and to == @to or not is_talked_over(tape, from, to)
+  proved require @can_cut(start, tape, from, settings.rate)
 
   claim is_share(result, self, tape, from, to, settings.rate)
-  claim result.start == @cut_before(tape, from, settings)
-  claim result.stop == @cut_before(tape, to, settings)
+  claim result.start == start and result.stop == max(start, @cut_before(tape, to, hold, settings))
+  claim @can_cut(result.stop, tape, to, settings.rate)
 
-  Frames { start: @cut_before(tape, from, settings), stop: @cut_before(tape, to, settings) }
+  // A hold can take so much of a pause that the next word hasn't room for all of its padding.
+  Frames { start, stop: max(start, @cut_before(tape, to, hold, settings)) }
+}
+
+// A part that begins with this token can start at this frame, and lose less than a frame of a word.
+pub spec fn Unbroken.can_cut(self, frame: Int, tape: Tape, token: Int, rate: Rate) -> Bool {
+  @frames.start <= frame <= @frames.stop
+    and (token > @from or frame == @frames.start)
+    and every index in token..@to {
+      tape.tokens[index].sound is :pause
+        or not rate.begins_from(frame - 1, tape.tokens[index].start)
+    }
 }
 
 // A part lies inside the unbroken clip, and has any end that it shares with it. One more frame at
@@ -219,18 +239,26 @@ pub spec fn is_share(
 }
 
 // Returns the frame at which a part that begins with this token starts, and the one before stops.
-pub fn Unbroken.cut_before(self, tape: Tape, token: Size, settings: Settings) -> Size {
+// `hold` is that of the part before.
+pub fn Unbroken.cut_before(
+  self,
+  tape: Tape,
+  token: Size,
+  hold: Millis,
+  settings: Settings,
+) -> Size {
   if token == @from { return @frames.start }
   if token == @to { return @frames.stop }
-  meeting_point(tape, token, settings).clamp(@frames.start, @frames.stop)
+  meeting_point(tape, token, hold, settings).clamp(@frames.start, @frames.stop)
 }
 
 // Returns the frame at which two clips meet, if there's a card before this token. Beside a pause,
-// a word keeps the padding that it would have if the pause were deleted.
-fn meeting_point(tape: Tape, token: Size, settings: Settings) -> Size {
+// a word keeps the padding or hold that it would have if the pause were deleted.
+fn meeting_point(tape: Tape, token: Size, hold: Millis, settings: Settings) -> Size {
   (rate, next) = (settings.rate, tape.tokens[token])
   if next.sound is :pause {
-    min(rate.round_up(next.start + settings.padding), rate.round_down(silence_ends(next, 0)))
+    padded_stop = rate.round_up(next.start + end_padding(hold, settings))
+    min(padded_stop, rate.round_down(silence_ends(next, hold)))
   } else if tape.tokens[token - 1].sound is :pause {
     frames(tape, token, token + 1, 0, settings).start
   } else {

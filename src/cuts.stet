@@ -70,7 +70,7 @@ spec fn is_faithful(
         and tapes.get(first.tape) is some(source)
         and played.tape == first.tape
         and clip.is_share(played.frames, played.unbroken, source, first.token, to, settings.rate)
-        and is_part_of(cut, played.unbroken, items, tapes, settings)
+        and is_part_of(cut, played.unbroken, items, tapes, holds, settings)
         and is_clean(played.unbroken, played.has_crosstalk, first.tape, tapes, holds, settings)
         and played.has_crosstalk == clip.is_talked_over(source, first.token, to)
         and (not played.has_crosstalk
@@ -177,32 +177,35 @@ fn add_chain(
   hold = hold_before(holds, first.tape, to)
   frames = clip.frames(tapes[first.tape], first.token, to, hold, settings)
   unbroken = Unbroken { from: first.token, to, frames }
+  var start = frames.start
   for index in from..last + 1 {
     invariant found.size == index and found[..from] == old found
     invariant every done in from..index {
       found[done].from == all[done].from
         and found[done].to == all[done].to
         and is_faithful(found[done], items, tapes, holds, settings)
-        and is_part_of(found[done], unbroken, items, tapes, settings)
+        and is_part_of(found[done], unbroken, items, tapes, holds, settings)
     }
 
-    found.push(cut_for(all[index], unbroken, items, tapes, holds, settings))
+    cut = cut_for(all[index], unbroken, start, items, tapes, holds, settings)
+    if cut.shot is :clip(played) { start = played.frames.stop }
+    found.push(cut)
   }
 }
 
-// Both ends of a clip are where the unbroken clip cuts, so it meets the parts beside it.
+// A clip stops where the unbroken clip cuts, unless the hold before it has already gone further.
 spec fn is_part_of(
   cut: Cut,
   unbroken: Unbroken,
   items: [Item],
   tapes: [Tape],
+  holds: Holds,
   settings: Settings,
 ) -> Bool {
   if cut.shot is :clip(played) and items[cut.from] is :footage(first) {
     (source, to) = (tapes[first.tape], first.token + cut.to - cut.from)
-    played.unbroken == unbroken
-      and played.frames.start == unbroken.cut_before(source, first.token, settings)
-      and played.frames.stop == unbroken.cut_before(source, to, settings)
+    stop = unbroken.cut_before(source, to, hold_before(holds, first.tape, to), settings)
+    played.unbroken == unbroken and played.frames.stop == max(played.frames.start, stop)
   } else {
     true
   }
@@ -211,6 +214,7 @@ spec fn is_part_of(
 fn cut_for(
   run: Run,
   unbroken: Unbroken,
+  start: Size,
   items: [Item],
   tapes: [Tape],
   holds: Holds,
@@ -231,20 +235,22 @@ fn cut_for(
         settings,
       )
       and (unbroken.from == first.token and unbroken.to == to or is_clear(first, run.size(), tapes))
+      and unbroken.can_cut(start, source, first.token, settings.rate)
   }
 
   claim result.from == run.from and result.to == run.to
   claim is_faithful(result, items, tapes, holds, settings)
-  claim is_part_of(result, unbroken, items, tapes, settings)
+  claim is_part_of(result, unbroken, items, tapes, holds, settings)
 
   shot: Shot = match items[run.from] {
     :card(typed) => :card(typed)
     :footage(first) => {
       source = tapes[first.tape]
       to = first.token + run.size()
+      hold = hold_before(holds, first.tape, to)
       :clip(Clip {
         tape: first.tape,
-        frames: unbroken.part(source, first.token, to, settings),
+        frames: unbroken.part(source, first.token, to, start, hold, settings),
         has_crosstalk: clip.has_crosstalk(source, first.token, to),
         unbroken,
       })

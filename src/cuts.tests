@@ -112,6 +112,18 @@ test "a hold adds frames before a card, unless its clip meets the next one there
   expect clips_of([(1000, 2000), (2640, 3000)], "0|1|", [(0, 2), (1, 1)]) == "20-58 | 58-100 |"
 }
 
+test "at a card before a kept pause, a word keeps its hold and the pause gets the rest" {
+  expect clips_of([(1000, 2000), (5000, 6000)], "0|12", [(0, 2)]) == "20-100 | 100-150"
+  expect clips_of([(1000, 2000), (5000, 6000)], "0|12", [(0, 0.05)]) == "20-52 | 52-150"
+  expect clips_of([(1000, 2000), (5000, 6000)], "0|12", [(0, 600)]) == "20-125 | 125-150"
+  expect clips_of([(1000, 2000), (5000, 6000)], "01|2", [(0, 600)]) == "20-120 | 120-150"
+}
+
+test "with a card on each side of a kept pause, no hold makes a frame play twice" {
+  expect clips_of([(1000, 2000), (5000, 6000)], "0|1|2", [(0, 2)]) == "20-100 | 100-120 | 120-150"
+  expect clips_of([(1000, 2000), (5000, 6000)], "0|1|2", [(0, 2.9)]) == "20-123 | 123-123 | 123-150"
+}
+
 // A drawn film goes on along its tape, so that it has long chains, until it skips or turns back.
 type Step = next | card_and_next | card | skip | back | other_tape
 
@@ -208,7 +220,7 @@ test "clips meet where the model says, and are otherwise cut and flagged as they
   items = drawn_film(steps, tape.tokens.size)
   holds = drawn_holds(held[..each(0, 6)], tape)
   cuts = list(items, tapes, holds, settings).filter(each => each.shot is :clip(_))
-  alone = cuts.flat_map(each => clips_in(list(items[each.from..each.to], tapes, Map(), settings)))
+  alone = cuts.flat_map(each => clips_in(list(items[each.from..each.to], tapes, holds, settings)))
 
   var expected = List<(Int, Int)>(), first = 0
   while first < alone.size {
@@ -227,7 +239,9 @@ test "clips meet where the model says, and are otherwise cut and flagged as they
     for index in first + 1..end {
       next = alone[index].unbroken.from
       meeting = meeting_of(alone[index - 1], alone[index], tape.tokens, next, rate)
-      stop = meeting.clamp(whole.start, whole.stop)
+      follows_hold = index - 2 >= first
+        and holds.has(Place { tape: alone[first].tape, token: alone[index - 2].unbroken.to - 1 })
+      stop = meeting.clamp(if follows_hold { start } else { whole.start }, whole.stop)
       expected.push((start, stop))
       start = stop
     }
