@@ -2,7 +2,7 @@
 import codec
 import json { Json }
 import sha256
-import ./card { Card }
+import ./card { Card, Length }
 import ./clip { Settings }
 import ./cuts { Item, Place }
 import ./film { Film }
@@ -20,6 +20,7 @@ data Saved {
   pauses: Map<Text, Text> = Map(),
   film: List<Piece>,
   corrections: List<Correction>,
+  holds: List<Hold> = [],
   // A tape that's only named here doesn't count as used, and needn't have a transcript.
   starts: Map<Text, Start> = Map(),
 }
@@ -30,6 +31,7 @@ Saved is Json { is_saved = true }
 type Piece = passage(Passage) | card(Text) | timed_card(Card)
 data Passage { tape: Text, from: Size, to: Size } where from < to
 data Correction { tape: Text, token: Size, text: Text }
+data Hold { tape: Text, token: Size, seconds: Length }
 
 pub data Unusable { reason: Text }
 
@@ -52,6 +54,12 @@ pub fn encode(film: Film) -> Text {
     corrections.push(Correction { tape: tapes[place.tape].name, token: place.token, text })
   }
 
+  var holds = List<Hold>()
+  for place, seconds in film.holds {
+    used.add(place.tape)
+    holds.push(Hold { tape: tapes[place.tape].name, token: place.token, seconds })
+  }
+
   saved = Saved {
     fps: film.settings.rate.title,
     padding_ms: film.settings.padding,
@@ -59,6 +67,7 @@ pub fn encode(film: Film) -> Text {
     pauses: Map.of(used.keys(), index => (tapes[index].name, pause_fingerprint(tapes[index]))),
     film: pieces,
     corrections,
+    holds,
     starts: film.starts,
   }
 
@@ -90,6 +99,15 @@ pub fn decode(contents: [u8], take tapes: List<Tape>) -> Film {
   for correction in saved.corrections {
     place = find_place(film, positions, correction.tape, correction.token)
     film.corrections[place] = prose.tidy(correction.text)
+  }
+
+  for hold in saved.holds {
+    place = find_place(film, positions, hold.tape, hold.token)
+    if film.word(place) is none {
+      fail Unusable { reason: "it has a hold on a pause of the tape {hold.tape}" }
+    }
+
+    film.holds[place] = hold.seconds
   }
 
   film

@@ -3,7 +3,12 @@ import ./helpers { Utterance, family_tapes, spoken_tape, timed_tape, times_of }
 
 type TapeNumber = Int where 0 <= it < 2
 type TokenNumber = Int where 0 <= it < 4
-type Step = keep(TapeNumber, TokenNumber) | card(Card) | correct(TapeNumber, TokenNumber, Text)
+
+type Step =
+  | keep(TapeNumber, TokenNumber)
+  | card(Card)
+  | correct(TapeNumber, TokenNumber, Text)
+  | hold(TapeNumber, TokenNumber, Length)
 
 test "a film reads back as it was saved" (steps: List<Step>, settings: Settings) {
   var film = Film { ..Film.new(family_tapes()), settings }
@@ -12,6 +17,7 @@ test "a film reads back as it was saved" (steps: List<Step>, settings: Settings)
       :keep(tape, token) => film.items.push(:footage(Place { tape, token }))
       :card(typed) => film.items.push(:card(Card { ..typed, text: prose.tidy(typed.text) }))
       :correct(tape, token, text) => film.corrections[Place { tape, token }] = prose.tidy(text)
+      :hold(tape, token, seconds) => film.holds[Place { tape, token }] = seconds
     }
   }
 
@@ -34,6 +40,7 @@ test "a film that's already on disk opens, with or without a fingerprint of its 
   film = decode(contents, [timed_tape([(1000, 1400), (2200, 2600)])])
   expect film.text_between(0, film.items.size) == "1994 [0.8s] met."
   expect film.items[0] == :card(Card { text: "1994", seconds: 3 })
+  expect film.holds.is_empty()
 }
 
 test "a saved film's clips meet at its cards" {
@@ -123,6 +130,26 @@ test "corrections follow their tape to a new position, even if none of it is in 
   expect reopened.corrections == Map.of_pairs([(Place { tape: 0, token: 1 }, "Anne")])
   expect refusal(encode(film).replace(`"token": 1`, `"token": 99`), family_tapes())
     .contains("isn't on the tape")
+}
+
+test "holds follow their tape too, and never land on a transcript that was made again" {
+  var film = Film.new(family_tapes())
+  film.holds[Place { tape: 1, token: 3 }] = 2.5
+  reopened = decode(encode(film), family_tapes().reversed())
+  expect reopened.holds.size == 1 and reopened.holds.get(Place { tape: 0, token: 3 }) == 2.5
+  expect refusal(encode(film), [spoken_tape("wedding", "To Ann - and Joe!")])
+    .contains("have changed")
+}
+
+test "a hold that's impossible, or isn't on a word, is refused" {
+  var film = toast()
+  film.holds[Place { tape: 0, token: 5 }] = 2.5
+  (good, bad, reason) = each(
+    ("2.500", "600.001", "seconds"),
+    (`"token": 5`, `"token": 6`, "a hold on a pause"),
+    (`"token": 5`, `"token": 99`, "isn't on the tape"),
+  )
+  expect refusal(encode(film).replace(good, bad), family_tapes()).contains(reason)
 }
 
 test "a damaged film is refused" {
