@@ -7,6 +7,7 @@ pub type Mode =
   | new_card
   | rewording_card
   | setting_length
+  | setting_hold
   | setting_start
   | correcting
   | searching

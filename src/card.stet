@@ -16,7 +16,9 @@ pub fn Card.frame_count(self, rate: Rate) -> Size {
   rate.round_middle(@seconds.units, @seconds.units)
 }
 
-pub fn Card.length_text(self) -> Text { "{@seconds.text().without_trailing_zeros()} s" }
+pub fn Card.length_text(self) -> Text { "{format_length(@seconds)} s" }
+
+pub fn format_length(seconds: Length) -> Text { seconds.text().without_trailing_zeros() }
 
 // Reads plain digits, with no sign or exponent, and three decimals at most.
 pub fn parse_length(text: Str) -> Length? {

@@ -52,6 +52,7 @@ const keys = """
   g        go from a word in the film to its place on the tape
   t        type a title card (Enter on a card rewords it)
   L        set the length of a title card, in seconds
+  H        hold the shot after a word that ends a clip
   c        correct misheard words, which leaves the cut alone
   u r      undo and redo
   + -      more or less padding around each clip

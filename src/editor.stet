@@ -2,7 +2,7 @@
 // keys or the screen.
 import ./card { Card, Length }
 import ./clip { Settings }
-import ./cuts { Item, Place }
+import ./cuts { Cut, Item, Place }
 import ./film { Change, Film, Splice, are_on_tapes, turns_into }
 import ./prose
 import ./search { Direction }
@@ -348,6 +348,32 @@ spec fn has_corrected(before: Film, after: Film, place: Place, text: Str) -> Boo
     }
 }
 
+// Only a spoken word in the film has a hold, which may be zero.
+pub fn Editor.hold_at_cursor(self) -> Length? {
+  some(:footage(place)) = @item(:film, @film_cursor) else return none
+  if @focus is :film and @film.word(place) is not none { @film.hold(place) } else { none }
+}
+
+pub fn Editor.set_hold(edit self, seconds: Length) {
+  require @hold_at_cursor() is not none
+
+  claim (old @film).items[old @film_cursor] is :footage(pointed) and every other: Place {
+    @film.hold(other) == if other == pointed { seconds } else { (old @film).hold(other) }
+  }
+
+  claim @film == Film { ..old @film, holds: @film.holds }
+  claim have_same_words(@film.cuts(), (old @film).cuts())
+
+  :footage(place) = @film.items[@film_cursor] else panic("the cursor is on a word")
+  if seconds != @film.hold(place) {
+    @perform(:set_hold(place, if seconds == 0 { none } else { seconds }))
+  }
+}
+
+spec fn have_same_words(a: [Cut], b: [Cut]) -> Bool {
+  a.size == b.size and every index, cut in a { cut.from == b[index].from and cut.to == b[index].to }
+}
+
 pub fn Editor.adjust_padding(edit self, step: Int) {
   padding = Millis.of(@film.settings.padding + step) else return
   @perform(:configure(Settings { ..@film.settings, padding }))
@@ -431,6 +457,7 @@ fn describe(change: Change) -> Text {
   match change {
     :splice(_) => "an edit"
     :correct(_, _) => "a correction"
+    :set_hold(_, _) => "a hold"
     :configure(_) => "a setting"
     :set_start(_, _) => "a starting timecode"
   }

@@ -137,6 +137,7 @@ type Step =
   | reword_card(which: u8, Typing)
   | set_length(which: u8, Length)
   | correct(at: u8, Typing)
+  | hold(at: u8, Length)
   | pad(is_more: Bool)
   | next_rate
   | set_start(Start)
@@ -241,6 +242,17 @@ fn take_step(edit editor: Editor, edit model: Versions, step: Step) {
       var next = copy model.now
       next.corrections[place] = typing.tidied
       if typing.tidied == heard { _ = next.corrections.swap_remove(place) }
+      if next != model.now { model.record(next) }
+    }
+    :hold(at, seconds) => {
+      index = at % (items.size + 1)
+      editor.point_at(:film, index)
+      some(:footage(place)) = items.get(index) else return
+      if family_tapes()[0].tokens[place.token].sound is :pause { return }
+      editor.set_hold(seconds)
+      var next = copy model.now
+      next.holds[place] = seconds
+      if seconds == 0 { _ = next.holds.swap_remove(place) }
       if next != model.now { model.record(next) }
     }
     :pad(is_more) => {

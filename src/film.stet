@@ -1,4 +1,5 @@
 // The film as its maker has written it, and the changes that can be made to it.
+import ./card { Length }
 import ./clip { Settings }
 import ./cuts { Cut, Holds, Item, Place }
 import ./tape { Tape, Token }
@@ -19,10 +20,11 @@ pub data Film {
 // Replaces the items `from..to`.
 pub data Splice { from: Size, to: Size, items: List<Item> = [] }
 
-// A correction of none brings back the transcript's own word, and a start of none is zero.
+// A correction of none brings back the transcript's own word, and a hold or start of none is zero.
 pub type Change =
   | splice(Splice)
   | correct(Place, Text?)
+  | set_hold(Place, Length?)
   | configure(Settings)
   | set_start(tape: Text, Start?)
 
@@ -40,6 +42,8 @@ pub spec fn are_on_tapes(items: [Item], tapes: [Tape]) -> Bool {
 }
 
 pub fn Film.cuts(self) -> List<Cut> { cuts.list(@items, @tapes.value, @holds, @settings) }
+
+pub fn Film.hold(self, place: Place) -> Length { @holds.get(place) else 0 }
 
 // Returns how many frames after timecode zero this tape begins.
 pub fn Film.first_frame(self, tape: Size) -> Size {
@@ -68,6 +72,11 @@ pub fn Film.apply(edit self, change: Change) -> Change {
       if text is some(corrected) { @corrections[place] = corrected }
       :correct(place, previous)
     }
+    :set_hold(place, hold) => {
+      previous = @holds.swap_remove(place)
+      if hold is some(seconds) { @holds[place] = seconds }
+      :set_hold(place, previous)
+    }
     :configure(settings) => :configure(replace(edit @settings, settings))
     :set_start(name, start) => {
       previous = @starts.swap_remove(name)
@@ -87,6 +96,10 @@ pub spec fn turns_into(before: Film, change: Change, after: Film) -> Bool {
       and every other: Place {
         after.corrections.get(other)
           == if other == place { text } else { before.corrections.get(other) }
+      }
+    :set_hold(place, hold) => after == Film { ..before, holds: after.holds }
+      and every other: Place {
+        after.holds.get(other) == if other == place { hold } else { before.holds.get(other) }
       }
     :configure(settings) => after == Film { ..before, settings }
     :set_start(name, start) => after == Film { ..before, starts: after.starts }

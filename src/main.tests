@@ -132,6 +132,7 @@ test "each kind of change is on the disk within a second, and survives a kill" w
     ("tJune\r", "June", "1 title card"),
     ("c\x15Hail.\r", "Hail.", "1 clip"),
     ("tJune\r\t\x1b[DL1.5\r", `"seconds": 1.500`, "TITLE CARD  38 frames"),
+    ("\t\x1b[DH0.4\r", `"seconds": 0.400`, "50 frames"),
     ("T10:00:00:10\r", `"hours": 10`, "beach  10:00:01:05"),
     ("+", `"padding_ms": 250`, "49 frames"),
     ("F", `"29.97"`, "29.97 fps"),
@@ -181,6 +182,16 @@ test "a starting timecode outlasts its transcript's absence" with scenarios {
   })
 }
 
+test "a hold in the middle of a clip is saved, and counts once the clip ends there" with scenarios {
+  with_tapes(() => {
+    write_file("tapes/beach.csv", "{one_word}5,6,b\n")
+    app = start()
+    press(app, "\r\r\r\t\x1b[HH2\r", "a(+2s)")
+    expect quit(app) == 0 and cut_sheet_has("(130 frames, 1 clip")
+    press(start(), "\t\x1b[H\x1b[Cd", "(110 frames, 2 clips")
+  })
+}
+
 test "typing without a break doesn't put off the save" with scenarios {
   with_tapes(() => {
     app = start()
@@ -210,6 +221,7 @@ test "no key that's pressed with Alt closes a prompt or changes the film" with s
     ("t", "TITLE CARD"),
     ("/", "FIND"),
     ("ta\r\x1b[DL", "CARD LENGTH"),
+    ("H", "HOLD"),
     ("T", "STARTING TIMECODE"),
   )
   with_tapes(() => {

@@ -2,9 +2,11 @@
 import extra/term_ui as ui
 import extra/tui { Frame, Run, Style }
 import ./app { Mode }
+import ./card { format_length }
 import ./cut_sheet
-import ./cuts { Cut }
+import ./cuts { Cut, Item }
 import ./editor { Editor, Pane }
+import ./film { Film }
 import ./layout { Paragraph, Row }
 import ./prose
 import ./tape { Token }
@@ -37,7 +39,7 @@ fn show_pane(edit editor: Editor, pane: Pane, title: Str, width: ui.Length, mode
       rows = layout.wrap(paragraphs, columns)
       ui.canvas((edit frame) => draw(edit frame, editor, pane, rows))
 
-      // The cursor has to stay on a title card while its words or its length are being typed.
+      // The cursor has to stay on a card or a word while a prompt is asking about it.
       if editor.focus == pane and mode is :editing | :correcting {
         vertical_keys(edit editor, rows, height)
       }
@@ -116,7 +118,7 @@ fn film_paragraphs(editor: Editor, columns: Size, height: Size) -> List<Paragrap
   var paragraphs = List<Paragraph>()
   for index in first..end {
     cut = list[index]
-    texts = editor.film.items[cut.from..cut.to].map(item => editor.film.text_of(item))
+    texts = editor.film.items[cut.from..cut.to].map(item => text_with_hold(editor.film, item))
     paragraphs.push(Paragraph {
       heading: cut_heading(editor, index + 1, cut, columns),
       first: cut.from,
@@ -140,6 +142,15 @@ fn film_paragraphs(editor: Editor, columns: Size, height: Size) -> List<Paragrap
   }
 
   paragraphs
+}
+
+fn text_with_hold(film: Film, item: Item) -> Text {
+  var text = film.text_of(item)
+  if item is :footage(place) and film.hold(place) > 0 {
+    text.add("(+{format_length(film.hold(place))}s)")
+  }
+
+  text
 }
 
 fn cut_heading(editor: Editor, number: Size, cut: Cut, columns: Size) -> List<Run> {

@@ -2,7 +2,7 @@
 import extra/term_ui as ui
 import extra/tui { Color, Style }
 import ./app { App }
-import ./card
+import ./card { Length }
 
 pub fn title_card(edit app: App) {
   if not ask(edit app, "TITLE CARD", :magenta, "Type its words, and press Enter.") { return }
@@ -17,17 +17,30 @@ pub fn title_card(edit app: App) {
 
 pub fn card_length(edit app: App) {
   present = app.editor.card_at_cursor() else panic("the cursor stays on the card")
-  title = "CARD LENGTH, now {present.length_text()}"
-  if not ask(edit app, title, :magenta, "Type seconds, from 0 to 600.") { return }
+  seconds = ask_for_length(edit app, "CARD LENGTH", :magenta, present.seconds) else return
+  app.editor.set_card_length(seconds)
+  app.begin(:editing)
+}
+
+pub fn hold(edit app: App) {
+  present = app.editor.hold_at_cursor() else panic("the cursor stays on the word")
+  seconds = ask_for_length(edit app, "HOLD", :cyan, present) else return
+  app.editor.set_hold(seconds)
+  app.begin(:editing)
+}
+
+// Returns none until a good answer is entered.
+fn ask_for_length(edit app: App, name: Str, color: Color, present: Length) -> Length? {
+  title = "{name}, now {card.format_length(present)} s"
+  if not ask(edit app, title, color, "Type seconds, from 0 to 600.") { return none }
 
   seconds = card.parse_length(app.draft.trim()) else {
     app.editor.notice =
       "A length must be from 0 to 600 seconds, in digits with three decimals at most."
-    return
+    return none
   }
 
-  app.editor.set_card_length(seconds)
-  app.begin(:editing)
+  seconds
 }
 
 pub fn tape_start(edit app: App) {

@@ -31,6 +31,7 @@ pub fn show(edit app: App) {
     :editing => editing_keys(edit app)
     :new_card | :rewording_card => prompts.title_card(edit app)
     :setting_length => prompts.card_length(edit app)
+    :setting_hold => prompts.hold(edit app)
     :setting_start => prompts.tape_start(edit app)
     :correcting => prompts.correction(edit app)
     :searching => prompts.search(edit app)
@@ -73,6 +74,7 @@ fn editing_keys(edit app: App) {
 
   finding_keys(edit app)
   card_keys(edit app)
+  hold_key(edit app)
   if ui.is_pressed(:char('c')) {
     app.editor.clear_selection()
     app.begin(:correcting, app.editor.word_at_cursor() else "")
@@ -141,6 +143,15 @@ fn card_keys(edit app: App) {
     app.begin(:new_card, prose.tidy(text))
     true
   })
+}
+
+fn hold_key(edit app: App) {
+  if not ui.is_pressed(:char('H')) { return }
+  if app.editor.hold_at_cursor() is none {
+    app.editor.notice = "Only a spoken word can have a hold. Move to one in the film first."
+  } else {
+    app.begin(:setting_hold)
+  }
 }
 
 fn setting_keys(edit editor: Editor) {

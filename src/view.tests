@@ -5,7 +5,7 @@ import ./cuts
 import ./film { Film }
 import ./film_file
 import ./helpers { family_tapes, title }
-import ./tape { Tape }
+import ./tape { Tape, Word }
 import ./timecode { Rate }
 
 const down = "\x1b[B"
@@ -32,6 +32,10 @@ fn Screen.shows(self, text: Str) -> Bool { @frame.text().contains(text) }
 
 fn Screen.script(self) -> Text {
   @app.editor.film.text_between(0, @app.editor.film.items.size)
+}
+
+fn Screen.clip_lengths(self) -> List<Size> {
+  @app.editor.film.cuts().map(cut => cut.frame_count(@app.editor.film.settings.rate))
 }
 
 test "a sentence is selected on the tape, and added to the film as a clip" {
@@ -231,6 +235,84 @@ test "a starting timecode stays as it was typed, though a rate may lack it" {
   expect with_one_word("{keys}FFFFFFFF").shows("1 tape 00:00:11:23-")
 }
 
+// Both words and the pause between them are in the film, and the cursor is on the first.
+fn with_pause(keys: Str) -> Screen {
+  words: List<Word> = [
+    Word { text: "a", start: 1000, end: 2000 },
+    Word { text: "b", start: 5000, end: 6000 },
+  ]
+  press("\r\r\r\t{home}{keys}", tapes: [Tape.new("tape", words)])
+}
+
+const without_pause = right + "d" + home
+const first_word_alone = right + "dd" + home
+
+test "H sets where a clip stops in a deleted pause, and the next clip keeps its padding" {
+  (hold, stop, length) = each(
+    ("2", "04:00", 110),
+    ("2.9", "04:23", 133),
+    ("0.05", "02:02", 62),
+    ("0", "02:05", 65),
+    ("600", "05:00", 135),
+  )
+  screen = with_pause("{without_pause}H1\rH{hold}\r")
+  expect screen.shows("1 tape 00:00:00:20-00:00:{stop}")
+    and screen.shows("({length} frames, 2 clips")
+  expect screen.shows("2 tape 00:00:04:20-00:00:06:00")
+}
+
+test "a hold in the middle of a clip is shown, in the film only, and does nothing" {
+  screen = with_pause("H2\r")
+  expect screen.shows("(130 frames, 1 clip") and screen.shows("a(+2s) [3.0s] b")
+  expect screen.frame.text().count("(+") == 1
+}
+
+test "a hold keeps its seconds at another padding and rate" {
+  expect with_pause("{first_word_alone}H2\r+").shows("00:00:00:18-00:00:04:00")
+  expect with_pause("{first_word_alone}H2\r+F").shows(each("00:00:00;22-00:00:04;00", "(98 frames"))
+}
+
+test "a hold goes with its word wherever that's used, and is no part of a correction" {
+  twice = "{first_word_alone}H2\rd\t{home}\r{home}\r\t{home}"
+  expect with_pause(twice).clip_lengths() == [80, 80] and with_pause("{twice}c").app.draft == "a"
+
+  corrected = "{twice}c\x15Ann\r\x1b"
+  cleared = "{corrected}{home}{each("", right)}H0\r"
+  expect with_pause(cleared).clip_lengths() == [35, 35] and not with_pause(cleared).shows("(+")
+  for screen in [with_pause(corrected), with_pause("{cleared}u")] {
+    expect screen.clip_lengths() == [80, 80] and screen.frame.text().count("Ann(+2s)") == 2
+  }
+}
+
+test "a hold's mark isn't found, and doesn't hide the end of a sentence" {
+  keys = "o{down}\rss\r\t/joe\rH2.5\r{home}{right}"
+  expect ui.highlighted_text(press("{keys}s").frame).trim() == "To Ann and Joe!(+2.5s)"
+  expect press("{keys}/2\r").shows(`The film doesn't have "2".`)
+}
+
+test "H on the tape, a pause, a card or the film's end says why it does nothing" {
+  keys = each("\t{home}", right, "t1994\r{home}", "\x1b[F")
+  screen = with_pause("{keys}H")
+  expect screen.shows("Only a spoken word can have a hold.") and screen.app.mode is :editing
+  expect screen.app.editor.revision == with_pause(keys).app.editor.revision
+}
+
+test "H shows the present hold, and typing that again is no step to undo" {
+  expect with_pause("H").shows("HOLD, now 0 s")
+  expect with_pause("H 2.5 {down}\rH").shows("HOLD, now 2.5 s")
+  expect not with_pause("H2.5\rH2.50\ru").shows("(+")
+  expect with_pause("H2.5\ru").shows("Undid a hold.")
+    and with_pause("H0\ru").shows("Undid an edit.")
+}
+
+test "a bad hold changes nothing and says why, and Esc cancels" {
+  screen = with_pause("H2\rH{each("-1", "600.001", "1.2345", "")}\r")
+  expect screen.shows("must be from 0 to 600 seconds") and screen.shows("HOLD, now 2 s")
+
+  canceled = with_pause("H2\rH1\x1b")
+  expect canceled.app.mode is :editing and canceled.shows("a(+2s)")
+}
+
 test "a clip is flagged on the screen for as long as a deleted word is spoken over it" {
   tapes = [helpers.timed_tape([(0, 1000), (800, 1500)])]
   expect press("\r", tapes: tapes).shows("! a deleted word is spoken over it")
@@ -248,11 +330,12 @@ test "Down reaches every word of a long tape, however it's punctuated" {
 
 test "the list of keys fits a small terminal" {
   expect press("?").shows(each("Arrows", "L        set", "T        set", "saved as you work"))
+  expect press("{each("", "t1994\r")}?").shows(each("H        hold", "q        quit"))
 }
 
 test "after any keys, the film can be saved, reopened and undone" (choices: List<u8>) {
   set_time_limit(120s)
-  var keys = "  ss\r\r\r\t\tdxyptcuro/nNg+-FLT1?\x7f".char_list().map(char => "{char}")
+  var keys = "  ss\r\r\r\t\tdxyptcuro/nNg+-FLHT1?\x7f".char_list().map(char => "{char}")
   for ending in ["", "[A", "[B", "[C", "[D", "[H", "[F", "[5~", "[6~"] { keys.push("\x1b{ending}") }
 
   var editor = press(choices.map(choice => keys[choice % keys.size]).join("")).app.editor
@@ -307,6 +390,8 @@ const gestures: List<Text> = [
   "t|u|\r",
   "t|a|\r|\x1b[D|\r|r|\r",
   "L|2|\r",
+  "H|2|\r",
+  "H|0|\r",
   "t|a|\r|\x1b[D|L|0|\r",
   "T|01:01:00:00|\r",
   "c|d|\r|\x1b",
@@ -329,6 +414,7 @@ fn may_change(mode: Mode, key: Str, before: Film, after: Film) -> Bool {
       and footage(after) == footage(before)
       and after == Film { ..before, items: after.items }
     :correcting => after == Film { ..before, corrections: after.corrections }
+    :setting_hold => key == "\r" and after == Film { ..before, holds: after.holds }
     :setting_start => key == "\r" and after == Film { ..before, starts: after.starts }
     :searching | :choosing_tape(_) | :help => false
   }
