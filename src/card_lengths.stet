@@ -86,6 +86,44 @@ proof fn same_clips(
   claim have_same_clips(x, y)
 
   same_chains(x, y, all, a, b, tapes, holds, settings, all.size)
+  same_frames(x, y, all, a, b, tapes, holds, settings, all.size)
+}
+
+// Each of the first `count` clips starts where the one that it meets stops, so they agree in turn.
+proof fn same_frames(
+  x: [Cut],
+  y: [Cut],
+  all: [Run],
+  a: [Item],
+  b: [Item],
+  tapes: [Tape],
+  holds: Holds,
+  settings: Settings,
+  count: Int,
+) {
+  require differ_only_in_cards(a, b), 0 <= count <= all.size
+  require are_cuts_of(x, all, a, tapes, holds, settings),
+    are_cuts_of(y, all, b, tapes, holds, settings)
+  require every index in 0..all.size {
+    if x[index].shot is :clip(p) and y[index].shot is :clip(q) { p.unbroken == q.unbroken }
+  }
+
+  claim every index in 0..count {
+    if x[index].shot is :clip(p) and y[index].shot is :clip(q) { p.frames == q.frames }
+  }
+
+  if count > 0 {
+    at = count - 1
+    same_frames(x, y, all, a, b, tapes, holds, settings, at)
+    prove every earlier in 0..at {
+      are_joined(all, earlier, at, a, tapes) == are_joined(all, earlier, at, b, tapes)
+    }
+
+    if x[at].shot is :clip(p) and y[at].shot is :clip(q) {
+      prove p.frames.start == q.frames.start
+      prove p.frames == q.frames
+    }
+  }
 }
 
 // The first `count` clips agree on where their unbroken clips begin, and the last on where they

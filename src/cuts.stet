@@ -178,6 +178,7 @@ fn add_chain(
   frames = clip.frames(tapes[first.tape], first.token, to, hold, settings)
   unbroken = Unbroken { from: first.token, to, frames }
   var start = frames.start
+  spec var previous = from
   for index in from..last + 1 {
     invariant found.size == index and found[..from] == old found
     invariant every done in from..index {
@@ -185,10 +186,25 @@ fn add_chain(
         and found[done].to == all[done].to
         and is_faithful(found[done], items, tapes, holds, settings)
         and is_part_of(found[done], unbroken, items, tapes, holds, settings)
+        and is_linked(found, done, all, items, tapes)
+    }
+
+    invariant if index == from {
+      start == frames.start
+    } else {
+      from <= previous < index
+        and found[previous].shot is :clip(before)
+        and before.frames.stop == start
+        and leaves_the_rest(found[previous], items, tapes, settings.rate)
+        and every between in previous + 1..index { items[all[between].from] is :card(_) }
     }
 
     cut = cut_for(all[index], unbroken, start, items, tapes, holds, settings)
-    if cut.shot is :clip(played) { start = played.frames.stop }
+    if cut.shot is :clip(played) {
+      start = played.frames.stop
+      spec previous = index
+    }
+
     found.push(cut)
   }
 }
@@ -206,6 +222,16 @@ spec fn is_part_of(
     (source, to) = (tapes[first.tape], first.token + cut.to - cut.from)
     stop = unbroken.cut_before(source, to, hold_before(holds, first.tape, to), settings)
     played.unbroken == unbroken and played.frames.stop == max(played.frames.start, stop)
+  } else {
+    true
+  }
+}
+
+// The next part can start where this clip stops.
+spec fn leaves_the_rest(cut: Cut, items: [Item], tapes: [Tape], rate: Rate) -> Bool {
+  if cut.shot is :clip(played) and items[cut.from] is :footage(first) {
+    to = first.token + cut.to - cut.from
+    played.unbroken.can_cut(played.frames.stop, tapes[first.tape], to, rate)
   } else {
     true
   }
@@ -241,6 +267,8 @@ fn cut_for(
   claim result.from == run.from and result.to == run.to
   claim is_faithful(result, items, tapes, holds, settings)
   claim is_part_of(result, unbroken, items, tapes, holds, settings)
+  claim if result.shot is :clip(played) { played.frames.start == start }
+  claim leaves_the_rest(result, items, tapes, settings.rate)
 
   shot: Shot = match items[run.from] {
     :card(typed) => :card(typed)

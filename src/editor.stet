@@ -362,7 +362,7 @@ pub fn Editor.set_hold(edit self, seconds: Length) {
   }
 
   claim @film == Film { ..old @film, holds: @film.holds }
-  claim have_same_words(@film.cuts(), (old @film).cuts())
+  claim if @film.cuts() returns now and (old @film).cuts() returns was { have_same_words(now, was) }
 
   :footage(place) = @film.items[@film_cursor] else panic("the cursor is on a word")
   if seconds != @film.hold(place) {
