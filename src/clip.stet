@@ -20,6 +20,7 @@ pub fn frames(tape: Tape, from: Size, to: Size, hold: Millis, settings: Settings
   claim spares_half_of_pauses(result, tape, from, to, hold, settings.rate)
   claim plays_kept_words(result, tape, from, to, settings.rate)
   claim adds_only_padding(result, tape, from, to, hold, settings)
+  claim hold == 0 or plays_its_hold(result, tape, from, to, hold, settings.rate)
   claim is_talked_over(tape, from, to)
     or not plays_deleted_word(result, tape, from, to, settings.rate)
 
@@ -96,6 +97,27 @@ pub spec fn adds_only_padding(
   not rate.begins_by(clip.start + 1, tape.tokens[from].start - padding)
     and any kept in tape.tokens[from..to] {
       not rate.begins_from(clip.stop - 1, kept.end + if hold == 0 { padding } else { hold })
+    }
+}
+
+// The clip lasts until its hold is over, or one more frame would reach a deleted word.
+pub spec fn plays_its_hold(
+  clip: Frames,
+  tape: Tape,
+  from: Int,
+  to: Int,
+  hold: Int,
+  rate: Rate,
+) -> Bool {
+  (every kept in tape.tokens[from..to] { rate.begins_from(clip.stop, kept.end + hold) })
+    or any index, deleted in tape.tokens {
+      if deleted.sound is :pause {
+        index >= to and not rate.begins_by(clip.stop + 1, deleted.end)
+      } else if index < from {
+        every kept in tape.tokens[from..to] { kept.end < deleted.end }
+      } else {
+        index >= to and not rate.begins_by(clip.stop + 1, deleted.start)
+      }
     }
 }
 
@@ -250,6 +272,20 @@ pub fn Unbroken.cut_before(
   if token == @from { return @frames.start }
   if token == @to { return @frames.stop }
   meeting_point(tape, token, hold, settings).clamp(@frames.start, @frames.stop)
+}
+
+// Only a hold can take one cut past the next.
+pub proof fn cuts_are_in_order(
+  whole: Unbroken,
+  tape: Tape,
+  from: Size,
+  to: Size,
+  settings: Settings,
+) {
+  require whole.from <= from < to <= whole.to <= tape.tokens.size
+  require from == whole.from or not is_talked_over(tape, from, to)
+
+  claim whole.cut_before(tape, from, 0, settings) <= whole.cut_before(tape, to, 0, settings)
 }
 
 // Returns the frame at which two clips meet, if there's a card before this token. Beside a pause,

@@ -19,6 +19,12 @@ pub type Holds = Map<Place, Length>
 fn hold_before(holds: Holds, tape: Size, to: Size) -> Millis {
   require to > 0
 
+  claim every last: Place {
+    if last.tape == tape and last.token + 1 == to {
+      if holds.get(last) is some(seconds) { result == seconds.units } else { result == 0 }
+    }
+  }
+
   holds.get(Place { tape, token: to - 1 })?.units else 0
 }
 
@@ -96,6 +102,7 @@ spec fn is_clean(
     and clip.spares_deleted_words(frames, source, from, to, settings.rate)
     and clip.spares_half_of_pauses(frames, source, from, to, hold, settings.rate)
     and clip.adds_only_padding(frames, source, from, to, hold, settings)
+    and (hold == 0 or clip.plays_its_hold(frames, source, from, to, hold, settings.rate))
     and (is_flagged or not clip.plays_deleted_word(frames, source, from, to, settings.rate))
 }
 
@@ -221,7 +228,11 @@ spec fn is_part_of(
   if cut.shot is :clip(played) and items[cut.from] is :footage(first) {
     (source, to) = (tapes[first.tape], first.token + cut.to - cut.from)
     stop = unbroken.cut_before(source, to, hold_before(holds, first.tape, to), settings)
-    played.unbroken == unbroken and played.frames.stop == max(played.frames.start, stop)
+    played.unbroken == unbroken
+      and played.frames.stop == max(played.frames.start, stop)
+      and (not holds.is_empty()
+        or played.frames.start == unbroken.cut_before(source, first.token, 0, settings)
+          and played.frames.stop == stop)
   } else {
     true
   }
@@ -262,6 +273,7 @@ fn cut_for(
       )
       and (unbroken.from == first.token and unbroken.to == to or is_clear(first, run.size(), tapes))
       and unbroken.can_cut(start, source, first.token, settings.rate)
+      and (not holds.is_empty() or start == unbroken.cut_before(source, first.token, 0, settings))
   }
 
   claim result.from == run.from and result.to == run.to
@@ -276,6 +288,7 @@ fn cut_for(
       source = tapes[first.tape]
       to = first.token + run.size()
       hold = hold_before(holds, first.tape, to)
+      proof clip.cuts_are_in_order(unbroken, source, first.token, to, settings)
       :clip(Clip {
         tape: first.tape,
         frames: unbroken.part(source, first.token, to, start, hold, settings),

@@ -21,6 +21,7 @@ pub fn Token.is_long_pause(self) -> Bool {
 pub type Tape { pub readonly name: Text, pub readonly tokens: List<Token> }
   claim is_in_order(@tokens)
   claim was_really_heard(@tokens)
+  claim has_no_short_pause(@tokens)
 
 pub spec fn is_in_order(tokens: [Token]) -> Bool {
   every later in 0..tokens.size {
@@ -42,6 +43,12 @@ pub spec fn was_really_heard(tokens: [Token]) -> Bool {
 
 pub spec fn ends_a_word(time: Int, tokens: [Token]) -> Bool {
   time == 0 or any token in tokens { token.sound is :word(_) and token.end == time }
+}
+
+pub spec fn has_no_short_pause(tokens: [Token]) -> Bool {
+  every token in tokens {
+    token.sound is not :pause or token.end - token.start >= shortest_pause
+  }
 }
 
 // A word that was left off its tape couldn't be spared by the padding.
@@ -69,6 +76,7 @@ fn with_pauses(words: [Word]) -> List<Token> {
 
   claim is_in_order(result)
   claim was_really_heard(result)
+  claim has_no_short_pause(result)
   claim every word in words { has_word(result, word) }
 
   var tokens = List<Token>(), heard_until: Millis = 0
