@@ -1,7 +1,9 @@
 # Notes
 
 ## Open questions about the spec
-None.
+- Should a hold add footage before a card that's in the middle of a passage? The ticket makes a hold
+  the padding of any clip that ends with its word, but rule 5 says that a card changes no frames.
+  The rule is kept, so there a hold moves the card into a kept pause, and otherwise does nothing.
 
 ## Rules that must always hold
 1. Words that are still consecutive on one tape play as a single clip, unless a card parts them. The

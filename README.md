@@ -48,6 +48,20 @@ your tapes', and `+` and `-` set the padding around each clip.
 A title card in the middle of a passage parts it into two clips that meet, so the film plays the
 same frames as before. The exception is a card beside a clip that's flagged as spoken over.
 
+## Holding a shot
+To let a shot linger after its last word, move to that word in the film, press `H`, and type from 0
+to 600 seconds, such as `2.5`. The film then shows `Joe!(+2.5s)`. Zero takes the hold away.
+
+- When a clip ends with that word, the hold is its padding at that end, in place of the film's,
+  whether longer or shorter. In the middle of a clip it does nothing, but is kept.
+- Like a correction, it belongs to that word of that tape, wherever the film uses it.
+- It may take the whole of a deleted pause. The word after the pause keeps its own padding, so a few
+  frames may play twice. **It always stops short of a deleted word,** however long you make it.
+- It may go past a tape's last word. **papercut can't tell where the recording ends,** so check in
+  your video editor that the footage is there.
+- Where two clips meet at a title card, a hold adds no frames. Before a kept pause, it sets how much
+  of the pause plays before the card. Between two words, it does nothing.
+
 ## The timeline
 `film.edl` is a CMX 3600 edit decision list, with an event for each clip or card that has any frames.
 
@@ -104,11 +118,14 @@ The cuts:
 - Where only title cards part clips that are consecutive on one tape, and none is spoken over, each
   starts on the frame at which the one before stops. Together they play exactly the frames of the
   unbroken clip. Every other clip is cut as if it stood alone.
-- Padding never reaches a deleted word, even by rounding to a frame.
+- Neither padding nor a hold ever reaches a deleted word, even by rounding to a frame.
 - A clip counts as spoken over exactly when the transcript has one of the clip's words and a word
   from outside it spoken at once. No other clip plays any part of a deleted word.
-- A clip goes no further than the middle of a deleted pause. Except where it meets another at a
-  card, it has no more padding than you set, rounded out to whole frames.
+- A clip goes no further than the middle of a deleted pause, or by a hold, than its end. Except
+  where it meets another at a card, it has no more padding than you set for the film, or as its last
+  word's hold, rounded out to whole frames.
+- A clip that ends with a held word, and meets no other there, lasts until the hold is over, or
+  until one more frame would reach a deleted word.
 - A clip covers the words that you kept, apart from less than a frame at each end. That can be all
   of a very short word.
 - The running time, in frames, is the sum of the clips.
@@ -126,8 +143,9 @@ The timeline:
 The editing:
 - Typing or rewording a title card changes that card and nothing else in the text, so no word or
   pause is added, repeated, moved or dropped. A card never becomes a clip.
-- Rewording a card keeps its length. Setting a card's length, or a tape's starting timecode, changes
-  that and nothing else.
+- Rewording a card keeps its length. Setting a card's length, a word's hold or a tape's starting
+  timecode changes that and nothing else.
+- Setting a hold leaves the film's text, and the words that make up each clip, as they were.
 - Correcting a word changes how that word reads and nothing else, so the cuts stay as they were.
 - Any command that changes the film can be undone in one step, which restores the film as it was.
   Undo and redo take the latest step first, and each reverses the other.
@@ -144,19 +162,21 @@ positions in the text and arithmetic are checked at run time where the compiler 
 Everything else is only tested:
 - **Reading transcripts, and finding their pauses.** Drawn times, quotation marks and speech are
   compared with plain models. Drawn JSON files must give all of their speech, or be refused.
-- **That a clip gets all the padding there's room for,** and none after a tape's last word. A model
-  decides each frame in turn, on drawn speech with overlaps and pauses.
-- **Where in a gap or a pause two clips meet at a card.** Drawn films are compared with a model. A
-  card is also typed at each place in them, and the frames before and after are compared.
+- **That a clip gets all the padding there's room for,** and none but a hold after a tape's last
+  word. A model decides each frame in turn, on drawn speech with overlaps, pauses and holds.
+- **Where in a gap or a pause two clips meet at a card.** Drawn films, with and without holds, are
+  compared with a model. A card is also typed at each place in them, and the frames before and after
+  are compared.
 - **The text of `cuts.txt`, and the table of frame rates.** Drawn sheets are read back at every
   rate, by a reader with its own table. Their tapes, times and warnings must be those of the proved
   cuts, and add up to the running time shown.
 - **The text of `film.edl`, leaving it empty, and finding each tape's start.** Drawn timelines are
   read back at every rate, and must play what the sheet lists, or be empty if that reaches 24 hours.
   No real video editor was at hand to import one.
-- **Reading a typed length or timecode.**
+- **Reading a typed length, hold or timecode.**
 - **What each key and command does,** including selecting, cutting, pasting and tidying typed text.
-  Drawn edits, cards, corrections, settings, undos and redos are compared with a list of the film's
-  versions after each step. Random keys are checked one at a time, and Alt keys at each prompt.
+  Drawn edits, cards, corrections, holds, settings, undos and redos are compared with a list of the
+  film's versions after each step. Random keys are checked one at a time, and Alt keys at each
+  prompt.
 - **Saving and reopening,** with kills, crashes, a full disk and transcripts that have changed.
 - **The screen and searching,** by examples.
