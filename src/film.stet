@@ -115,6 +115,9 @@ pub fn correcting_keeps_the_cut(before: Film, place: Place, text: Text?) -> Bool
 
   var after = copy before
   _ = after.apply(:correct(place, text))
+
+  // Without this step, the proof needs a long search.
+  prove identical(after, Film { ..before, corrections: after.corrections })
   after.cuts() == before.cuts()
 }
 
