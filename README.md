@@ -112,20 +112,22 @@ no words, or take out the word that the top lacks. The film then opens with that
 silence, which its clips may play, so replace the passages around it from the mended tape.
 
 ## What's proved
+A passage is a stretch of the film's words and pauses that are still consecutive on one tape. For
+that passage, everything else on the tape counts as deleted, even if the film uses it elsewhere.
+
 The cuts:
-- They follow the film's text in order, with nothing added or left out. Words and pauses that are
-  still consecutive on one tape make exactly one clip, from that tape.
-- Where only title cards part clips that are consecutive on one tape, and none is spoken over, each
-  starts on the frame at which the one before stops. Together they play exactly the frames of the
-  unbroken clip. Every other clip is cut as if it stood alone.
+- They follow the film's text in order, with nothing added or left out. A passage with no title card
+  in it makes exactly one clip, from its own tape.
+- A title card in a passage parts it into clips that meet, and together play the same frames as
+  before. The exception is a clip that's spoken over, which is cut as if it stood alone.
 - Neither padding nor a hold ever reaches a deleted word, even by rounding to a frame.
 - A clip counts as spoken over exactly when the transcript has one of the clip's words and a word
   from outside it spoken at once. No other clip plays any part of a deleted word.
-- A clip goes no further than the middle of a deleted pause, or by a hold, than its end. Except
-  where it meets another at a card, it has no more padding than you set for the film, or as its last
-  word's hold, rounded out to whole frames.
+- Padding goes no further than the middle of a deleted pause, and a hold no further than its end.
+- Neither is longer than you set it, rounded out to whole frames, except where clips meet at a card.
 - A clip that ends with a held word, and meets no other there, lasts until the hold is over, or
-  until one more frame would reach a deleted word.
+  until one more frame would reach a deleted word. This is proved only if the clip isn't spoken
+  over. **One that is may get none of its hold,** even when silence follows.
 - A clip covers the words that you kept, apart from less than a frame at each end. That can be all
   of a very short word.
 - The running time, in frames, is the sum of the clips.
@@ -133,12 +135,12 @@ The cuts:
 
 The timeline:
 - Its events are just the clips and cards that have any frames, in order. A clip's event has exactly
-  that clip's frames, moved along by its tape's start.
+  that clip's frames, counted from its tape's starting timecode.
 - It begins at zero, has no gap or overlap, and lasts the running time plus the cards.
-- There's a reason to leave it empty exactly when one of its timecodes would reach 24 hours.
+- It fails the check for 24 hours exactly when one of its timecodes would reach 24:00:00:00.
 - A card takes the nearest whole number of frames, or the greater on a tie.
 - Neither a card's length nor a starting timecode changes any clip, or the running time.
-- A starting timecode stands for its own frame, or for the next that exists at a rate that lacks it.
+- A starting timecode names the right frame. If the film's rate lacks it, the next one is used.
 
 The editing:
 - Typing or rewording a title card changes that card and nothing else in the text, so no word or
@@ -154,16 +156,18 @@ The editing:
 
 The files:
 - Each word that was read from a transcript is on its tape, with its own times.
-- A saved film opens only if its tapes have every word and pause in its text.
+- A film that's reopened never points past the end of a tape. That it has the words you left in it,
+  and that a changed transcript is noticed, are only tested.
 
 ## Where the proofs stop
 They start from the words once they're read, and end at numbers. They cover the calls that finish:
 positions in the text and arithmetic are checked at run time where the compiler couldn't prove them.
-Everything else is only tested:
+Everything else is only tested, often on "drawn" input, which is made at random:
 - **Reading transcripts, and finding their pauses.** Drawn times, quotation marks and speech are
   compared with plain models. Drawn JSON files must give all of their speech, or be refused.
-- **That a clip gets all the padding there's room for,** and none but a hold after a tape's last
-  word. A model decides each frame in turn, on drawn speech with overlaps, pauses and holds.
+- **That a clip gets all the padding there's room for,** unless it's spoken over, and none but a
+  hold after a tape's last word. A model decides each frame in turn, on drawn speech with overlaps,
+  pauses and holds.
 - **Where in a gap or a pause two clips meet at a card.** Drawn films, with and without holds, are
   compared with a model. A card is also typed at each place in them, and the frames before and after
   are compared.
