@@ -65,3 +65,75 @@ README.md or NOTES.md allows each of these, but each could hurt.
   a `film.json` cut short, one folder inside the other, and the film's folder removed while open.
 - 201 tapes with 3 million words open in about 2 s, and are searched in 1 s. In a clip of 60,000
   words, a key takes about 26 ms.
+
+## 2027-01-08, a second look, at e90a96d
+The code is as it was for the review above, so its four bugs are still open. This one looked
+elsewhere, again at the built program on a pseudo-terminal, and with the same settings.
+
+### Bugs, worst first
+1. **Accepting a card without changing it throws away all that could be redone.**
+   - Input: on the sample tapes, type a card `Title`, and press `s` and Enter three times. Press `u`
+     three times, then Tab and Home. Press Enter to open the card, Enter to close it, and `rrr`.
+   - Right: the three clips come back, with 274 frames, since the film hasn't changed since they
+     were undone. They do if the card is closed with Esc, or if `L` is given its present length.
+     Rule 7 says that no work is lost.
+   - Seen: `There's nothing to redo.` The clips are gone for good. The next `u` says `Undid an edit.`
+     and changes nothing.
+2. **A segment's word is dropped without warning if the top lacks it and it's badly written.**
+   - Input: this transcript, with only `a` added to the film.
+     ```
+     {"words":[{"word":"a","start":1,"end":2},{"word":"b","start":5,"end":6}],
+      "segments":[{"words":[{"word":"a","start":1,"end":2},
+        {"word":"secret","start":"2.1","end":"2.5"},{"word":"b","start":5,"end":6}]}]}
+     ```
+   - Right: it's refused, as it is without the quotation marks around those times, or without the
+     list at the top. Rule 8 excuses only speech with no times. Unlike bug 3 above, no listed word
+     overlaps this one.
+   - Seen: it opens as `a [3.0s] b`, and the clip runs to 00:00:02:05 with no flag, so it plays 0.1 s
+     of `secret`. It's the same if the word starts at -0.01, ends just before it starts, or has good
+     times but is under `"text"` in place of `"word"`.
+3. **An edit made just before Ctrl-Z isn't saved for as long as the program is suspended.**
+   - Input: from a shell, open a new film on the sample tapes, and press `s`, Enter and, 0.2 s later,
+     Ctrl-Z. Wait ten seconds, and look at `cuts.txt`.
+   - Right: it has the clip. NOTES.md says that changes are saved within about half a second.
+   - Seen: it has no clips, so someone who steps out to copy the list gets the old cut, with no
+     warning. `fg`, `kill` and closing the terminal each save it. After `kill -9` the edit is lost.
+4. **A film that opened once won't reopen, if its folder is among the tapes and ends in `.json`.**
+   - Input: in a folder of transcripts, run `main . film.json`, add a sentence, quit, and run it again.
+   - Right: the film reopens. README.md says to run the same command to carry on, and that each
+     `.json` *file* is a tape.
+   - Seen: the first run saves and exits with 0. The second exits with 1, and says only
+     `"./film.json": it's a folder`.
+5. **Up and Down keep a correction that wasn't accepted, when there's no row to move to.**
+   - Input: open a new film on the sample tapes, press `c`, type `xx`, and press Up and Enter.
+   - Right: the word is still `Is`. NOTES.md says that Up and Down drop such a correction.
+   - Seen: it's saved as `Isxx`. Down does the same on a tape's last row.
+
+### For the owner to decide
+- **Should a window notice that a transcript has changed under it?** With a film open, transcribe
+  again a tape that it doesn't use, which is safe when it's closed. The window still offers the old
+  words. Add one sentence, and it saves and quits with no warning, but then the whole film won't
+  open without the old transcript, which may be gone.
+- **Should a tape's name be exactly its file's?** `Ann  and Joe.csv`, with two spaces, is `Ann and Joe`
+  in `film.edl`, and a narrow no-break space becomes a plain one. README.md says to link recordings
+  by name. `...and then.csv` is taken for a hidden file, and left out without a word.
+- **Should long names be told apart?** `Christmas at the farm with Granny 1997 tape 1` and `… tape 2`
+  look the same in the list of tapes, even at 200 columns. At 80, they do in both panes and at `T`'s
+  prompt too.
+- **Should `s` know abbreviations?** In "We thank Mr. and Mrs. Smith." it stops at "Mr."
+- **Should a search for a symbol find it?** On a tape that has `♪`, it says `No tape has "♪".`
+
+### Tried, with no fault found
+- 300 sets of drawn tapes, with overlaps, wide characters and very long words, and 120 random
+  commands in each session. Nothing panicked, and:
+  - Films with no holds had the same two lists as at 536e715, before there were holds (rule 12).
+  - Films saved at that commit reopened with the same lists, and those from a91554a with the same words.
+  - Keys sent all at once gave the same lists as keys sent one by one.
+  - Undoing everything, and then redoing it, brought back the lists at each end.
+- 27 odd key sequences and terminal replies, none of which changed the film. A paste with control
+  characters at prompts and in dialogs, one that stalls halfway, and one of a million characters.
+- Saving while a key is held or a prompt is open, under a limit on a file's size, and with a folder
+  in the place of `cuts.txt`. Pipes into and out of the program, which it refuses.
+- Odd times, `NaN` and comment marks as words, half a surrogate pair, and a file name in Latin-1.
+- JSON of 40,000 words in seven shapes opens in under half a second. A film of 3,000 clips from 200
+  tapes, with 3 million words, reopens in under a second with the same list.
