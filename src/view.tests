@@ -30,6 +30,10 @@ fn press(
 
 fn Screen.shows(self, text: Str) -> Bool { @frame.text().contains(text) }
 
+fn Screen.film_rows(self) -> List<Text> {
+  @frame.text().lines().filter_map(line => "{(try line.split_text("│").get(3)).trim()}")
+}
+
 fn Screen.script(self) -> Text {
   @app.editor.film.text_between(0, @app.editor.film.items.size)
 }
@@ -317,6 +321,32 @@ test "a clip is flagged on the screen for as long as a deleted word is spoken ov
   tapes = [helpers.timed_tape([(0, 1000), (800, 1500)])]
   expect press("\r", tapes: tapes).shows("! a deleted word is spoken over it")
   expect not press("\r\r", tapes: tapes).shows("spoken over")
+}
+
+test "a clip that's too short and spoken over shows both warnings, on the screen and the sheet" {
+  words: List<Word> = [
+    Word { text: "a", start: 1000, end: 2050 },
+    Word { text: "b", start: 2010, end: 2030 },
+    Word { text: "c", start: 2600, end: 3000 },
+  ]
+  keys = "{right}\r\r\t{home}{right}"
+  whole = press(keys, tapes: [Tape.new("old", words)])
+  expect whole.shows("(24 frames, 1 clip") and whole.shows("! a deleted word is spoken over it")
+
+  parted = press("{keys}t1994\r", tapes: [Tape.new("old", words)])
+  expect parted.shows("(15 frames, 2 clips")
+  expect parted.film_rows()[1..4]
+    == ["b", "! too short to fill a frame", "! a deleted word is spoken over it"]
+  expect cut_sheet.write(parted.app.editor.film).lines()[5..12] == [
+    "   1  old  00:00:02:01 to 00:00:02:01  0 frames",
+    "      by the clock, 0:00:02.040 to 0:00:02.040",
+    "      in the film at 00:00:00:00",
+    `      "b"`,
+    "      CHECK: too short to fill a frame",
+    "      CHECK: a deleted word is spoken over it",
+    "",
+  ]
+  expect not edl.write(parted.app.editor.film).contains("CHECK")
 }
 
 test "Down reaches every word of a long tape, however it's punctuated" {
