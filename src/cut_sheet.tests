@@ -175,14 +175,10 @@ test "at every rate, the sheet reads back as the proved cuts, and adds up to its
 
     listed = standard.read_clip(lines)
     expect heading[1] == film.tapes.value[played.tape].name and listed == played.frames
-    expect lines[4..].map(line => line.trim())
-      == if listed.start == listed.stop {
-        ["CHECK: too short to fill a frame"]
-      } else if played.has_crosstalk {
-        ["CHECK: a deleted word is spoken over it"]
-      } else {
-        []
-      }
+    var checks = List<Text>()
+    if listed.start == listed.stop { checks.push("CHECK: too short to fill a frame") }
+    if played.has_crosstalk { checks.push("CHECK: a deleted word is spoken over it") }
+    expect lines[4..].map(line => "{line.trim()}") == checks
 
     total += listed.stop - listed.start
     clip_count += 1

@@ -349,6 +349,35 @@ test "a clip that's too short and spoken over shows both warnings, on the screen
   expect not edl.write(parted.app.editor.film).contains("CHECK")
 }
 
+test "a card changes the running time only if the screen and the sheet show a clip spoken over" (
+  times: [(u8, u8); 4],
+) {
+  set_time_limit(120s)
+
+  // These words are crowded into half a second, so that many are brief and many overlap.
+  tapes = [
+    helpers.timed_tape(
+      times.map(((start, length)) => (1000 + Int(start), 1000 + Int(start) + length))
+    ),
+  ]
+  from = each(0..2)
+  keys = "{right.repeat(from)} \x1b[F\r\t{home}"
+  running_time = cuts.running_time(press(keys, tapes: tapes).app.editor.film.cuts())
+  for at in 1..times.size - from {
+    screen = press("{keys}{right.repeat(at)}tx\r", tapes: tapes)
+    film = screen.app.editor.film
+    warnings = screen.film_rows().filter_map(row => "{try row.strip_prefix("! ")}")
+    expect warnings == cut_sheet.write(film)
+      .lines()
+      .filter_map(line => "{try line.strip_prefix("      CHECK: ")}")
+    expect warnings.count(warning => warning.contains("spoken over"))
+      == film.cuts().count(cut => cut.shot is :clip(played) and played.has_crosstalk)
+    if cuts.running_time(film.cuts()) != running_time {
+      expect warnings.has("a deleted word is spoken over it")
+    }
+  }
+}
+
 test "Down reaches every word of a long tape, however it's punctuated" {
   // In a narrow pane, each of these words has a row to itself.
   speech = each("everybody ", "everybody. ", "everybody - - ").repeat(160)
