@@ -24,7 +24,8 @@
 10. Neither a card's length nor a starting timecode ever changes which footage plays, or the running
     time.
 11. A hold never changes my film's text, or which words make up each clip.
-12. A film with no holds has the same `cuts.txt` and `film.edl` as before there were holds.
+12. A film with no holds has the same `cuts.txt` and `film.edl` as before there were holds, except
+    that a clip that's too short now also says if it's spoken over.
 
 ## Other rules
 - A silence of 0.7 s or more is a pause. One of 2 s or more also ends a sentence and a paragraph.
@@ -66,7 +67,7 @@
   The clips on either side of it still meet the rest of their chain.
 - A word that was moved elsewhere in the film counts as deleted for the clips that it left.
 - A word with no whole frame to itself makes a clip of no frames, which is listed and flagged.
-  If it's also spoken over, it's cut as such, but only the warning that it's too short is shown.
+  If it's also spoken over, it's cut as such, and both warnings are shown, "too short" first.
 - Times are read to the nearest millisecond, and words are put in order of their start.
 - A CSV is unreadable if a quoted cell has a line break and a whole row's worth of separators, since
   that's how speech in unescaped quotation marks looks.

@@ -68,10 +68,11 @@ fn summary(list: [Cut], rate: Rate) -> Text {
   "{rate.timecode(total)} ({counts.join(", ")})"
 }
 
-pub fn warning(clip: Clip) -> Str? {
-  if clip.frames.count() == 0 { return "too short to fill a frame" }
-  if clip.has_crosstalk { return "a deleted word is spoken over it" }
-  none
+pub fn warnings(clip: Clip) -> List<Text> {
+  var found = List<Text>()
+  if clip.frames.count() == 0 { found.push("too short to fill a frame") }
+  if clip.has_crosstalk { found.push("a deleted word is spoken over it") }
+  found
 }
 
 fn describe_clip(film: Film, cut: Cut, clip: Clip, position: Str) -> List<Text> {
@@ -86,7 +87,7 @@ fn describe_clip(film: Film, cut: Cut, clip: Clip, position: Str) -> List<Text> 
     "\"{quotation(film, cut)}\"",
   ]
 
-  if warning(clip) is some(problem) { lines.push("CHECK: {problem}") }
+  for warning in warnings(clip) { lines.push("CHECK: {warning}") }
   lines
 }
 

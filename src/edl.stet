@@ -58,6 +58,6 @@ fn describe(film: Film, cut: Cut, event: Event) -> List<Text> {
     "* FROM CLIP NAME: {film.tapes.value[clip.tape].name}",
   ]
 
-  if cut_sheet.warning(clip) is some(warning) { lines.push("* CHECK: {warning}") }
+  for warning in cut_sheet.warnings(clip) { lines.push("* CHECK: {warning}") }
   lines
 }

@@ -125,8 +125,9 @@ fn film_paragraphs(editor: Editor, columns: Size, height: Size) -> List<Paragrap
       texts,
     })
 
-    if cut.shot is :clip(clip) and cut_sheet.warning(clip) is some(problem) {
-      heading: List<Run> = [Run { text: "! {problem}", style: Style { color: :red } }]
+    :clip(clip) = cut.shot else continue
+    for warning in cut_sheet.warnings(clip) {
+      heading: List<Run> = [Run { text: "! {warning}", style: Style { color: :red } }]
       paragraphs.push(Paragraph { heading, first: cut.to, texts: [] })
     }
   }
