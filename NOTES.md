@@ -1,9 +1,7 @@
 # Notes
 
 ## Open questions about the spec
-- Should a hold add footage before a card that's in the middle of a passage? The ticket makes a hold
-  the padding of any clip that ends with its word, but rule 5 says that a card changes no frames.
-  The rule is kept, so there a hold moves the card into a kept pause, and otherwise does nothing.
+None.
 
 ## Rules that must always hold
 1. Words that are still consecutive on one tape play as a single clip, unless a card parts them. The
@@ -51,6 +49,7 @@
 - There's no padding after a tape's last word, unless it has a hold.
 - A clip has the hold of the last word in its text. Like padding, that counts from when all of the
   clip's words have ended, and stops short of a deleted word (rule 2).
+- A hold adds no footage before a card in the middle of a passage (rule 5).
 - A hold shows only in the film's pane, and as it was set, even where there's no room for it.
 - A tape with a hold or a correction counts as used, even if the film has none of its words.
 - A kept word wins over one that's spoken across it, with no padding on that side, and the clip is
