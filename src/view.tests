@@ -92,6 +92,26 @@ test "a card can be reworded, blanked or abandoned" {
   expect press("t1994\x1b").script() == "" and press("t  \r").script() == ""
 }
 
+test "a card that's opened and left as it was keeps what could be redone" {
+  three_clips = "tTitle\rs\rs\ro{down}\rs\r"
+  opened = "{three_clips}uuu\t{home}\r"
+  expect press("{opened}{each("", " ")}\rrrr").script() == press(three_clips).script()
+  expect press("{opened}\ru").script() == ""
+  expect press("{opened}s\rr").shows("There's nothing to redo.")
+}
+
+test "so does pasting words over the very same words" {
+  pasted = "s\rs\ru\t{home} \x1b[Fy{home} \x1b[Fp"
+  expect press("{pasted}r").script() == "We met um at the pier. It was raining."
+  expect press("{pasted}u").script() == ""
+}
+
+test "a paste or a card that changes nothing still moves the cursor on, and ends the selection" {
+  (keys, cursor) = each(("t1994\rs\r\t{home} \r\r", 1), ("s\r\t{home} {right}y {home}p", 2))
+  editor = press(keys).app.editor
+  expect editor.cursor(:film) == cursor and editor.anchor is none
+}
+
 test "Down doesn't move a card's new words onto something else" {
   expect press("t1994\r\t{home}\r!{down}\r").script() == "1994!"
   expect press("t1994\rt2006\r\t{home}\r!{down}\r").script() == "1994! 2006"
