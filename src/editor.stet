@@ -40,10 +40,13 @@ pub type Editor {
     @revision > old @revision or @revision == old @revision and @film == old @film
   }
 
-  // A command leaves the film and its history alone, or else it can be undone in one step.
+  // A command that leaves the film alone leaves its history too. Any other is undone in one step.
   claim every pub method except [undo, redo] {
-    (@film == old @film and @undos == old @undos and @redos == old @redos)
-      or has_way_back(old @undos, @undos, old @film, @film) and @redos.is_empty()
+    if @film == old @film {
+      @undos == old @undos and @redos == old @redos
+    } else {
+      has_way_back(old @undos, @undos, old @film, @film) and @redos.is_empty()
+    }
   }
 
 spec fn stays_on_tapes(change: Change, tapes: [Tape]) -> Bool {

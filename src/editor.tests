@@ -148,12 +148,12 @@ type Step =
 type Versions { now: Film, past: List<Film> = [], future: List<Film> = [], held: List<Item> = [] }
 
 fn Versions.record(edit self, take next: Film) {
+  if next == @now { return }
   @past.push(replace(edit @now, next))
   @future.clear()
 }
 
 fn Versions.replace_items(edit self, from: Size, to: Size, items: [Item]) {
-  if from == to and items.is_empty() { return }
   @record(Film { ..@now, items: @now.items[..from] + items + @now.items[to..] })
 }
 
@@ -229,9 +229,7 @@ fn take_step(edit editor: Editor, edit model: Versions, step: Step) {
       (index, found) = drawn_card(items, which) else return
       editor.point_at(:film, index)
       editor.set_card_length(seconds)
-      if seconds != found.seconds {
-        model.replace_items(index, index + 1, [:card(Card { text: found.text, seconds })])
-      }
+      model.replace_items(index, index + 1, [:card(Card { text: found.text, seconds })])
     }
     :correct(at, typing) => {
       index = at % (items.size + 1)
@@ -242,7 +240,7 @@ fn take_step(edit editor: Editor, edit model: Versions, step: Step) {
       var next = copy model.now
       next.corrections[place] = typing.tidied
       if typing.tidied == heard { _ = next.corrections.swap_remove(place) }
-      if next != model.now { model.record(next) }
+      model.record(next)
     }
     :hold(at, seconds) => {
       index = at % (items.size + 1)
@@ -253,7 +251,7 @@ fn take_step(edit editor: Editor, edit model: Versions, step: Step) {
       var next = copy model.now
       next.holds[place] = seconds
       if seconds == 0 { _ = next.holds.swap_remove(place) }
-      if next != model.now { model.record(next) }
+      model.record(next)
     }
     :pad(is_more) => {
       change = if is_more { 150 } else { -150 }
@@ -273,7 +271,7 @@ fn take_step(edit editor: Editor, edit model: Versions, step: Step) {
       var next = copy model.now
       next.starts["beach"] = start
       if start.hours + start.minutes + start.seconds + start.frames == 0 { next.starts.clear() }
-      if next != model.now { model.record(next) }
+      model.record(next)
     }
     :undo => {
       editor.undo()
@@ -296,5 +294,6 @@ test "with cards, corrections and settings too, undo and redo pass through every
   for step in steps + ending {
     take_step(edit editor, edit model, step)
     expect editor.film == model.now
+    expect editor.undos.size == model.past.size and editor.redos.size == model.future.size
   }
 }

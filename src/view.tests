@@ -468,6 +468,8 @@ const gestures: List<Text> = [
   "\x1b[F",
   "t|u|\r",
   "t|a|\r|\x1b[D|\r|r|\r",
+  "t|a|\r|\x1b[D|\r|\r",
+  "y| |p",
   "L|2|\r",
   "H|2|\r",
   "H|0|\r",
@@ -513,8 +515,7 @@ test "after each key, the film is the version that it should be, and its length 
   }
 
   for key in keys {
-    (mode, before, revision) =
-      (sitting.app.mode, copy sitting.app.editor.film, sitting.app.editor.revision)
+    (mode, before) = (sitting.app.mode, copy sitting.app.editor.film)
     screen = sitting.press(key)
     after = sitting.app.editor.film
     if mode is :editing and key == "u" {
@@ -523,12 +524,10 @@ test "after each key, the film is the version that it should be, and its length 
     } else if mode is :editing and key == "r" {
       if not future.is_empty() { past.push(before) }
       expect after == (future.pop() else before)
-    } else if sitting.app.editor.revision != revision {
+    } else if after != before {
       expect may_change(mode, key, before, after)
       past.push(before)
       future.clear()
-    } else {
-      expect after == before
     }
 
     if after != before {
