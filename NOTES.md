@@ -24,6 +24,7 @@ None.
 11. A hold never changes my film's text, or which words make up each clip.
 12. A film with no holds has the same `cuts.txt` and `film.edl` as before there were holds, except
     that a clip that's too short now also says if it's spoken over.
+13. A command that changes nothing leaves undo and redo as they were.
 
 ## Other rules
 - A silence of 0.7 s or more is a pause. One of 2 s or more also ends a sentence and a paragraph.
@@ -40,8 +41,7 @@ None.
 - A card lasts 3 s at first, or from 0 to 600 s with three decimals at most. It keeps its seconds at
   any rate, and takes the nearest whole number of frames, or the greater on a tie.
 - `L`, `H` and `T` show the present value beside an empty line. Spaces around an answer are ignored.
-  A bad answer leaves the prompt open, and one that changes nothing is no step to undo. The cursor
-  stays put.
+  A bad answer leaves the prompt open. The cursor stays put.
 - `film.edl` has an event for each clip or card that has any frames. While an event's timecode would
   reach 24 hours, on a tape or in the film, it has none, and the screen gives the first such cause.
 - Deleting a pause splits a clip. Each side may pad into the half of the pause that's next to it.

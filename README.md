@@ -151,6 +151,7 @@ The editing:
 - Correcting a word changes how that word reads and nothing else, so the cuts stay as they were.
 - Any command that changes the film can be undone in one step, which restores the film as it was.
   Undo and redo take the latest step first, and each reverses the other.
+- Any command that leaves the film as it was is no step to undo, and keeps all that could be redone.
 - No command, undo or redo puts a word or pause in the film that isn't on its tapes.
 - Every change to the film is marked as needing a save.
 

@@ -379,7 +379,7 @@ spec fn have_same_words(a: [Cut], b: [Cut]) -> Bool {
 
 pub fn Editor.adjust_padding(edit self, step: Int) {
   padding = Millis.of(@film.settings.padding + step) else return
-  @perform(:configure(Settings { ..@film.settings, padding }))
+  if step != 0 { @perform(:configure(Settings { ..@film.settings, padding })) }
 }
 
 pub fn Editor.use_next_rate(edit self) {
@@ -408,7 +408,11 @@ fn Editor.splice(edit self, from: Size, to: Size, take items: List<Item>) {
   proved require are_on_tapes(items, @film.tapes.value)
 
   @anchor = none
-  if from < to or not items.is_empty() { @perform(:splice(Splice { from, to, items })) }
+  if @film.items[from..to] != items {
+    @perform(:splice(Splice { from, to, items }))
+  } else if from < to {
+    @film_cursor = to  // where it would be if the items had been replaced
+  }
 }
 
 fn Editor.perform(edit self, change: Change) {
