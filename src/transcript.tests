@@ -89,6 +89,34 @@ test "segments may repeat the words at the top, with other spellings or times" {
   expect parse(:json, with_both_lists(segment_word)).map(word => word.text) == ["b", "a"]
 }
 
+fn with_secret(entry: Str) -> Text {
+  [
+    `{"words":[{"word":"a","start":1,"end":2},{"word":"b","start":5,"end":6}],`,
+    `"segments":[{"words":[{"word":"a","start":1,"end":2},X,{"word":"b","start":5,"end":6}]}]}`,
+  ].join("").replace("X", entry)
+}
+
+test "a segment's badly written word is refused, even with words at the top" {
+  entry = each(
+    `{"word":"secret","start":"2.1","end":"2.5"}`,
+    `{"word":"secret","start":-0.01,"end":2.5}`,
+    `{"word":"secret","start":2.5,"end":2.49}`,
+    `{"word":"secret","start":2.1}`,
+    `{"word":"secret","start":NaN,"end":NaN}`,
+    `{"text":"secret","start":2.1,"end":2.5}`,
+  )
+  expect refusal(:json, with_secret(entry)).starts_with("segment 1 ")
+}
+
+test "a segment's word is passed over if it has no times, or a listed word covers its middle" {
+  entry = each(
+    `{"word":"secret"}`,
+    `{"word":"secret","start":null,"end":null}`,
+    `{"word":"secret","start":1.6,"end":2.4}`,
+  )
+  expect parse(:json, with_secret(entry)).map(word => word.text) == ["a", "b"]
+}
+
 // What a segment says, and how its own list of words is written.
 type Listing = absent | null | empty | timed
 data Segment { is_speech: Bool, listing: Listing }
