@@ -105,7 +105,7 @@ test "a segment's badly written word is refused, even with words at the top" {
     `{"word":"secret","start":NaN,"end":NaN}`,
     `{"text":"secret","start":2.1,"end":2.5}`,
   )
-  expect refusal(:json, with_secret(entry)).starts_with("segment 1 ")
+  expect refusal(:json, with_secret(entry)).starts_with("segment 1")
 }
 
 test "a segment's word is passed over if it has no times, or a listed word covers its middle" {
@@ -115,6 +115,53 @@ test "a segment's word is passed over if it has no times, or a listed word cover
     `{"word":"secret","start":1.6,"end":2.4}`,
   )
   expect parse(:json, with_secret(entry)).map(word => word.text) == ["a", "b"]
+}
+
+// Each member of the entry is left out, or written in one of these ways. A word at the top is being
+// spoken from 1 s to 2 s, so no entry is refused as unlisted.
+test "a segment's entry is refused unless it's well written or has no time, however it's written" {
+  times: List<Text> = [
+    "",
+    "null",
+    "1.2",
+    "1.8",
+    "-1",
+    "1e30",
+    "NaN",
+    "-Infinity",
+    `"1.5"`,
+    "true",
+    "[]",
+  ]
+  spellings: List<Text> = ["", "null", `"secret"`, `"..."`, "7", "NaN"]
+  for start in times {
+    for end in times {
+      for word in spellings {
+        members = [("word", word), ("start", start), ("end", end)]
+          .filter(((_, value)) => not value.is_empty())
+          .map(((name, value)) => "\"{name}\": {value}")
+        text = with_secret("\{{members.join(", ")}}")
+        is_untimed = start is "" | "null" and end is "" | "null"
+        is_good = word.starts_with("\"")
+          and start is "1.2" | "1.8"
+          and end is "1.2" | "1.8"
+          and start <= end
+        outcome = refusal(:json, text)
+        expect if is_untimed or is_good {
+          outcome == "accepted"
+        } else {
+          outcome.starts_with("segment 1, word 2: ")
+        }
+
+        // With nothing at the top, an entry needs its times too.
+        alone = refusal(
+          :json,
+          text.replace(`{"words":[{"word":"a","start":1,"end":2},{"word":"b",`, `{"other":[{`),
+        )
+        expect if is_good { alone == "accepted" } else { alone.starts_with("segment 1, word 2: ") }
+      }
+    }
+  }
 }
 
 // What a segment says, and how its own list of words is written.
