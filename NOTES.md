@@ -16,7 +16,8 @@ None.
 8. Speech in a transcript is on its tape, or I'm told why the transcript can't be read. The limit is
    that a text isn't compared with its words, which would be a guess. So speech goes unnoticed if a
    segment times only some of its text, or if the words at a file's top leave out something that a
-   segment has only as text, or with no times.
+   segment has only as text, or with no times. A word that a segment times counts as listed if any
+   word at the top is being spoken at its middle, so it can go unnoticed too.
 9. The timeline plays exactly the frames in my list of cuts, in order, with no gap or overlap, and
    lasts the running time plus the cards. Or it's empty, and I'm told why.
 10. Neither a card's length nor a starting timecode ever changes which footage plays, or the running
@@ -74,7 +75,8 @@ None.
   segment is unreadable if it has no words but its text has a letter or digit, in any script. So is
   a whole file. Messages count segments from 1.
 - A JSON file with words at its top is unreadable if a segment times a word, with a letter or digit,
-  in the middle of which no word at the top is being spoken.
+  in the middle of which no word at the top is being spoken. So it is if a segment's entry has a
+  start or an end other than null, even NaN, and isn't well written, whatever its text.
 - One unreadable transcript, or two for one tape, stops the program from starting, and is named.
 - From the tape, passages and title cards go at the end of the film. In the film, cards and pastes
   go before the cursor, and a paste replaces a selection.

@@ -95,11 +95,15 @@ folder if the film doesn't use it, or mend it:
 - **It has speech with no word times,** such as a segment with text but no words. Transcribe the
   tape again with word timestamps, or add those words and their times by hand.
 - **A segment times a word that the list of words at the top lacks.** Add the word to that list.
+- **A segment has a badly written word,** such as one with its times in quotation marks, or with a
+  start and no end. Mend it, even if there's a list of words at the top.
 - **It's a link out of the folder,** which shows as "access is denied". Put a copy there instead.
 
 **A text isn't compared with its words,** since that would be a guess. So a transcript still opens
 if a segment times only some of its text, or if the words at the top leave out something that a
-segment has only as text, or with no times. That speech is taken for silence, which a clip may play.
+segment has only as text, or with no times. It also opens if the top lacks a word that a segment
+times, so long as some word at the top is being spoken at its middle. Such speech is taken for
+silence, which a clip may play.
 
 **A film won't open if a transcript that it uses was made again,** so that it has new times, or has
 gained or lost a word, or if that transcript is missing. New spellings are fine. Put the old one
@@ -166,6 +170,7 @@ positions in the text and arithmetic are checked at run time where the compiler 
 Everything else is only tested, often on "drawn" input, which is made at random:
 - **Reading transcripts, and finding their pauses.** Drawn times, quotation marks and speech are
   compared with plain models. Drawn JSON files must give all of their speech, or be refused.
+  A segment's entry is tried with each kind of value for its word, its start and its end.
 - **That a clip gets all the padding there's room for,** unless it's spoken over, and none but a
   hold after a tape's last word. A model decides each frame in turn, on drawn speech with overlaps,
   pauses and holds.

@@ -49,6 +49,11 @@ test "a transcript that can't be used is named" with scenarios {
       `{"segments":[{"text":" secret","words":[]}]}`,
       `zoo.json: segment 1 has speech but no word times: "secret"`,
     ),
+    (
+      "zoo.json",
+      `{"words":[{"word":"a","start":1,"end":2}],"segments":[{"words":[{"start":2,"end":1,"word":"b"}]}]}`,
+      "zoo.json: segment 1, word 1: the word ends before it starts",
+    ),
   )
   with_tapes(() => {
     write_file("tapes/{file}", text)

@@ -50,11 +50,16 @@ fn column(rows: csv.Reader, name: Str) -> Size {
 fn from_json(text: Str) -> List<Word> {
   document = json.parse(json.make_strict(text, :null))  // Its scores can be NaN.
   var words = List<Word>()
-  if document.at("words").has_value() { add_json_words(edit words, document.root()) }
+  if document.at("words").has_value() { words = words_at_top(document.root()) }
   if words.is_empty() {
     words = words_in_segments(document.root())
   } else {
-    refuse_unlisted_words(words, document.root())
+    check_segments(words, document.root())
+
+    // A time that's NaN or infinite has just passed for null, which it isn't.
+    if text.contains("NaN") or text.contains("Infinity") {
+      check_segments(words, json.parse(json.make_strict(text, :text)).root())
+    }
   }
 
   if words.is_empty() and speech_in(document.root()) is not none {
@@ -72,7 +77,12 @@ fn words_in_segments(file: json.Node) -> List<Word> {
   var words = List<Word>()
   for index, segment in file.at("segments").items().list() {
     count = words.size
-    if needs_lists or segment.at("words").has_value() { add_json_words(edit words, segment) }
+    if needs_lists or segment.at("words").has_value() {
+      for position, entry in segment.at("words").items().list() {
+        words.push(segment_word(entry, index, position))
+      }
+    }
+
     if words.size == count and speech_in(segment) is some(speech) {
       fail Unreadable { reason: "segment {index + 1} has speech but no word times: \"{speech}\"" }
     }
@@ -81,13 +91,16 @@ fn words_in_segments(file: json.Node) -> List<Word> {
   words
 }
 
-// Segments may repeat the words at the top, but mustn't time a word where the top has none.
-fn refuse_unlisted_words(at_top: [Word], file: json.Node) {
+// Segments may repeat the words at the top, but mustn't time one badly, or where the top has none.
+fn check_segments(at_top: [Word], file: json.Node) {
   segments = file.at("segments").as_list() else return
   listed = at_top.sorted_by(word => word.start)
   for index, segment in segments.list() {
     entries = segment.at("words").as_list() else continue
-    for word in entries.filter_map(entry => json_word(entry) catch _ { none }) {
+    for position, entry in entries.list() {
+      if not entry.at("start").has_value() and not entry.at("end").has_value() { continue }
+
+      word = segment_word(entry, index, position)
       middle = (word.start + word.end) / 2
       begun = listed[..listed.partition_point(each => each.start <= middle)]
       is_listed = begun.find_last_where(each => each.end >= middle) is not none
@@ -106,11 +119,25 @@ fn speech_in(parent: json.Node) -> Text? {
   if prose.has_letter_or_digit(text) { prose.tidy(text) } else { none }
 }
 
-fn add_json_words(edit words: List<Word>, parent: json.Node) {
-  for entry in parent.at("words").items() {
+fn words_at_top(file: json.Node) -> List<Word> {
+  var words = List<Word>()
+  for entry in file.at("words").items() {
     words.push(json_word(entry) catch BadTime(e) {
       fail Unreadable { reason: "word {words.size + 1}: {e.message}" }
     })
+  }
+
+  words
+}
+
+fn segment_word(entry: json.Node, segment: Size, position: Size) -> Word {
+  json_word(entry) catch e {
+    mistake = match e {
+      BadTime(time) => "{time.message}"
+      json.Error(shape) => "{shape}"
+    }
+
+    fail Unreadable { reason: "segment {segment + 1}, word {position + 1}: {mistake}" }
   }
 }
 
