@@ -1,7 +1,9 @@
 // These tests run the real main on a simulated machine.
+import io
 import extra/tui
 import server/scenarios {
-  HostProcess, becomes_true, main_host, read_file, run_command, start_command, wait, write_file,
+  HostProcess, becomes_true, main_host, read_file, remove_file, run_command, start_command, wait,
+  write_file,
 }
 
 const beach = "start,end,word\n1,1.4,We\n2,2.4,met.\n3,3.4,Rain.\n"
@@ -248,6 +250,53 @@ test "a film can be open in only one window" with scenarios {
     wait(1s)
     refused = apps.filter(app => app.exit_code() == 1)
     expect refused.size == 1 and refused[0].terminal_output().contains("already open")
+  })
+}
+
+fn film_files() -> List<Text?> {
+  ["film.json", "cuts.txt", "film.edl"].map(name => read_file("film/{name}"))
+}
+
+test "a window doesn't save over a film that has taken its film's place" with scenarios {
+  with_tapes(() => {
+    first = start()
+    press(first, "tOld\r", "1 title card")
+    wait(1s)
+    main_host()
+      .run_function(() => io.rename("film", "draft") catch _ { panic("it can be renamed") })
+
+    second = start()
+    press(second, "tNew\r", "1 title card")
+    expect quit(second) == 0
+
+    files = film_files()
+    press(first, "+", "NOT SAVED: the film was replaced")
+    expect quit(first) == 1 and film_files() == files and saved_film_has("New")
+    expect first.terminal_output().contains(each(`"text": "Old"`, `"padding_ms": 250`))
+  })
+}
+
+test "saving goes on once the window's own film.json is put back, or there's none" with scenarios {
+  with_tapes(() => {
+    app = start()
+    press(app, "tOld\r", "1 title card")
+    wait(1s)
+    own = read_file("film/film.json") else panic("it was saved")
+    write_file("film/film.json", own.replace("Old", "New"))
+
+    files = film_files()
+    press(app, "+", "NOT SAVED")
+    wait(2s)
+    expect film_files() == files
+
+    write_file("film/film.json", own)
+    expect becomes_true(1s, () => not screen(app).contains("NOT SAVED"))
+    expect saved_film_has(`"padding_ms": 250`)
+
+    remove_file("film/film.json")
+    app.type_text("+")
+    expect becomes_true(1s, () => saved_film_has(`"padding_ms": 300`))
+    expect quit(app) == 0
   })
 }
 
