@@ -300,6 +300,80 @@ test "saving goes on once the window's own film.json is put back, or there's non
   })
 }
 
+// What someone else may leave as film.json. A backup is any version that the window has had there.
+type Meddling = nothing | backup(u8) | latest | retouched | emptied | junk | deleted
+
+test "whatever is done to film.json, a window saves only over what it last read or wrote" (
+  steps: [Meddling; 5],
+) with scenarios {
+  set_time_limit(120s)
+  with_tapes(() => {
+    var versions = List<Text>()
+    if each(false, true) {
+      earlier = start()
+      press(earlier, "s\r", "1 clip")
+      expect quit(earlier) == 0
+      versions.push(read_file("film/film.json") else panic("it was saved"))
+    }
+
+    // The first step comes before the window's first save.
+    app = start()
+    press(app, "", "Running time")
+    var is_saved = false
+    for index, step in steps {
+      match step {
+        :nothing => {}
+        :backup(age) => if not versions.is_empty() {
+          write_file("film/film.json", versions[age % versions.size])
+        }
+        :latest => if versions.last() is some(own) { write_file("film/film.json", own) }
+        :retouched => write_file("film/film.json", "{versions.last() else ""}\n")
+        :emptied => write_file("film/film.json", "")
+        :junk => write_file("film/film.json", "shopping list")
+        :deleted => remove_file("film/film.json")
+      }
+
+      files = film_files()
+      is_saved = files[0] is none or files[0] == versions.last()
+      app.type_text("tcard{index}\r")
+      wait(1s)
+      expect screen(app).contains("NOT SAVED: the film was replaced") == not is_saved
+      if is_saved {
+        expect saved_film_has("card{index}")
+          and cut_sheet_has("card{index}")
+          and timeline_has("card{index}")
+        versions.push(read_file("film/film.json") else panic("it was saved"))
+      } else {
+        expect film_files() == files
+      }
+    }
+
+    files = film_files()
+    expect quit(app) == if is_saved { 0 } else { 1 }
+    expect film_files() == files
+  })
+}
+
+// A save can fail after film.json has taken its new contents.
+test "wherever a save fails, the window doesn't take what it wrote for another film"
+    with scenarios {
+  set_time_limit(120s)
+  with_tapes(() => {
+    app = start()
+    press(app, "", "Running time")
+    wait(1s)
+    passed = each(0..=20)
+    main_host().edit_disk(disk => disk.failing_changes = [passed, passed])
+    for _ in 0..4 {
+      app.type_text("+")
+      wait(500ms)
+    }
+
+    main_host().edit_disk(disk => disk.failing_changes = [])
+    expect quit(app) == 0 and saved_film_has(`"padding_ms": 400`)
+  })
+}
+
 test "files that can't be opened as a film are left alone" with scenarios {
   name = each("film/film.json", "film/cuts.txt", "film/film.edl")
   with_tapes(() => {
