@@ -26,6 +26,7 @@ None.
 12. A film with no holds has the same `cuts.txt` and `film.edl` as before there were holds, except
     that a clip that's too short now also says if it's spoken over.
 13. A command that changes nothing leaves undo and redo as they were.
+14. A window never saves over a film that it didn't read or write.
 
 ## Other rules
 - A silence of 0.7 s or more is a pause. One of 2 s or more also ends a sentence and a paragraph.
@@ -92,3 +93,5 @@ None.
   last one fails, the film is printed. Undo goes back to when the film was opened.
 - A film can be open in one window at a time. `cuts.txt` and `film.edl` are rewritten at each save,
   and a folder that has either but no `film.json` is refused.
+- `film.json` is compared byte for byte, and only at a save. So a window with nothing to save quits
+  as usual, even if its film was replaced.

@@ -11,6 +11,10 @@ The first folder holds the transcripts, and is only read. The second gets `film.
 work, `cuts.txt`, the list of cuts, and `film.edl`, the timeline. All are saved as you go. Run the
 same command to carry on.
 
+If `film.json` is replaced while a window is open, as by a backup or a new film under the same name,
+that window writes none of the three files, and shows `NOT SAVED`. It saves again once its own
+`film.json` is back, or there's none. If you quit first, it prints its film, and exits with 1.
+
 ## Try it
 A tape is on the left, and your film is on the right. `?` lists all the keys.
 
@@ -189,4 +193,7 @@ Everything else is only tested, often on "drawn" input, which is made at random:
   film's versions after each step. Random keys are checked one at a time, and Alt keys at each
   prompt.
 - **Saving and reopening,** with kills, crashes, a full disk and transcripts that have changed.
+- **That a window doesn't save over another film.** `film.json` is replaced in drawn ways between
+  saves, and at each step of one. A film that arrives in the instant between a save's last look and
+  its rename is still lost.
 - **The screen and searching,** by examples.

@@ -26,11 +26,11 @@ const time_to_stop = 5s
 const save_interval = 500ms
 
 // Nothing counts as saved at first, since a crash may have left the two lists behind the film.
-type State { app: App, saved_revision: Size? = none }
+type State { app: App, seen: storage.Seen, saved_revision: Size? = none }
 
 fn save_changes(folder: Path, edit state: State) {
   if state.saved_revision == state.app.editor.revision { return }
-  storage.save(folder, state.app.editor.film)
+  storage.save(folder, state.app.editor.film, edit state.seen)
   state.saved_revision = state.app.editor.revision
   state.app.save_problem = none
 }
@@ -58,14 +58,14 @@ fn run_on_screen(folder: Path, edit state: State) -> ui.Ending {
 fn main() -> u8 {
   options = cli.read<Options>("papercut") catch e { return cli.report(e) }
   folder = options.film.path()
-  (film, _lock) = storage.open(options.tapes.path(), folder) catch e {
+  (film, seen, _lock) = storage.open(options.tapes.path(), folder) catch e {
     return match e {
       storage.CantOpen(problem) => io.report(1, "papercut: {system.unquoted_line(problem.message)}")
       io.Error(problem) => io.report(1, "papercut: {problem}")
     }
   }
 
-  var state = State { app: App { editor: Editor.new(film) } }
+  var state = State { app: App { editor: Editor.new(film) }, seen }
   ending = run_on_screen(folder, edit state) catch e {
     return io.report(1, "papercut: can't use the terminal: {e}")
   }

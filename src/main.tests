@@ -1,5 +1,6 @@
 // These tests run the real main on a simulated machine.
 import io
+import sim
 import extra/tui
 import server/scenarios {
   HostProcess, becomes_true, main_host, read_file, remove_file, run_command, start_command, wait,
@@ -253,6 +254,11 @@ test "a film can be open in only one window" with scenarios {
   })
 }
 
+fn edit_and_wait(app: HostProcess, keys: Str) {
+  app.type_text(keys)
+  wait(1s)
+}
+
 fn film_files() -> List<Text?> {
   ["film.json", "cuts.txt", "film.edl"].map(name => read_file("film/{name}"))
 }
@@ -351,6 +357,53 @@ test "whatever is done to film.json, a window saves only over what it last read 
     files = film_files()
     expect quit(app) == if is_saved { 0 } else { 1 }
     expect film_files() == files
+  })
+}
+
+// No disk can compare and rename in one step, so there's an instant that no check covers.
+test "a film that's put in place during a save is kept, unless only the rename is left to do"
+    with scenarios {
+  set_time_limit(120s)
+  with_tapes(() => {
+    app = start()
+    press(app, "", "Running time")
+    for operation in 1..=60 {
+      remove_file("film/film.json")
+      edit_and_wait(app, "+")
+      (_, was_drafted) = sim.pause_at_file_operation(
+        operation,
+        1m,
+        () => edit_and_wait(app, "+"),
+        _ => {
+          write_file("film/film.json", "another")
+          main_host().edit_disk(disk => disk.files.any((_, bytes) => bytes.contains("padding_ms")))
+        },
+      )
+
+      if operation == 60 { expect was_drafted is none }  // So no operation was left out.
+      if was_drafted == false { expect read_file("film/film.json") == "another" }
+    }
+  })
+}
+
+test "a signal in the middle of a save doesn't stop the last one" with scenarios {
+  set_time_limit(120s)
+  with_tapes(() => {
+    app = start()
+    press(app, "", "Running time")
+    wait(1s)
+    operation = each(1..=60)
+    (_, sent) = sim.pause_at_file_operation(
+      operation,
+      1m,
+      () => edit_and_wait(app, "s\r"),
+      _ => app.signal(:term),
+    )
+    if operation == 60 { expect sent is none }
+    if sent is not none {
+      expect app.wait_for_exit(10s) is not none and not app.terminal_output().contains("can't save")
+      expect cut_sheet_has("1 clip") and timeline_has("001")
+    }
   })
 }
 
