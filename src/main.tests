@@ -436,6 +436,74 @@ test "files that can't be opened as a film are left alone" with scenarios {
   })
 }
 
+const one_z = "start,end,word\n1,2,z\n"
+const add_from_two = "o\x1b[B\r\r"
+const warning = "won't reopen"
+
+fn with_two_tapes(scene: fn()) {
+  scenarios.run(
+    main,
+    autostart: false,
+    files: [("tapes/one.csv", one_word), ("tapes/two.csv", one_z)],
+    scene,
+  )
+}
+
+// Returns what was printed once the screen had closed.
+fn last_words(app: HostProcess) -> Text {
+  "{app.terminal_output().split_text("\x1b[?1049l").last() else panic("there's always one part")}"
+}
+
+test "using a tape whose transcript has changed is warned of, until it's undone" with scenarios {
+  with_two_tapes(() => {
+    app = start()
+    press(app, "\r", "1 one")
+    if each(true, false) {
+      write_file("tapes/two.csv", one_z.replace("1,", "1.1,"))
+    } else {
+      remove_file("tapes/two.csv")
+    }
+
+    edit_and_wait(app, "+-")
+    expect not screen(app).contains(warning)
+
+    edit_and_wait(app, add_from_two)
+    expect screen(app).lines()[1].contains("The film won't reopen: the transcript of two")
+    expect screen(app).contains("Undo your use of that tape, or put the old transcript back.")
+    expect cut_sheet_has("(60 frames, 2 clips")
+
+    edit_and_wait(app, "u")
+    expect not screen(app).contains(warning)
+    expect quit(app) == 0 and not last_words(app).contains(warning)
+    press(start(), "", "(30 frames")
+  })
+}
+
+test "a transcript that changes after the last save is warned of at quitting" with scenarios {
+  with_two_tapes(() => {
+    app = start()
+    press(app, "\r{add_from_two}", "2 two")
+    wait(1s)
+    write_file("tapes/two.csv", one_z.replace("1,", "1.1,"))
+    (key, exit_code) = each(("q", 0), ("\x03", 130))
+    app.type_text(key)
+    expect app.wait_for_exit(10s) == exit_code
+    expect last_words(app).contains("The film won't reopen: the transcript of two has changed.")
+    expect last_words(app).contains("Undo your use of that tape, or put the old transcript back.")
+  })
+}
+
+test "a word that's only respelled is no cause for a warning" with scenarios {
+  with_two_tapes(() => {
+    app = start()
+    press(app, "\r{add_from_two}", "2 two")
+    write_file("tapes/two.csv", one_z.replace("z", "zed"))
+    wait(1s)
+    expect quit(app) == 0 and not app.terminal_output().contains("reopen")
+    press(start(), "", "zed")
+  })
+}
+
 test "a full disk is reported, and the save is tried again" with scenarios {
   with_tapes(() => {
     app = start()
