@@ -504,6 +504,69 @@ test "a word that's only respelled is no cause for a warning" with scenarios {
   })
 }
 
+// What becomes of a tape's transcript, or of the film's use of that tape.
+table Fate     | csv: Str?                               | json: Str?     | fits: Bool {
+  restored     | "start,end,word\n1,2,a\n3,4,b\n"        | none           | true
+  respelled    | "start,end,word\n1,2,x\n3,4,y\n"        | none           | true
+  converted    | none                                    | `{"words":[{"word":"a","start":1,"end":2},{"word":"b","start":3,"end":4}]}` | true
+  retimed      | "start,end,word\n0,2,a\n3,4,b\n"        | none           | false
+  pause_filled | "start,end,word\n1,2,a\n2,3,x\n3,4,b\n" | none           | false
+  garbled      | "start,end,word\n1,2,a\n4,3,b\n"        | none           | false
+  doubled      | "start,end,word\n1,2,a\n3,4,b\n"        | `{"words":[]}` | false
+  gone         | none                                    | none           | false
+}
+
+fn Fate.befall(self, tape: Str) {
+  for (extension, text) in [("csv", @csv), ("json", @json)] {
+    path = "tapes/{tape}.{extension}"
+    if text is some(contents) { write_file(path, contents) } else { remove_file(path) }
+  }
+}
+
+// A correction or a hold uses a tape too, and a starting timecode doesn't.
+table Use   | keys: Str           | counts: Bool {
+  nothing   | ""                  | false
+  start     | "T01:00:00:00\r"    | false
+  clip      | "\r"                | true
+  corrected | "c!\r\x1b"          | true
+  held      | "\r\t\x1b[DH1\rd\t" | true
+}
+
+test "whatever becomes of the transcripts, the film reopens unless the user was told" (
+  uses: [Use; 2],
+  between_saves: [[Fate; 2]; 2],
+  at_the_end: [Fate; 2],
+) with scenarios {
+  set_time_limit(120s)
+  names = ["one", "two"]
+  with_two_tapes(() => {
+    for name in names { Fate.restored.befall(name) }
+    app = start()
+    press(app, "", "Running time")
+    edit_and_wait(app, uses[0].keys)
+    edit_and_wait(app, "o\x1b[B\r{uses[1].keys}")
+
+    for fates in between_saves {
+      for index, fate in fates { fate.befall(names[index]) }
+      edit_and_wait(app, "+")
+      spoiled = [0, 1].filter(index => uses[index].counts and not fates[index].fits)
+      shown = screen(app).lines().first_where(line => line.contains(warning))
+      expect (shown is none) == spoiled.is_empty()
+      if shown is some(line) {
+        expect spoiled.any(index => line.contains("of {names[index]} "))
+      }
+    }
+
+    for index, fate in at_the_end { fate.befall(names[index]) }
+    expect quit(app) == 0 and saved_film_has(`"padding_ms": 300`)
+    expect last_words(app).contains(warning)
+      == [0, 1].any(index => uses[index].counts and not at_the_end[index].fits)
+
+    is_refused = start().wait_for_exit(2s) == 1
+    expect last_words(app).contains("won't") == is_refused
+  })
+}
+
 test "a full disk is reported, and the save is tried again" with scenarios {
   with_tapes(() => {
     app = start()
