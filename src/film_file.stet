@@ -37,12 +37,11 @@ pub data Unusable { reason: Text }
 
 pub fn encode(film: Film) -> Text {
   tapes = film.tapes.value
-  var used = Set<Size>(), pieces = List<Piece>(), corrections = List<Correction>()
+  var pieces = List<Piece>(), corrections = List<Correction>()
   for cut in film.cuts() {
     match film.items[cut.from] {
       :card(typed) => pieces.push(:timed_card(typed))
       :footage(first) => {
-        used.add(first.tape)
         to = first.token + cut.to - cut.from
         pieces.push(:passage(Passage { tape: tapes[first.tape].name, from: first.token, to }))
       }
@@ -50,21 +49,20 @@ pub fn encode(film: Film) -> Text {
   }
 
   for place, text in film.corrections {
-    used.add(place.tape)
     corrections.push(Correction { tape: tapes[place.tape].name, token: place.token, text })
   }
 
   var holds = List<Hold>()
   for place, seconds in film.holds {
-    used.add(place.tape)
     holds.push(Hold { tape: tapes[place.tape].name, token: place.token, seconds })
   }
 
+  used = used_tapes(film)
   saved = Saved {
     fps: film.settings.rate.title,
     padding_ms: film.settings.padding,
-    tapes: Map.of(used.keys(), index => (tapes[index].name, fingerprint(tapes[index]))),
-    pauses: Map.of(used.keys(), index => (tapes[index].name, pause_fingerprint(tapes[index]))),
+    tapes: Map.of(used, index => (tapes[index].name, fingerprint(tapes[index]))),
+    pauses: Map.of(used, index => (tapes[index].name, pause_fingerprint(tapes[index]))),
     film: pieces,
     corrections,
     holds,
@@ -72,6 +70,18 @@ pub fn encode(film: Film) -> Text {
   }
 
   json.pretty(json.encode(saved)) + "\n"
+}
+
+// Returns the tapes that the film can't be opened without, in the order that it first uses them.
+pub fn used_tapes(film: Film) -> List<Size> {
+  var used = Set<Size>()
+  for cut in film.cuts() {
+    if cut.shot is :clip(played) { used.add(played.tape) }
+  }
+
+  for place, _ in film.corrections { used.add(place.tape) }
+  for place, _ in film.holds { used.add(place.tape) }
+  used.keys()
 }
 
 pub fn decode(contents: [u8], take tapes: List<Tape>) -> Film {

@@ -1,4 +1,6 @@
 // The files: a folder of transcripts, which is only read, and the film's own folder.
+part tape_folder
+
 import io
 import sha256
 import ./cut_sheet
@@ -83,34 +85,4 @@ fn read_film(folder: Path, take tapes: List<Tape>, edit seen: Seen) -> Film {
   film_file.decode(contents, tapes) catch e {
     fail CantOpen { message: "can't open film.json: {e.reason}" }
   }
-}
-
-// A tape is named after its transcript. Hidden files and other kinds of file are passed over.
-fn read_tapes(folder: Path) -> List<Tape> {
-  var tapes = List<Tape>(), names = Set<Text>()
-  for file_name in io.list_names(folder) {
-    (stem, some(extension)) = file_name.cut_last('.') else continue
-    format = Format.from_name(extension.lower_ascii()) else continue
-    if file_name.starts_with(".") { continue }
-
-    name = prose.tidy(stem)
-    if names.has(name) {
-      fail CantOpen { message: "the tape {name} has two transcripts" }
-    }
-
-    names.add(name)
-
-    text = io.read_text("{folder}/{file_name}")
-    words = transcript.parse(format, text) catch e {
-      fail CantOpen { message: "{file_name}: {e.reason}" }
-    }
-
-    tapes.push(Tape.new(name, words))
-  }
-
-  if tapes.is_empty() {
-    fail CantOpen { message: "there are no .csv or .json transcripts in {folder.display()}" }
-  }
-
-  tapes
 }
