@@ -1,7 +1,9 @@
 # Notes
 
 ## Open questions about the spec
-None.
+- Should the screen also warn of an unreadable transcript that the film doesn't use? It stops the
+  program from starting, so rule 15 covers it, but the ticket's warning is only for tapes in use.
+  For now it's named only at quitting.
 
 ## Rules that must always hold
 1. Words that are still consecutive on one tape play as a single clip, unless a card parts them. The
@@ -27,6 +29,7 @@ None.
     that a clip that's too short now also says if it's spoken over.
 13. A command that changes nothing leaves undo and redo as they were.
 14. A window never saves over a film that it didn't read or write.
+15. If a transcript's change would stop my film from reopening, I'm told by the time I quit.
 
 ## Other rules
 - A silence of 0.7 s or more is a pause. One of 2 s or more also ends a sentence and a paragraph.
@@ -95,3 +98,7 @@ None.
   and a folder that has either but no `film.json` is refused.
 - `film.json` is compared byte for byte, and only at a save. So a window with nothing to save quits
   as usual, even if its film was replaced.
+- The warning that a film won't reopen names the first such tape in the film's text, or else one
+  that has only corrections or holds. A second transcript for a tape in use brings it too.
+- Transcripts are looked at after each save, even a failed one, and however the window is quit. On a
+  disk with a coarse clock, a change that keeps a file's size may be noticed only at quitting.

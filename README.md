@@ -114,6 +114,11 @@ gained or lost a word, or if that transcript is missing. New spellings are fine.
 back, and keep a copy before you transcribe a tape again. To use the new one too, give it another
 file name, which makes it another tape.
 
+An open window keeps the words that it read when it started. At each save and at quitting, it warns
+you if the film wouldn't reopen because a transcript that it uses has changed, become unreadable or
+gone. The film is still saved, so **before you quit, undo your use of that tape, or put the old
+transcript back.** Quitting also names any other transcript that would stop papercut from starting.
+
 Adding missing words counts as making it again. So if a film already uses a transcript that's
 refused for them, save the mended one under another name. In the old one, blank the `text` that has
 no words, or take out the word that the top lacks. The film then opens with that speech taken for
@@ -196,4 +201,6 @@ Everything else is only tested, often on "drawn" input, which is made at random:
 - **That a window doesn't save over another film.** `film.json` is replaced in drawn ways between
   saves, and at each step of one. A film that arrives in the instant between a save's last look and
   its rename is still lost.
+- **The warning that a film won't reopen.** Transcripts are changed in drawn ways under an open
+  window, and what it says at quitting is compared with whether the program then starts.
 - **The screen and searching,** by examples.

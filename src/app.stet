@@ -21,6 +21,7 @@ pub data App {
   draft: Text = "",
   last_search: Text = "",
   save_problem: Text? = none,
+  reopening_warning: Text? = none,
 }
 
 pub fn App.begin(edit self, mode: Mode, draft: Str = "") {

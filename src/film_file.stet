@@ -152,6 +152,11 @@ fn find_place(film: Film, positions: Map<Text, Size>, name: Str, token: Size) ->
   fail Unusable { reason: "it uses a word that isn't on the tape {name}" }
 }
 
+// Returns whether a film that was saved with the tape `own` would open with this one in its place.
+pub fn can_stand_in(other: Tape, own: Tape) -> Bool {
+  fingerprint(other) == fingerprint(own) and pause_fingerprint(other) == pause_fingerprint(own)
+}
+
 // This leaves out the spelling, which can safely be changed in the transcript.
 fn fingerprint(source: Tape) -> Text {
   var times = List<u8>()

@@ -120,6 +120,7 @@ test "a film opens only while its tape has the same words at the same times" (
   expect refusal(saved, [timed_tape(times)]) == "accepted"
   for revised in revisions(times) {
     expect refusal(saved, [timed_tape(revised)]).contains("have changed")
+    expect not can_stand_in(timed_tape(revised), timed_tape(times))
   }
 }
 

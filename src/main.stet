@@ -35,18 +35,20 @@ fn save_changes(folder: Path, edit state: State) {
   state.app.save_problem = none
 }
 
-fn autosave(folder: Path, edit state: State) {
+fn autosave(tapes: Path, folder: Path, edit state: State) {
   if state.saved_revision != state.app.editor.revision and ui.every("save", save_interval) {
     save_changes(folder, edit state) catch e { state.app.save_problem = "{e}" }
+    state.app.reopening_warning =
+      storage.reopening_warning(tapes, state.app.editor.film, edit state.seen)
   }
 }
 
-fn run_on_screen(folder: Path, edit state: State) -> ui.Ending {
+fn run_on_screen(tapes: Path, folder: Path, edit state: State) -> ui.Ending {
   options = ui.Options { uses_mouse: false }
   (ending, received) = terminal.full_screen(time_to_stop, screen => with ScreenIo = screen.io() {
     ui.run(edit state, options, (edit draft, edit provider) => with ui.View = edit provider {
       view.show(edit draft.app)
-      autosave(folder, edit draft)
+      autosave(tapes, folder, edit draft)
     })
   })
 
@@ -57,8 +59,8 @@ fn run_on_screen(folder: Path, edit state: State) -> ui.Ending {
 
 fn main() -> u8 {
   options = cli.read<Options>("papercut") catch e { return cli.report(e) }
-  folder = options.film.path()
-  (film, seen, _lock) = storage.open(options.tapes.path(), folder) catch e {
+  (tapes, folder) = (options.tapes.path(), options.film.path())
+  (film, seen, _lock) = storage.open(tapes, folder) catch e {
     return match e {
       storage.CantOpen(problem) => io.report(1, "papercut: {system.unquoted_line(problem.message)}")
       io.Error(problem) => io.report(1, "papercut: {problem}")
@@ -66,10 +68,20 @@ fn main() -> u8 {
   }
 
   var state = State { app: App { editor: Editor.new(film) }, seen }
-  ending = run_on_screen(folder, edit state) catch e {
+  ending = run_on_screen(tapes, folder, edit state) catch e {
     return io.report(1, "papercut: can't use the terminal: {e}")
   }
 
+  exit_code = finish(folder, ending, edit state)
+  if storage.parting_warning(tapes, state.app.editor.film, edit state.seen) is some(warning) {
+    Console.print(warning)
+  }
+
+  exit_code
+}
+
+// Makes the last save, and returns the exit code.
+fn finish(folder: Path, ending: ui.Ending, edit state: State) -> u8 {
   save_changes(folder, edit state) catch e {
     Console.print(film_file.encode(state.app.editor.film))
     return io.report(1, "papercut: can't save, so film.json is printed above: {e}")

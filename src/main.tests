@@ -504,6 +504,47 @@ test "a word that's only respelled is no cause for a warning" with scenarios {
   })
 }
 
+test "the warning names the first tape in the film, and goes once the transcripts are back"
+    with scenarios {
+  with_two_tapes(() => {
+    app = start()
+    press(app, "{add_from_two}o\x1b[A\r\r", "2 one")
+    write_file("tapes/one.csv", "junk")
+    remove_file("tapes/two.csv")
+    press(app, "+", "the transcript of two has gone.")
+    write_file("tapes/two.csv", one_z)
+    press(app, "+", "the transcript of one can't be read.")
+    write_file("tapes/one.csv", one_word)
+    edit_and_wait(app, "+")
+    expect not screen(app).contains(warning)
+  })
+}
+
+test "a failed save doesn't hide the warning" with scenarios {
+  with_two_tapes(() => {
+    app = start()
+    press(app, "", "Running time")
+    write_file("film/film.json", "another")
+    remove_file("tapes/one.csv")
+    press(app, "\r", warning)
+    expect screen(app).contains("NOT SAVED")
+    expect quit(app) == 1 and last_words(app).contains(each("can't save", warning))
+  })
+}
+
+test "an unused transcript that would stop the program from starting is named at quitting"
+    with scenarios {
+  with_two_tapes(() => {
+    app = start()
+    press(app, "\r", "1 one")
+    write_file("tapes/{each("two", "zoo")}.csv", "start,end,word\n2,1,z\n")
+    edit_and_wait(app, "+")
+    expect not screen(app).contains("won't")
+    expect quit(app) == 0 and last_words(app).contains("papercut won't start again")
+    expect last_words(app).contains("o.csv: line 2: the word ends before it starts")
+  })
+}
+
 // What becomes of a tape's transcript, or of the film's use of that tape.
 table Fate     | csv: Str?                               | json: Str?     | fits: Bool {
   restored     | "start,end,word\n1,2,a\n3,4,b\n"        | none           | true

@@ -1,8 +1,10 @@
 // The files: a folder of transcripts, which is only read, and the film's own folder.
 part tape_folder
 
+import file_details
 import io
 import sha256
+import system { FileTime }
 import ./cut_sheet
 import ./edl
 import ./film { Film }
@@ -27,12 +29,14 @@ type Digest = [u8; 32]
 pub type Seen {
   // What it last read or wrote as film.json, and what any failed save may have left there since.
   own_films: List<Digest> = [],
+  // These go by the name of the file.
+  transcripts: Map<Text, Reading> = Map(),
 }
 
 // Opens the film in this folder, or begins one. The lock keeps a second copy of the program out.
 pub fn open(transcripts: Path, folder: Path) -> (Film, Seen, io.Lock) {
   var seen = Seen {}
-  tapes = read_tapes(transcripts)
+  tapes = read_tapes(transcripts, edit seen)
   if io.is_same_file(transcripts, folder) {
     fail CantOpen { message: "the film needs a folder of its own, apart from the transcripts" }
   }

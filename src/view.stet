@@ -25,6 +25,10 @@ pub fn show(edit app: App) {
     ui.text("NOT SAVED: {problem}", style: Style { color: :red, bold: true })
   }
 
+  if app.reopening_warning is some(warning) {
+    ui.text(warning, style: Style { color: :red, bold: true })
+  }
+
   panes.show(edit app.editor, app.mode)
   ui.label(app.editor.notice, style: Style { color: :yellow })
   match app.mode {
