@@ -15,8 +15,13 @@ class Papercut:
         command = [os.environ["PROGRAM"], *arguments]
         self.process = subprocess.Popen(command, stdin=terminal, stdout=terminal)
         os.close(terminal)
+        self.press("", "Running")
+
+    def press(self, keys, expected):
+        """Types the keys, and waits for the text to be written to the terminal."""
+        os.write(self.keyboard, keys.encode())
         screen = b""
-        while b"Running" not in screen:
+        while expected.encode() not in screen:
             output = self._read()
             assert output, f"it ended after showing {screen}"
             screen += output
@@ -33,6 +38,7 @@ class Papercut:
     def finish(self, keys):
         """Types the keys, which should end the program, and returns its exit code."""
         os.write(self.keyboard, keys.encode())
-        while self._read():
-            pass
+        self.last_output = b""
+        while output := self._read():
+            self.last_output += output
         return self.process.wait()

@@ -14,3 +14,13 @@ sheet = Path("film/cuts.txt").read_text()
 assert "beach  00:00:00:20 to 00:00:01:12  17 frames" in sheet, sheet
 assert "beach  00:00:01:23 to 00:00:02:10  12 frames" in sheet, sheet
 assert sheet.startswith("Running time 00:00:01:04 (29 frames, 2 clips"), sheet
+
+# On the sample tapes, look at a card and paste words over themselves, and then redo.
+SAMPLES = Path(__file__).resolve().parent.parent / "sample-tapes"
+HOME, END = "\x1b[H", "\x1b[F"
+for film, keys, frames in [
+    ("card", "tTitle\r" + "s\r" * 3 + f"uuu\t{HOME}\r\rrrr", 274),
+    ("paste", "s\r" * 2 + f"u\t{HOME} {END}y{HOME} {END}pr", 63),
+]:
+    assert Papercut(SAMPLES, film).finish(keys + "q") == 0
+    assert f"({frames} frames" in Path(film, "cuts.txt").read_text()
