@@ -58,11 +58,11 @@ fn Transcript.parse(self, text: Str) -> Tape {
   Tape.new(@tape, words)
 }
 
-table Trouble | state: Str                  | remedy: Str {
-  changed     | "has changed"               | undo_or_restore
-  unreadable  | "can't be read"             | undo_or_restore
-  gone        | "has gone"                  | undo_or_restore
-  doubled     | "is no longer its only one" | "Move the new one out of the folder, or rename it."
+table Trouble | state: Str                   | remedy: Str {
+  changed     | "has changed"                | undo_or_restore
+  unreadable  | "can't be read"              | undo_or_restore
+  gone        | "has gone"                   | undo_or_restore
+  doubled     | "has a second one beside it" | "Move the new one out of the folder, or rename it."
 }
 
 const undo_or_restore = "Undo your use of that tape, or put the old transcript back."
