@@ -493,6 +493,18 @@ test "a transcript that changes after the last save is warned of at quitting" wi
   })
 }
 
+// A file that's put straight on the fake disk keeps its times, as on one with a coarse clock.
+test "so is a change that leaves the file's size and times as they were" with scenarios {
+  with_two_tapes(() => {
+    app = start()
+    press(app, add_from_two, "1 two")
+    wait(1s)
+    main_host()
+      .edit_disk(disk => disk.files["tapes/two.csv"] = copy one_z.replace("1,", "0,").bytes)
+    expect quit(app) == 0 and last_words(app).contains("two has changed")
+  })
+}
+
 test "a word that's only respelled is no cause for a warning" with scenarios {
   with_two_tapes(() => {
     app = start()
@@ -545,15 +557,18 @@ test "an unused transcript that would stop the program from starting is named at
   })
 }
 
-// What becomes of a tape's transcript, or of the film's use of that tape.
+const a_and_b = "start,end,word\n1,2,a\n3,4,b\n"
+const as_json = `{"words":[{"word":"a","start":1,"end":2},{"word":"b","start":3,"end":4}]}`
+
+// What becomes of a tape's transcript, and whether a film that uses it would still open.
 table Fate     | csv: Str?                               | json: Str?     | fits: Bool {
-  restored     | "start,end,word\n1,2,a\n3,4,b\n"        | none           | true
+  restored     | a_and_b                                 | none           | true
   respelled    | "start,end,word\n1,2,x\n3,4,y\n"        | none           | true
-  converted    | none                                    | `{"words":[{"word":"a","start":1,"end":2},{"word":"b","start":3,"end":4}]}` | true
+  converted    | none                                    | as_json        | true
   retimed      | "start,end,word\n0,2,a\n3,4,b\n"        | none           | false
   pause_filled | "start,end,word\n1,2,a\n2,3,x\n3,4,b\n" | none           | false
   garbled      | "start,end,word\n1,2,a\n4,3,b\n"        | none           | false
-  doubled      | "start,end,word\n1,2,a\n3,4,b\n"        | `{"words":[]}` | false
+  doubled      | a_and_b                                 | `{"words":[]}` | false
   gone         | none                                    | none           | false
 }
 
