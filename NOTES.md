@@ -29,7 +29,6 @@ These go by the times in the transcripts. README.md lists the known limits under
 ## Other rules
 
 ### Clips
-- A silence of 0.7 s or more is a pause. A new film has 25 fps and 200 ms of padding.
 - There's no padding after a tape's last word, unless it has a hold.
 - A clip's padding or hold counts from when all of its words have ended, though the hold is that of
   the last word in its text. A hold shows only in the film's pane, and as it was set, even where
@@ -37,8 +36,8 @@ These go by the times in the transcripts. README.md lists the known limits under
 - A kept word wins over one that's spoken across it, with no padding or hold on that side. A deleted
   word that's wholly inside a clip's last word counts as spoken across its end. The flag goes by the
   transcript's times, even if the cut happens to miss the overlap.
-- A word with no whole frame to itself makes a clip of no frames, which is listed and flagged.
-  If it's also spoken over, it's cut as such, and both warnings are shown, "too short" first.
+- A clip that's too short and also spoken over is cut as one that's spoken over. Both warnings are
+  shown, "too short" first.
 
 ### Title cards
 - Where only cards part two clips that are consecutive on one tape, both are listed, and they meet:
@@ -71,7 +70,6 @@ These go by the times in the transcripts. README.md lists the known limits under
 - A word that's corrected to nothing shows as `_`, and keeps its footage. Esc drops a correction
   that wasn't accepted, and so do Up and Down if there's a row to move to.
 - Esc with another key within 50 ms is read as Alt and that key, which is never a command.
-- On the tape, words that the film uses are green. Corrected words are in italics.
 - A search ignores case, punctuation, symbols and pauses. It matches the beginnings of whole words,
   or else of their parts, as "law" does in "mother-in-law", but never some of each in one phrase.
 - A pause of 2 s or more ends a sentence and a paragraph. `s` leaves out the pauses before a
@@ -85,19 +83,13 @@ These go by the times in the transcripts. README.md lists the known limits under
   word is speech only if it has a letter or digit, in any script. Messages count segments from 1.
 - With words at the top, a segment's entry must still be well written, whatever its text, if it has
   a start or an end other than null, even NaN.
-- Two transcripts for one tape stop the program from starting, and the tape is named.
 
 ### Saving and reopening
-- Changes are saved within about half a second, unless the program is suspended. A failed save is
-  shown and tried again, and if the last one fails, the film is printed. Undo goes back to when the
-  film was opened.
 - A film can be open in one window at a time. `cuts.txt` and `film.edl` are rewritten at each save,
   and a folder that has either but no `film.json` is refused.
 - `film.json` is compared byte for byte, and only at a save. So a window with nothing to save quits
   as usual, even if its film was replaced.
-- A tape with a hold or a correction counts as used, even if the film has none of its words.
 - The warning that a film won't reopen names the first such tape in the film's text, or else one
-  that has only corrections or holds. A second transcript for a tape in use brings it too. An
-  unreadable transcript that the film doesn't use is named only at quitting.
+  that has only corrections or holds. A second transcript for a tape in use brings it too.
 - Transcripts are looked at after each save, even a failed one, and however the window is quit. On a
   disk with a coarse clock, a change that keeps a file's size may be noticed only at quitting.

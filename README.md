@@ -1,28 +1,29 @@
 # papercut
 
-Cut a film by editing the transcripts of its tapes. Paste passages together, delete the rambling
-and keep the pauses you like, while the running time updates. papercut writes the tape names and
-the start and stop times as a list to follow, and as a timeline that a video editor can import.
+papercut is a terminal program for making a film out of long recordings of people talking, such as
+thirty years of family tapes. You give it a transcript of each tape, with a start and an end time
+for every word, and you edit the film as text. You paste passages together, delete the rambling and
+keep the pauses that you like, while the running time updates.
+
+It never touches the recordings. It writes the tape names and the start and stop times as a list for
+you to follow in a video editor, and as a timeline that the video editor can import.
+
+## Try it
+Run these commands in the project's folder:
 
     stet build
     tmp/main sample-tapes tmp/anniversary
 
-The first folder holds the transcripts, and is only read. The second gets `film.json`, which is your
-work, `cuts.txt`, the list of cuts, and `film.edl`, the timeline. All are saved as you go. Run the
-same command to carry on.
+The first folder holds the transcripts, and is only read. The second is for your film, and is made
+if it's missing. The screen shows a tape on the left, and your film on the right.
 
-If `film.json` is replaced while a window is open, as by a backup or a new film under the same name,
-that window writes none of the three files, and shows `NOT SAVED`. It saves again once its own
-`film.json` is back, or there's none. If you quit first, it prints its film, and exits with 1.
+1. Press `t`, type `Thirty years` and press Enter, to add a title card.
+2. Press `/`, type `pier` and press Enter, to search every tape for that word.
+3. Press `s` to select its sentence, and Enter to add the sentence to the film.
+4. Press Tab to go to the film. Press Home, and then Right three times, to reach "um,".
+5. Press `d` to delete that word, and `q` to quit.
 
-## Try it
-A tape is on the left, and your film is on the right. `?` lists all the keys.
-
-1. Press `t`, type `Thirty years` and press Enter, for a title card.
-2. Press `/`, type `pier` and press Enter, to search every tape.
-3. Press `s` to select that sentence, and Enter to add it to the film.
-4. Press Tab to go to the film, move to "um," with the arrows, and press `d`.
-5. Press `q`. `tmp/anniversary/cuts.txt` now says:
+`tmp/anniversary/cuts.txt` now has this list of cuts:
 
 ```
 Running time 00:00:03:05 (80 frames, 2 clips, 1 title card)
@@ -45,19 +46,38 @@ A clip plays up to its stop time, and doesn't include that frame.
       "at the end of the pier."
 ```
 
-A pause shows as `[1.5s]`, and is kept, moved or deleted like a word. `c` corrects misheard words:
-retype one, press Enter, and press Esc when you're done. `F` sets the frame rate, which should match
-your tapes', and `+` and `-` set the padding around each clip.
+Beside it are `film.edl`, which is the timeline, and `film.json`, which is your work. All three are
+saved within about half a second of each change. Run the same command again to carry on.
 
-A title card in the middle of a passage parts it into two clips that meet, so the film plays the
-same frames as before. The exception is a card beside a clip that's flagged as spoken over.
+## Cutting a film
+Press `?` to list all the keys. `o` opens another tape, and Space starts a selection. In the film,
+`x`, `y` and `p` cut, copy and paste. `u` undoes your changes, as far back as when you opened the
+film, and `r` redoes them. On the tape, the words that the film uses are green.
 
-## Holding a shot
+- **A clip** is a piece of one tape that plays without a cut. Words that are still consecutive on
+  their tape make one clip, so deleting a word from the middle makes two.
+- **A pause** is a silence of 0.7 seconds or more. It shows as `[1.5s]`, and you keep, move or
+  delete it like a word.
+- **Padding** is the silence that a clip keeps at each end, where there's room. It never reaches a
+  deleted word. A new film has 200 ms of it, which `+` and `-` change.
+- **The frame rate** of a new film is 25 fps. Press `F` until it matches your recordings.
+- **A title card** is made of words that you type, so it has no footage, and adds nothing to the
+  running time. One in the middle of a clip parts it into two clips that meet.
+- **A correction** mends a misheard word wherever it appears, and never changes the cut. Press `c`,
+  retype the word and press Enter, and press Esc when you're done. Corrected words are in italics.
+
+The screen and `cuts.txt` flag two kinds of clip for you to check:
+- A clip is **spoken over** if one of its words overlaps a word that isn't in it, as when two people
+  talk at once. Your word is kept, so you may hear the other too. Such a clip doesn't meet its
+  neighbor at a title card, so a card beside it can change which frames play.
+- A clip is **too short** if it has no whole frame to itself. It's listed, but plays nothing.
+
+### Holding a shot
 To let a shot linger after its last word, move to that word in the film, press `H`, and type from 0
 to 600 seconds, such as `2.5`. The film then shows `Joe!(+2.5s)`. Zero takes the hold away.
 
 - When a clip ends with that word, the hold is its padding at that end, in place of the film's,
-  whether longer or shorter. In the middle of a clip it does nothing, but is kept.
+  whether it's longer or shorter. In the middle of a clip it does nothing, but is kept.
 - Like a correction, it belongs to that word of that tape, wherever the film uses it.
 - It may take the whole of a deleted pause. The word after the pause keeps its own padding, so a few
   frames may play twice. **It always stops short of a deleted word,** however long you make it.
@@ -66,7 +86,7 @@ to 600 seconds, such as `2.5`. The film then shows `Joe!(+2.5s)`. Zero takes the
 - Where two clips meet at a title card, a hold adds no frames. Before a kept pause, it sets how much
   of the pause plays before the card. Between two words, it does nothing.
 
-## The timeline
+### Taking the film to a video editor
 `film.edl` is a CMX 3600 edit decision list, with an event for each clip or card that has any frames.
 
 1. Press `F` until the film has your recordings' frame rate. **Every recording must have the film's
@@ -82,55 +102,91 @@ to 600 seconds, such as `2.5`. The film then shows `Joe!(+2.5s)`. Zero takes the
    its clip name, and all have the reel `AX`, so link them to the recordings by name.
 5. A card comes in as black, with its words as a comment. Put your title there.
 
-**Some editors stop at 999 events.** papercut goes on past that, so check that a long film came in
-whole. While an event's timecode would reach 24 hours, on a tape or in the film, `film.edl` has no
-events, and the top of the screen says why. The other two files are still saved.
-
 ## Transcripts
-Each `.csv` or `.json` file is one tape, named after the file. JSON is Whisper's, with word
-timestamps. CSV has these columns, with times in seconds or as `0:01:02.5`:
+Each `.csv` or `.json` file in the first folder is one tape, which is named after the file. A JSON
+file is one that Whisper wrote with word timestamps. Its words may be in a list at the top of the
+file, or inside its segments. A CSV file has these columns, with times in seconds or as `0:01:02.5`:
 
     start,end,word
     62.00,62.31,Tell
 
-papercut won't start while a transcript is unreadable, and says which one. Move it out of the
-folder if the film doesn't use it, or mend it:
+## Troubles
+
+### papercut won't start
+It won't start while a tape has two transcripts, or a transcript is unreadable, and it says which
+one. Move that file out of the folder if the film doesn't use it, or else mend it:
 - **It isn't UTF-8.** Open it in a text editor, and save it as UTF-8.
 - **It has speech with no word times,** such as a segment with text but no words. Transcribe the
   tape again with word timestamps, or add those words and their times by hand.
 - **A segment times a word that the list of words at the top lacks.** Add the word to that list.
-- **A segment has a badly written word,** such as one with its times in quotation marks, or with a
-  start and no end. Mend it, even if there's a list of words at the top.
+- **A segment has a badly written word,** such as one with a start and no end. Mend it, even if
+  there's a list of words at the top.
+- **A time is in quotation marks,** which shows as "is a string, so read it with text". Take the
+  marks away. A time of `NaN` or `Infinity` can bring the same message.
 - **It's a link out of the folder,** which shows as "access is denied". Put a copy there instead.
 
-**A text isn't compared with its words,** since that would be a guess. So a transcript still opens
-if a segment times only some of its text, or if the words at the top leave out something that a
-segment has only as text, or with no times. It also opens if the top lacks a word that a segment
-times, so long as some word at the top is being spoken at its middle. Such speech is taken for
-silence, which a clip may play.
-
-**A film won't open if a transcript that it uses was made again,** so that it has new times, or has
-gained or lost a word, or if that transcript is missing. New spellings are fine. Put the old one
-back, and keep a copy before you transcribe a tape again. To use the new one too, give it another
-file name, which makes it another tape.
+### A film won't reopen
+**A film won't open if a transcript that it uses is missing, or was made again,** so that it has new
+times, or has gained or lost a word. New spellings are fine. Put the old one back, and keep a copy
+before you transcribe a tape again. To use the new one too, give it another file name, which makes
+it another tape. A hold or a correction makes its tape used, even if it's on a word that you deleted.
 
 An open window keeps the words that it read when it started. At each save and at quitting, it warns
 you if the film wouldn't reopen because a transcript that it uses has changed, become unreadable or
 gone. The film is still saved, so **before you quit, undo your use of that tape, or put the old
-transcript back.** Quitting also names any other transcript that would stop papercut from starting.
+transcript back.** An unreadable transcript that the film doesn't use is named only at quitting.
 
-Adding missing words counts as making it again. So if a film already uses a transcript that's
+Adding missing words counts as making a transcript again. So if a film already uses one that's
 refused for them, save the mended one under another name. In the old one, blank the `text` that has
 no words, or take out the word that the top lacks. The film then opens with that speech taken for
 silence, which its clips may play, so replace the passages around it from the mended tape.
 
-## What's proved
-A passage is a stretch of the film's words and pauses that are still consecutive on one tape. For
-that passage, everything else on the tape counts as deleted, even if the film uses it elsewhere.
+**A film also won't reopen if its folder is among the tapes and is named like a transcript,** as a
+folder called `film.json` is. Rename the folder, or move it out.
 
-The cuts:
-- They follow the film's text in order, with nothing added or left out. A passage with no title card
-  in it makes exactly one clip, from its own tape.
+### A film isn't saved
+- **A save fails,** as it does on a full disk. The screen shows `NOT SAVED`, and papercut keeps
+  trying. If you quit before it succeeds, it prints the film, and exits with 1.
+- **`film.json` is replaced while a window is open,** as by a backup or a new film under the same
+  name. That window's saves then fail, and it writes none of the three files, until its own
+  `film.json` is back or there's none. But a film that arrives in the instant between a save's last
+  look and its rename is lost.
+- **You suspend papercut with Ctrl-Z.** An edit made just before that isn't saved until the program
+  goes on.
+
+### A clip isn't what you expected
+- **A clip that's spoken over may get none of its hold,** even when silence follows. A deleted word
+  that's wholly inside a clip's last word takes away both the hold and the padding there.
+- **Speech that has no times is taken for silence,** so a hold, padding or a kept pause can play it.
+  A transcript's text isn't compared with its words, since that would be a guess. So it still opens
+  if a segment times only some of its text, or if the words at the top leave out something that a
+  segment has only as text, or with no times. It also opens if the top lacks a word that a segment
+  times, so long as some word at the top is being spoken at its middle.
+
+### The timeline is short or empty
+- Some video editors stop at 999 events. papercut goes on past that, so check that a long film came
+  in whole.
+- While an event's timecode would reach 24 hours, on a tape or in the film, `film.edl` has no
+  events, and the top of the screen says why. The other two files are still saved.
+
+### Limits of searches, keys and names
+- A search for `joes mother in law` misses "Joe's mother-in-law", so type the punctuation, or fewer
+  words. Searches also miss symbols such as `♪`, accents that are stored as separate marks, and
+  phrases of several Chinese words that are typed without spaces.
+- `s` stops at "Mr.", and runs past `？` and `„Nein.“`. Select such a sentence with Space instead.
+- Up on the first row, or Down on the last, keeps a correction that you haven't accepted. Press Esc
+  to drop it.
+- Long tape names are cut short on the screen, and runs of spaces in a name become one. A file whose
+  name begins with a dot is passed over.
+
+## What's proved
+`stet prove` proves the following for every film and every tape. A passage here is a stretch of the
+film's words and pauses that are still consecutive on one tape. For that passage, everything else on
+the tape counts as deleted, even if the film uses it elsewhere.
+
+### The cuts
+- The cuts follow the film's text in order, with nothing added or left out. A passage with no title
+  card in it makes exactly one clip, from its own tape.
 - A title card in a passage parts it into clips that meet, and together play the same frames as
   before. The exception is a clip that's spoken over, which is cut as if it stood alone.
 - Neither padding nor a hold ever reaches a deleted word, even by rounding to a frame.
@@ -140,13 +196,13 @@ The cuts:
 - Neither is longer than you set it, rounded out to whole frames, except where clips meet at a card.
 - A clip that ends with a held word, and meets no other there, lasts until the hold is over, or
   until one more frame would reach a deleted word. This is proved only if the clip isn't spoken
-  over. **One that is may get none of its hold,** even when silence follows.
+  over.
 - A clip covers the words that you kept, apart from less than a frame at each end. That can be all
   of a very short word.
 - The running time, in frames, is the sum of the clips.
 - The four numbers of a timecode are valid, and name the right frame at every rate.
 
-The timeline:
+### The timeline
 - Its events are just the clips and cards that have any frames, in order. A clip's event has exactly
   that clip's frames, counted from its tape's starting timecode.
 - It begins at zero, has no gap or overlap, and lasts the running time plus the cards.
@@ -155,7 +211,7 @@ The timeline:
 - Neither a card's length nor a starting timecode changes any clip, or the running time.
 - A starting timecode names the right frame. If the film's rate lacks it, the next one is used.
 
-The editing:
+### The editing
 - Typing or rewording a title card changes that card and nothing else in the text, so no word or
   pause is added, repeated, moved or dropped. A card never becomes a clip.
 - Rewording a card keeps its length. Setting a card's length, a word's hold or a tape's starting
@@ -168,15 +224,16 @@ The editing:
 - No command, undo or redo puts a word or pause in the film that isn't on its tapes.
 - Every change to the film is marked as needing a save.
 
-The files:
+### The files
 - Each word that was read from a transcript is on its tape, with its own times.
 - A film that's reopened never points past the end of a tape. That it has the words you left in it,
   and that a changed transcript is noticed, are only tested.
 
-## Where the proofs stop
-They start from the words once they're read, and end at numbers. They cover the calls that finish:
-positions in the text and arithmetic are checked at run time where the compiler couldn't prove them.
-Everything else is only tested, often on "drawn" input, which is made at random:
+## What's only tested
+The proofs start from the words once they're read, and end at numbers. They cover the calls that
+finish. Positions in the text and arithmetic are checked at run time where the compiler couldn't
+prove them. Everything else is only tested, by `stet test --scripts`, and often on "drawn" input,
+which is made at random:
 - **Reading transcripts, and finding their pauses.** Drawn times, quotation marks and speech are
   compared with plain models. Drawn JSON files must give all of their speech, or be refused.
   A segment's entry is tried with each kind of value for its word, its start and its end.
@@ -192,15 +249,15 @@ Everything else is only tested, often on "drawn" input, which is made at random:
 - **The text of `film.edl`, leaving it empty, and finding each tape's start.** Drawn timelines are
   read back at every rate, and must play what the sheet lists, or be empty if that reaches 24 hours.
   No real video editor was at hand to import one.
-- **Reading a typed length, hold or timecode.**
+- **Reading a typed length, hold or timecode.** Drawn values are read back, and bad ones refused.
 - **What each key and command does,** including selecting, cutting, pasting and tidying typed text.
   Drawn edits, cards, corrections, holds, settings, undos and redos are compared with a list of the
   film's versions after each step. Random keys are checked one at a time, and Alt keys at each
   prompt.
-- **Saving and reopening,** with kills, crashes, a full disk and transcripts that have changed.
+- **Saving and reopening.** These are tried with kills, crashes, a full disk and transcripts that
+  have changed.
 - **That a window doesn't save over another film.** `film.json` is replaced in drawn ways between
-  saves, and at each step of one. A film that arrives in the instant between a save's last look and
-  its rename is still lost.
+  saves, and at each step of one.
 - **The warning that a film won't reopen.** Transcripts are changed in drawn ways under an open
   window, and what it says at quitting is compared with whether the program then starts.
-- **The screen and searching,** by examples.
+- **The screen and searching.** These are checked by examples.

@@ -4,7 +4,8 @@ from pathlib import Path
 
 from driver import Papercut
 
-TAPES = Path(__file__).resolve().parent.parent / "sample-tapes"
+PROJECT = Path(__file__).resolve().parent.parent
+TAPES = PROJECT / "sample-tapes"
 RIGHT, HOME = "\x1b[C", "\x1b[H"
 
 TIMELINE = b"""\
@@ -57,6 +58,7 @@ OLDER_FILM = """\
 }
 """
 
+assert f"```\n{SHEET}```" in (PROJECT / "README.md").read_text(encoding="utf-8")
 assert Papercut(TAPES, "new").finish(f"tThirty years\r/pier\rs\r\t{HOME}{RIGHT * 3}dq") == 0
 
 Path("older").mkdir()
