@@ -6,6 +6,7 @@ import server/scenarios {
   HostProcess, becomes_true, main_host, read_file, remove_file, run_command, start_command, wait,
   write_file,
 }
+import ./keyboard { alt, backspace, ctrl_c, ctrl_u, down, escape, home, left, right, up }
 
 const beach = "start,end,word\n1,1.4,We\n2,2.4,met.\n3,3.4,Rain.\n"
 const arguments = "tapes film"
@@ -93,7 +94,7 @@ test "Ctrl-C isn't a success" with scenarios {
   with_tapes(() => {
     app = start()
     press(app, "", "Running time")
-    app.type_text("\x03")
+    app.type_text(ctrl_c)
     expect app.wait_for_exit(10s) == 130
   })
 }
@@ -113,7 +114,7 @@ fn timeline_has(text: Str) -> Bool {
 }
 
 test "the last edit is saved however the program is told to stop" with scenarios {
-  ending = each("q", "\x03", "terminate", "hang up")
+  ending = each("q", ctrl_c, "terminate", "hang up")
   with_tapes(() => {
     app = start()
     press(app, "s\r", "1 clip")
@@ -138,9 +139,9 @@ test "each kind of change is on the disk within a second, and survives a kill" w
   (keys, in_film, in_sheet) = each(
     ("\r", `"to": 3`, "65 frames, 1 clip"),
     ("tJune\r", "June", "1 title card"),
-    ("c\x15Hail.\r", "Hail.", "1 clip"),
-    ("tJune\r\t\x1b[DL1.5\r", `"seconds": 1.500`, "TITLE CARD  38 frames"),
-    ("\t\x1b[DH0.4\r", `"seconds": 0.400`, "50 frames"),
+    ("c{ctrl_u}Hail.\r", "Hail.", "1 clip"),
+    ("tJune\r\t{left}L1.5\r", `"seconds": 1.500`, "TITLE CARD  38 frames"),
+    ("\t{left}H0.4\r", `"seconds": 0.400`, "50 frames"),
     ("T10:00:00:10\r", `"hours": 10`, "beach  10:00:01:05"),
     ("+", `"padding_ms": 250`, "49 frames"),
     ("F", `"29.97"`, "29.97 fps"),
@@ -194,9 +195,9 @@ test "a hold in the middle of a clip is saved, and counts once the clip ends the
   with_tapes(() => {
     write_file("tapes/beach.csv", "{one_word}5,6,b\n")
     app = start()
-    press(app, "\r\r\r\t\x1b[HH2\r", "a(+2s)")
+    press(app, "\r\r\r\t{home}H2\r", "a(+2s)")
     expect quit(app) == 0 and cut_sheet_has("(130 frames, 1 clip")
-    press(start(), "\t\x1b[H\x1b[Cd", "(110 frames, 2 clips")
+    press(start(), "\t{home}{right}d", "(110 frames, 2 clips")
   })
 }
 
@@ -215,8 +216,8 @@ test "typing without a break doesn't put off the save" with scenarios {
 test "Alt-Backspace in a correction doesn't delete a word from the film" with scenarios {
   with_tapes(() => {
     app = start()
-    press(app, "s\r\t\x1b[Dc", "CORRECTING")
-    app.type_text("\x1b\x7f")
+    press(app, "s\r\t{left}c", "CORRECTING")
+    app.type_text(alt(backspace))
     wait(1s)
     expect cut_sheet_has("(45 frames, 1 clip")
   })
@@ -228,17 +229,17 @@ test "no key that's pressed with Alt closes a prompt or changes the film" with s
     ("c", "CORRECTING"),
     ("t", "TITLE CARD"),
     ("/", "FIND"),
-    ("ta\r\x1b[DL", "CARD LENGTH"),
+    ("ta\r{left}L", "CARD LENGTH"),
     ("H", "HOLD"),
     ("T", "STARTING TIMECODE"),
   )
   with_tapes(() => {
     app = start()
-    press(app, "s\r\t\x1b[D{opener}", title)
+    press(app, "s\r\t{left}{opener}", title)
     wait(1s)
     before = read_file("film/film.json")
     for key in 0x20..=0x7f {
-      app.type_text("\x1b{Char(u8(key))}")
+      app.type_text(alt("{Char(u8(key))}"))
       wait(1s)
       expect screen(app).contains(title) and read_file("film/film.json") == before
     }
@@ -437,7 +438,7 @@ test "files that can't be opened as a film are left alone" with scenarios {
 }
 
 const one_z = "start,end,word\n1,2,z\n"
-const add_from_two = "o\x1b[B\r\r"
+const add_from_two = "o{down}\r\r"
 const warning = "won't reopen"
 
 fn with_two_tapes(scene: fn()) {
@@ -451,7 +452,8 @@ fn with_two_tapes(scene: fn()) {
 
 // Returns what was printed once the screen had closed.
 fn last_words(app: HostProcess) -> Text {
-  "{app.terminal_output().split_text("\x1b[?1049l").last() else panic("there's always one part")}"
+  close_screen = "\x1b[?1049l"
+  "{app.terminal_output().split_text(close_screen).last() else panic("there's always one part")}"
 }
 
 test "using a tape whose transcript has changed is warned of, until it's undone" with scenarios {
@@ -485,7 +487,7 @@ test "a transcript that changes after the last save is warned of at quitting" wi
     press(app, "\r{add_from_two}", "2 two")
     wait(1s)
     write_file("tapes/two.csv", one_z.replace("1,", "1.1,"))
-    (key, exit_code) = each(("q", 0), ("\x03", 130))
+    (key, exit_code) = each(("q", 0), (ctrl_c, 130))
     app.type_text(key)
     expect app.wait_for_exit(10s) == exit_code
     expect last_words(app).contains("The film won't reopen: the transcript of two has changed.")
@@ -520,7 +522,7 @@ test "the warning names the first tape in the film, and goes once the transcript
     with scenarios {
   with_two_tapes(() => {
     app = start()
-    press(app, "{add_from_two}o\x1b[A\r\r", "2 one")
+    press(app, "{add_from_two}o{up}\r\r", "2 one")
     write_file("tapes/one.csv", "junk")
     remove_file("tapes/two.csv")
     press(app, "+", "the transcript of two has gone.")
@@ -584,8 +586,8 @@ table Use   | keys: Str           | counts: Bool {
   nothing   | ""                  | false
   start     | "T01:00:00:00\r"    | false
   clip      | "\r"                | true
-  corrected | "c!\r\x1b"          | true
-  held      | "\r\t\x1b[DH1\rd\t" | true
+  corrected | "c!\r{escape}"      | true
+  held      | "\r\t{left}H1\rd\t" | true
 }
 
 test "whatever becomes of the transcripts, the film reopens unless the user was told" (
@@ -600,7 +602,7 @@ test "whatever becomes of the transcripts, the film reopens unless the user was 
     app = start()
     press(app, "", "Running time")
     edit_and_wait(app, uses[0].keys)
-    edit_and_wait(app, "o\x1b[B\r{uses[1].keys}")
+    edit_and_wait(app, "o{down}\r{uses[1].keys}")
 
     for fates in between_saves {
       for index, fate in fates { fate.befall(names[index]) }

@@ -5,12 +5,12 @@ import ./cuts
 import ./film { Film }
 import ./film_file
 import ./helpers { family_tapes, title }
+import ./keyboard {
+  backspace, ctrl_u, delete, down, end, escape, home, left, page_down, page_up, paste, right,
+  shift_tab, up,
+}
 import ./tape { Tape, Word }
 import ./timecode { Rate }
-
-const down = "\x1b[B"
-const right = "\x1b[C"
-const home = "\x1b[H"
 
 // Puts all of the first tape in the film, and goes to the film's first word.
 const whole_beach = "ss\r\t" + home
@@ -64,7 +64,7 @@ test "a passage is moved by cutting and pasting" {
 }
 
 test "the tape's own text can't be deleted" {
-  expect press("sdx\x7f").shows("We met um at the pier.")
+  expect press("sdx{backspace}").shows("We met um at the pier.")
 }
 
 test "a screen of any size can be drawn" (columns: u8, rows: u8) {
@@ -87,9 +87,9 @@ test "a card shows its length, which the header adds to the running time" {
 }
 
 test "a card can be reworded, blanked or abandoned" {
-  expect press("t1994\r\t{home}\r\x7f5\r").script() == "1995"
-  expect press("t1994\r\t{home}\r\x15\r").script() == ""
-  expect press("t1994\x1b").script() == "" and press("t  \r").script() == ""
+  expect press("t1994\r\t{home}\r{backspace}5\r").script() == "1995"
+  expect press("t1994\r\t{home}\r{ctrl_u}\r").script() == ""
+  expect press("t1994{escape}").script() == "" and press("t  \r").script() == ""
 }
 
 test "a card that's opened and left as it was keeps what could be redone" {
@@ -101,7 +101,7 @@ test "a card that's opened and left as it was keeps what could be redone" {
 }
 
 test "so does pasting words over the very same words" {
-  pasted = "s\rs\ru\t{home} \x1b[Fy{home} \x1b[Fp"
+  pasted = "s\rs\ru\t{home} {end}y{home} {end}p"
   expect press("{pasted}r").script() == "We met um at the pier. It was raining."
   expect press("{pasted}u").script() == ""
 }
@@ -118,7 +118,7 @@ test "Down doesn't move a card's new words onto something else" {
 }
 
 test "text that's pasted from outside is offered as a card" {
-  expect press("\x1b[200~Dad\rand Mum\x1b[201~\r").app.editor.film.items == [title("Dad and Mum")]
+  expect press(paste("Dad\rand Mum") + "\r").app.editor.film.items == [title("Dad and Mum")]
 }
 
 // Types a card, and puts the cursor on it.
@@ -134,7 +134,7 @@ test "L shows a card's length, and sets it in one step" {
 
 test "a card keeps its seconds when it's reworded or moved, and at another rate" {
   expect press("{on_card}L1.5\r\r!\r").shows("1 title card 1.5 s (38 frames)")
-  expect press("t1994\rs\r\t{home}L1.5\rx\x1b[Fp").shows("2 title card 1.5 s (38 frames)")
+  expect press("t1994\rs\r\t{home}L1.5\rx{end}p").shows("2 title card 1.5 s (38 frames)")
   expect press("{on_card}L1.5\rFF").shows("1 title card 1.5 s (45 frames)")
 }
 
@@ -150,25 +150,25 @@ test "a bad length changes nothing, says why, and can be typed again" {
   keys = "{on_card}L{each("-1", "600.001", "1.2345", "1e2", "")}\r"
   screen = press(keys)
   expect screen.shows("must be from 0 to 600 seconds, in digits with three decimals at most.")
-  expect screen.app.editor.revision == 1 and press("{keys}\x152\r").shows("2 s (50 frames)")
+  expect screen.app.editor.revision == 1 and press("{keys}{ctrl_u}2\r").shows("2 s (50 frames)")
 }
 
 test "Esc cancels a length, and L off a card says why it does nothing" {
-  canceled = press("{on_card}L1.5\x1b").app
+  canceled = press("{on_card}L1.5{escape}").app
   expect canceled.mode is :editing and canceled.editor.revision == 1
 
-  screen = press("t1994\rs\r\t{home}{each("\t", right, "\x1b[F")}L")
+  screen = press("t1994\rs\r\t{home}{each("\t", right, end)}L")
   expect screen.shows("Only a title card has a length") and screen.app.mode is :editing
 }
 
 test "a correction shows in both panes, moves to the next word, and can be undone" {
-  screen = press("{whole_beach}c\x15They\r!\r\x1b")
+  screen = press("{whole_beach}c{ctrl_u}They\r!\r{escape}")
   expect screen.frame.text().count("They met! um") == 2 and screen.shows("(235 frames, 1 clip,")
-  expect press("{whole_beach}c\x15They\r!\r\x1bu").script().starts_with("They met um")
+  expect press("{whole_beach}c{ctrl_u}They\r!\r{escape}u").script().starts_with("They met um")
 }
 
 test "correcting steps over a pause, and a draft never lands on another word" {
-  expect press("c\t\t\t\t\t\t").app.draft == "It" and press("c\t\t\x1b[Z").app.draft == "met"
+  expect press("c\t\t\t\t\t\t").app.draft == "It" and press("c\t\t{shift_tab}").app.draft == "met"
   expect press("cxyz{down}\r").app.editor.revision == 0
 }
 
@@ -182,10 +182,10 @@ test "no keys change the cut while correcting" (choices: List<u8>) {
     " ",
     "\r",
     "\t",
-    "\x7f",
-    "\x15",
-    "\x1b[3~",
-    "\x1b[Z",
+    backspace,
+    ctrl_u,
+    delete,
+    shift_tab,
     down,
   ]
   typed = choices.map(choice => keys[choice % keys.size]).join("")
@@ -195,7 +195,7 @@ test "no keys change the cut while correcting" (choices: List<u8>) {
 
 test "another tape is reached from the list, by a search or from a word in the film" {
   expect press("o{down}\rs\r").script() == "To Ann and Joe!"
-  expect press("o{down}\x1b").shows("Tape: beach")
+  expect press("o{down}{escape}").shows("Tape: beach")
   expect press("/met\rns\r").script() == "They met at last."
   expect press("/zebra\r").shows(`No tape has "zebra".`)
   expect press("s\ro{down}\r\t/pier\rg{right}\r").script() == "We met um at the pier. [1.6s]"
@@ -244,7 +244,7 @@ test "a bad timecode changes nothing and says why, and Esc cancels" {
     ("24:00:00:00\r", "must be under 24 hours"),
     ("00:60:00:00\r", "doesn't exist"),
     ("10:00:00\r", "four pairs of digits"),
-    ("10:00:00:10\x1b", "? all keys"),
+    ("10:00:00:10{escape}", "? all keys"),
   )
   screen = with_one_word("T{answer}")
   expect screen.shows(message) and screen.app.editor.revision == 1
@@ -300,7 +300,7 @@ test "a hold goes with its word wherever that's used, and is no part of a correc
   twice = "{first_word_alone}H2\rd\t{home}\r{home}\r\t{home}"
   expect with_pause(twice).clip_lengths() == [80, 80] and with_pause("{twice}c").app.draft == "a"
 
-  corrected = "{twice}c\x15Ann\r\x1b"
+  corrected = "{twice}c{ctrl_u}Ann\r{escape}"
   cleared = "{corrected}{home}{each("", right)}H0\r"
   expect with_pause(cleared).clip_lengths() == [35, 35] and not with_pause(cleared).shows("(+")
   for screen in [with_pause(corrected), with_pause("{cleared}u")] {
@@ -315,7 +315,7 @@ test "a hold's mark isn't found, and doesn't hide the end of a sentence" {
 }
 
 test "H on the tape, a pause, a card or the film's end says why it does nothing" {
-  keys = each("\t{home}", right, "t1994\r{home}", "\x1b[F")
+  keys = each("\t{home}", right, "t1994\r{home}", end)
   screen = with_pause("{keys}H")
   expect screen.shows("Only a spoken word can have a hold.") and screen.app.mode is :editing
   expect screen.app.editor.revision == with_pause(keys).app.editor.revision
@@ -333,7 +333,7 @@ test "a bad hold changes nothing and says why, and Esc cancels" {
   screen = with_pause("H2\rH{each("-1", "600.001", "1.2345", "")}\r")
   expect screen.shows("must be from 0 to 600 seconds") and screen.shows("HOLD, now 2 s")
 
-  canceled = with_pause("H2\rH1\x1b")
+  canceled = with_pause("H2\rH1{escape}")
   expect canceled.app.mode is :editing and canceled.shows("a(+2s)")
 }
 
@@ -381,7 +381,7 @@ test "a card changes the running time only if the screen and the sheet show a cl
     ),
   ]
   from = each(0..2)
-  keys = "{right.repeat(from)} \x1b[F\r\t{home}"
+  keys = "{right.repeat(from)} {end}\r\t{home}"
   running_time = cuts.running_time(press(keys, tapes: tapes).app.editor.film.cuts())
   for at in 1..times.size - from {
     screen = press("{keys}{right.repeat(at)}tx\r", tapes: tapes)
@@ -414,8 +414,8 @@ test "the list of keys fits a small terminal" {
 
 test "after any keys, the film can be saved, reopened and undone" (choices: List<u8>) {
   set_time_limit(120s)
-  var keys = "  ss\r\r\r\t\tdxyptcuro/nNg+-FLHT1?\x7f".char_list().map(char => "{char}")
-  for ending in ["", "[A", "[B", "[C", "[D", "[H", "[F", "[5~", "[6~"] { keys.push("\x1b{ending}") }
+  var keys = "  ss\r\r\r\t\tdxyptcuro/nNg+-FLHT1?".char_list().map(char => "{char}")
+  keys.append([backspace, escape, up, down, right, left, home, end, page_up, page_down])
 
   var editor = press(choices.map(choice => keys[choice % keys.size]).join("")).app.editor
   expect film_file.decode(film_file.encode(editor.film), family_tapes()) == editor.film
@@ -443,8 +443,8 @@ const gestures: List<Text> = [
   "x",
   "y",
   "p",
-  "\x7f",
-  "\x1b[3~",
+  backspace,
+  delete,
   " ",
   "s",
   "\r",
@@ -459,26 +459,26 @@ const gestures: List<Text> = [
   "n",
   "g",
   "?",
-  "\x1b",
+  escape,
   down,
   right,
   home,
-  "\x1b[A",
-  "\x1b[D",
-  "\x1b[F",
+  up,
+  left,
+  end,
   "t|u|\r",
-  "t|a|\r|\x1b[D|\r|r|\r",
-  "t|a|\r|\x1b[D|\r|\r",
+  "t|a|\r|{left}|\r|r|\r",
+  "t|a|\r|{left}|\r|\r",
   "y| |p",
   "L|2|\r",
   "H|2|\r",
   "H|0|\r",
-  "t|a|\r|\x1b[D|L|0|\r",
+  "t|a|\r|{left}|L|0|\r",
   "T|01:01:00:00|\r",
-  "c|d|\r|\x1b",
-  "c|\x15|\t|\x1b",
-  " |\x1b[C|x",
-  "\x1b[200~ud\x1b[201~",
+  "c|d|\r|{escape}",
+  "c|{ctrl_u}|\t|{escape}",
+  " |{right}|x",
+  paste("ud"),
 ]
 
 fn footage(film: Film) -> List<cuts.Item> { film.items.filter(item => item is :footage(_)) }
@@ -487,7 +487,8 @@ fn footage(film: Film) -> List<cuts.Item> { film.items.filter(item => item is :f
 fn may_change(mode: Mode, key: Str, before: Film, after: Film) -> Bool {
   match mode {
     :editing => match key {
-      "d" | "x" | "p" | "\x7f" | "\x1b[3~" | "\r" => after == Film { ..before, items: after.items }
+      "d" | "x" | "p" | keyboard.backspace | keyboard.delete | "\r" => after
+        == Film { ..before, items: after.items }
       "+" | "-" | "F" => after == Film { ..before, settings: after.settings }
       else => false
     }
@@ -549,7 +550,7 @@ test "after each key, the film is the version that it should be, and its length 
 
 test "a tape with no words can be browsed" {
   screen =
-    press("s\rss yc\r\x1b/a\r{down}{right}\tsdxpg", tapes: [helpers.spoken_tape("blank", "")])
+    press("s\rss yc\r{escape}/a\r{down}{right}\tsdxpg", tapes: [helpers.spoken_tape("blank", "")])
   expect screen.shows("No words on this tape.") and screen.script() == ""
 }
 

@@ -4,10 +4,9 @@ import os
 import time
 from pathlib import Path
 
-from driver import Papercut
+from driver import DOWN, Papercut
 
 TAPES, WORDS = 200, 10_000
-DOWN = "\x1b[B"
 
 transcript = "start,end,word\n" + "".join(f"{at}.1,{at}.9,word{at}\n" for at in range(WORDS))
 Path("tapes").mkdir()

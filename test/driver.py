@@ -7,6 +7,8 @@ import struct
 import subprocess
 import termios
 
+DOWN, RIGHT, LEFT, HOME, END, BACKSPACE = "\x1b[B", "\x1b[C", "\x1b[D", "\x1b[H", "\x1b[F", "\x7f"
+
 
 class Papercut:
     def __init__(self, *arguments):

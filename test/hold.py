@@ -2,10 +2,9 @@
 """Holds the toast, which is the last thing said on the sample wedding tape."""
 from pathlib import Path
 
-from driver import Papercut
+from driver import LEFT, Papercut
 
 TAPES = Path(__file__).resolve().parent.parent / "sample-tapes"
-LEFT = "\x1b[D"
 
 ENTRY = """
    1  1997-wedding  00:12:55:13 to 00:12:59:11  98 frames

@@ -5,11 +5,10 @@ import re
 import time
 from pathlib import Path
 
-from driver import Papercut
+from driver import DOWN, END, HOME, LEFT, RIGHT, Papercut
 
 TAPES, WORDS, USED_TAPES, DELETIONS, CARDS = 200, 10_000, 5, 200, 20
 FRAME_MS, PADDING_MS = 40, 200
-DOWN, RIGHT, LEFT, HOME, END = "\x1b[B", "\x1b[C", "\x1b[D", "\x1b[H", "\x1b[F"
 
 # Every tape has the same words, with no gap long enough to be a pause.
 random.seed(30)

@@ -2,11 +2,10 @@
 """Follows README.md's "Try it", and opens that film as it was saved before cards had a length."""
 from pathlib import Path
 
-from driver import Papercut
+from driver import HOME, RIGHT, Papercut
 
 PROJECT = Path(__file__).resolve().parent.parent
 TAPES = PROJECT / "sample-tapes"
-RIGHT, HOME = "\x1b[C", "\x1b[H"
 
 TIMELINE = b"""\
 TITLE: papercut
