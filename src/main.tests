@@ -1,37 +1,11 @@
-// These tests run the real main on a simulated machine.
 import io
 import sim
-import extra/tui
 import server/scenarios {
-  HostProcess, becomes_true, main_host, read_file, remove_file, run_command, start_command, wait,
-  write_file,
+  HostProcess, becomes_true, main_host, read_file, remove_file, run_command, wait, write_file,
 }
 import ./keyboard { alt, backspace, ctrl_c, ctrl_u, down, escape, home, left, right, up }
-
-const beach = "start,end,word\n1,1.4,We\n2,2.4,met.\n3,3.4,Rain.\n"
-const arguments = "tapes film"
-
-fn with_tapes(scene: fn()) {
-  scenarios.run(main, autostart: false, files: [("tapes/beach.csv", beach)], scene)
-}
-
-fn screen(app: HostProcess) -> Text {
-  var pane = tui.Pane.new(80, 24, 0)
-  _ = pane.push(app.terminal_output().bytes)
-  pane.frame(0).text()
-}
-
-// Types the keys, and waits for the screen to show the text.
-fn press(app: HostProcess, keys: Str, expected: Str) {
-  app.type_text(keys)
-  expect becomes_true(5s, () => screen(app).contains(expected))
-}
-
-fn start() -> HostProcess { start_command(arguments, has_terminal: true) }
-
-fn quit(app: HostProcess) -> Int? {
-  app.type_text("q")
-  app.wait_for_exit(10s)
+import ./program_tests/machine {
+  arguments, edit_and_wait, file_has, one_word, press, quit, screen, start, with_tapes,
 }
 
 test "the transcripts are read, and other files aren't" with scenarios {
@@ -105,14 +79,6 @@ test "it says so if there's no terminal" with scenarios {
   })
 }
 
-fn cut_sheet_has(text: Str) -> Bool {
-  read_file("film/cuts.txt") is some(sheet) and sheet.contains(text)
-}
-
-fn timeline_has(text: Str) -> Bool {
-  read_file("film/film.edl") is some(timeline) and timeline.contains(text)
-}
-
 test "the last edit is saved however the program is told to stop" with scenarios {
   ending = each("q", ctrl_c, "terminate", "hang up")
   with_tapes(() => {
@@ -125,14 +91,10 @@ test "the last edit is saved however the program is told to stop" with scenarios
     }
 
     expect app.wait_for_exit(10s) is not none
-    expect cut_sheet_has("beach  00:00:00:20 to 00:00:02:15  45 frames")
-    expect timeline_has("00:00:00:20 00:00:02:15 00:00:00:00 00:00:01:20")
+    expect file_has("cuts.txt", "beach  00:00:00:20 to 00:00:02:15  45 frames")
+    expect file_has("film.edl", "00:00:00:20 00:00:02:15 00:00:00:00 00:00:01:20")
     press(start(), "", "(45 frames, 1 clip")
   })
-}
-
-fn saved_film_has(text: Str) -> Bool {
-  read_file("film/film.json") is some(saved) and saved.contains(text)
 }
 
 test "each kind of change is on the disk within a second, and survives a kill" with scenarios {
@@ -151,16 +113,13 @@ test "each kind of change is on the disk within a second, and survives a kill" w
     app = start()
     press(app, "s\r", "45 frames")
     wait(1s)
-    expect cut_sheet_has("45 frames") and not saved_film_has(in_film)
+    expect file_has("cuts.txt", "45 frames") and not file_has("film.json", in_film)
 
-    app.type_text(keys)
-    wait(1s)
+    edit_and_wait(app, keys)
     app.signal(:kill)
-    expect saved_film_has(in_film) and cut_sheet_has(in_sheet)
+    expect file_has("film.json", in_film) and file_has("cuts.txt", in_sheet)
   })
 }
-
-const one_word = "start,end,word\n1,2,a\n"
 
 test "a starting timecode is saved as it was typed, even at a rate that lacks it" with scenarios {
   with_tapes(() => {
@@ -184,7 +143,7 @@ test "a starting timecode outlasts its transcript's absence" with scenarios {
     main_host().edit_disk(disk => _ = disk.files.swap_remove("tapes/attic.csv"))
     second = start()
     press(second, "s\r", "1 beach")
-    expect quit(second) == 0 and cut_sheet_has("1 clip")
+    expect quit(second) == 0 and file_has("cuts.txt", "1 clip")
 
     write_file("tapes/attic.csv", one_word)
     press(start(), "o", "02:00:00:00")
@@ -196,7 +155,7 @@ test "a hold in the middle of a clip is saved, and counts once the clip ends the
     write_file("tapes/beach.csv", "{one_word}5,6,b\n")
     app = start()
     press(app, "\r\r\r\t{home}H2\r", "a(+2s)")
-    expect quit(app) == 0 and cut_sheet_has("(130 frames, 1 clip")
+    expect quit(app) == 0 and file_has("cuts.txt", "(130 frames, 1 clip")
     press(start(), "\t{home}{right}d", "(110 frames, 2 clips")
   })
 }
@@ -208,7 +167,7 @@ test "typing without a break doesn't put off the save" with scenarios {
     for count in 1..=20 {
       app.type_text("tcard{count}\r")
       wait(100ms)
-      if count > 7 { expect saved_film_has("\"card{count - 7}\"") }
+      if count > 7 { expect file_has("film.json", "\"card{count - 7}\"") }
     }
   })
 }
@@ -217,9 +176,8 @@ test "Alt-Backspace in a correction doesn't delete a word from the film" with sc
   with_tapes(() => {
     app = start()
     press(app, "s\r\t{left}c", "CORRECTING")
-    app.type_text(alt(backspace))
-    wait(1s)
-    expect cut_sheet_has("(45 frames, 1 clip")
+    edit_and_wait(app, alt(backspace))
+    expect file_has("cuts.txt", "(45 frames, 1 clip")
   })
 }
 
@@ -239,8 +197,7 @@ test "no key that's pressed with Alt closes a prompt or changes the film" with s
     wait(1s)
     before = read_file("film/film.json")
     for key in 0x20..=0x7f {
-      app.type_text(alt("{Char(u8(key))}"))
-      wait(1s)
+      edit_and_wait(app, alt("{Char(u8(key))}"))
       expect screen(app).contains(title) and read_file("film/film.json") == before
     }
   })
@@ -253,11 +210,6 @@ test "a film can be open in only one window" with scenarios {
     refused = apps.filter(app => app.exit_code() == 1)
     expect refused.size == 1 and refused[0].terminal_output().contains("already open")
   })
-}
-
-fn edit_and_wait(app: HostProcess, keys: Str) {
-  app.type_text(keys)
-  wait(1s)
 }
 
 fn film_files() -> List<Text?> {
@@ -278,7 +230,7 @@ test "a window doesn't save over a film that has taken its film's place" with sc
 
     files = film_files()
     press(first, "+", "NOT SAVED: the film was replaced")
-    expect quit(first) == 1 and film_files() == files and saved_film_has("New")
+    expect quit(first) == 1 and film_files() == files and file_has("film.json", "New")
     expect first.terminal_output().contains(each(`"text": "Old"`, `"padding_ms": 250`))
   })
 }
@@ -298,11 +250,11 @@ test "saving goes on once the window's own film.json is put back, or there's non
 
     write_file("film/film.json", own)
     expect becomes_true(1s, () => not screen(app).contains("NOT SAVED"))
-    expect saved_film_has(`"padding_ms": 250`)
+    expect file_has("film.json", `"padding_ms": 250`)
 
     remove_file("film/film.json")
     app.type_text("+")
-    expect becomes_true(1s, () => saved_film_has(`"padding_ms": 300`))
+    expect becomes_true(1s, () => file_has("film.json", `"padding_ms": 300`))
     expect quit(app) == 0
   })
 }
@@ -342,13 +294,12 @@ test "whatever is done to film.json, a window saves only over what it last read 
 
       files = film_files()
       is_saved = files[0] is none or files[0] == versions.last()
-      app.type_text("tcard{index}\r")
-      wait(1s)
+      edit_and_wait(app, "tcard{index}\r")
       expect screen(app).contains("NOT SAVED: the film was replaced") == not is_saved
       if is_saved {
-        expect saved_film_has("card{index}")
-          and cut_sheet_has("card{index}")
-          and timeline_has("card{index}")
+        expect file_has("film.json", "card{index}")
+          and file_has("cuts.txt", "card{index}")
+          and file_has("film.edl", "card{index}")
         versions.push(read_file("film/film.json") else panic("it was saved"))
       } else {
         expect film_files() == files
@@ -403,7 +354,7 @@ test "a signal in the middle of a save doesn't stop the last one" with scenarios
     if operation == 60 { expect sent is none }
     if sent is not none {
       expect app.wait_for_exit(10s) is not none and not app.terminal_output().contains("can't save")
-      expect cut_sheet_has("1 clip") and timeline_has("001")
+      expect file_has("cuts.txt", "1 clip") and file_has("film.edl", "001")
     }
   })
 }
@@ -424,7 +375,7 @@ test "wherever a save fails, the window doesn't take what it wrote for another f
     }
 
     main_host().edit_disk(disk => disk.failing_changes = [])
-    expect quit(app) == 0 and saved_film_has(`"padding_ms": 400`)
+    expect quit(app) == 0 and file_has("film.json", `"padding_ms": 400`)
   })
 }
 
@@ -438,17 +389,9 @@ test "files that can't be opened as a film are left alone" with scenarios {
 }
 
 const one_z = "start,end,word\n1,2,z\n"
+const two_tapes: List<(Text, Text)> = [("tapes/one.csv", one_word), ("tapes/two.csv", one_z)]
 const add_from_two = "o{down}\r\r"
 const warning = "won't reopen"
-
-fn with_two_tapes(scene: fn()) {
-  scenarios.run(
-    main,
-    autostart: false,
-    files: [("tapes/one.csv", one_word), ("tapes/two.csv", one_z)],
-    scene,
-  )
-}
 
 // Returns what was printed once the screen had closed.
 fn last_words(app: HostProcess) -> Text {
@@ -457,7 +400,7 @@ fn last_words(app: HostProcess) -> Text {
 }
 
 test "using a tape whose transcript has changed is warned of, until it's undone" with scenarios {
-  with_two_tapes(() => {
+  with_tapes(two_tapes, () => {
     app = start()
     press(app, "\r", "1 one")
     if each(true, false) {
@@ -472,7 +415,7 @@ test "using a tape whose transcript has changed is warned of, until it's undone"
     edit_and_wait(app, add_from_two)
     expect screen(app).lines()[1].contains("The film won't reopen: the transcript of two")
     expect screen(app).contains("Undo your use of that tape, or put the old transcript back.")
-    expect cut_sheet_has("(60 frames, 2 clips")
+    expect file_has("cuts.txt", "(60 frames, 2 clips")
 
     edit_and_wait(app, "u")
     expect not screen(app).contains(warning)
@@ -482,7 +425,7 @@ test "using a tape whose transcript has changed is warned of, until it's undone"
 }
 
 test "a transcript that changes after the last save is warned of at quitting" with scenarios {
-  with_two_tapes(() => {
+  with_tapes(two_tapes, () => {
     app = start()
     press(app, "\r{add_from_two}", "2 two")
     wait(1s)
@@ -497,7 +440,7 @@ test "a transcript that changes after the last save is warned of at quitting" wi
 
 // A file that's put straight on the fake disk keeps its times, as on one with a coarse clock.
 test "so is a change that leaves the file's size and times as they were" with scenarios {
-  with_two_tapes(() => {
+  with_tapes(two_tapes, () => {
     app = start()
     press(app, add_from_two, "1 two")
     wait(1s)
@@ -508,7 +451,7 @@ test "so is a change that leaves the file's size and times as they were" with sc
 }
 
 test "a word that's only respelled is no cause for a warning" with scenarios {
-  with_two_tapes(() => {
+  with_tapes(two_tapes, () => {
     app = start()
     press(app, "\r{add_from_two}", "2 two")
     write_file("tapes/two.csv", one_z.replace("z", "zed"))
@@ -520,7 +463,7 @@ test "a word that's only respelled is no cause for a warning" with scenarios {
 
 test "the warning names the first tape in the film, and goes once the transcripts are back"
     with scenarios {
-  with_two_tapes(() => {
+  with_tapes(two_tapes, () => {
     app = start()
     press(app, "{add_from_two}o{up}\r\r", "2 one")
     write_file("tapes/one.csv", "junk")
@@ -535,7 +478,7 @@ test "the warning names the first tape in the film, and goes once the transcript
 }
 
 test "a failed save doesn't hide the warning" with scenarios {
-  with_two_tapes(() => {
+  with_tapes(two_tapes, () => {
     app = start()
     press(app, "", "Running time")
     write_file("film/film.json", "another")
@@ -548,7 +491,7 @@ test "a failed save doesn't hide the warning" with scenarios {
 
 test "an unused transcript that would stop the program from starting is named at quitting"
     with scenarios {
-  with_two_tapes(() => {
+  with_tapes(two_tapes, () => {
     app = start()
     press(app, "\r", "1 one")
     write_file("tapes/{each("two", "zoo")}.csv", "start,end,word\n2,1,z\n")
@@ -597,7 +540,7 @@ test "whatever becomes of the transcripts, the film reopens unless the user was 
 ) with scenarios {
   set_time_limit(120s)
   names = ["one", "two"]
-  with_two_tapes(() => {
+  with_tapes(two_tapes, () => {
     for name in names { Fate.restored.befall(name) }
     app = start()
     press(app, "", "Running time")
@@ -616,7 +559,7 @@ test "whatever becomes of the transcripts, the film reopens unless the user was 
     }
 
     for index, fate in at_the_end { fate.befall(names[index]) }
-    expect quit(app) == 0 and saved_film_has(`"padding_ms": 300`)
+    expect quit(app) == 0 and file_has("film.json", `"padding_ms": 300`)
     expect last_words(app).contains(warning)
       == [0, 1].any(index => uses[index].counts and not at_the_end[index].fits)
 
@@ -632,7 +575,10 @@ test "a full disk is reported, and the save is tried again" with scenarios {
     main_host().edit_disk(disk => disk.free_bytes = 0)
     press(app, "s\r", "NOT SAVED")
     main_host().edit_disk(disk => disk.free_bytes = 1 << 20)
-    expect becomes_true(5s, () => cut_sheet_has("1 clip") and not screen(app).contains("NOT SAVED"))
+    expect becomes_true(
+      5s,
+      () => file_has("cuts.txt", "1 clip") and not screen(app).contains("NOT SAVED"),
+    )
 
     main_host().edit_disk(disk => disk.free_bytes = 0)
     press(app, "\r", "NOT SAVED")
@@ -646,12 +592,15 @@ test "a timeline that can't be written is a failed save, and is tried again" wit
     press(app, "", "Running time")
     main_host().edit_disk(disk => disk.folders["film/film.edl"] = true)
     press(app, "s\r", "NOT SAVED")
-    expect saved_film_has(`"to": 2`) and cut_sheet_has("1 clip")
+    expect file_has("film.json", `"to": 2`) and file_has("cuts.txt", "1 clip")
     if each(true, false) {
       expect quit(app) == 1 and app.terminal_output().contains(`"to": 2`)
     } else {
       main_host().edit_disk(disk => _ = disk.folders.swap_remove("film/film.edl"))
-      expect becomes_true(5s, () => timeline_has("001") and not screen(app).contains("NOT SAVED"))
+      expect becomes_true(
+        5s,
+        () => file_has("film.edl", "001") and not screen(app).contains("NOT SAVED"),
+      )
     }
   })
 }
@@ -665,11 +614,11 @@ test "the screen says why the timeline is empty for as long as it is, and the re
     press(app, "\rT23:59:57:24\rT23:59:58:00\r\t", why)
     wait(1s)
     expect read_file("film/film.edl") == "TITLE: papercut\nFCM: NON-DROP FRAME\n"
-    expect saved_film_has(`"seconds": 58`) and cut_sheet_has("23:59:58:20 to 24:00:00:00")
+    expect file_has("film.json", `"seconds": 58`)
+      and file_has("cuts.txt", "23:59:58:20 to 24:00:00:00")
 
-    app.type_text("u")
-    wait(1s)
-    expect timeline_has("23:59:58:19 23:59:59:24") and not screen(app).contains("is empty")
+    edit_and_wait(app, "u")
+    expect file_has("film.edl", "23:59:58:19 23:59:59:24") and not screen(app).contains("is empty")
 
     press(app, "r", why)
     expect quit(app) == 0
@@ -696,8 +645,9 @@ test "after a crash or a failing disk, the film is whole and the cuts match it" 
     press(last, "", "Running time")
     has_edit = screen(last).contains("(65 frames")
     expect has_edit or (exit_code != 0 and screen(last).contains("(45 frames"))
-    expect quit(last) == 0 and cut_sheet_has(if has_edit { "(65 frames" } else { "(45 frames" })
-    expect timeline_has(if has_edit { "00:00:02:15\n" } else { "00:00:01:20\n" })
+    expect quit(last) == 0
+      and file_has("cuts.txt", if has_edit { "(65 frames" } else { "(45 frames" })
+    expect file_has("film.edl", if has_edit { "00:00:02:15\n" } else { "00:00:01:20\n" })
   })
 }
 
@@ -712,6 +662,6 @@ test "a new film still opens after a crash or a failing disk in its first save" 
 
     last = start()
     press(last, "", "(0 frames")
-    expect quit(last) == 0 and cut_sheet_has("(0 frames") and timeline_has("FCM")
+    expect quit(last) == 0 and file_has("cuts.txt", "(0 frames") and file_has("film.edl", "FCM")
   })
 }
