@@ -1,5 +1,5 @@
 // A Session runs the view with no terminal. Keys are sent with `uses_alt: false`, so that an Esc
-// among them is a press of its own. main.tests covers Alt.
+// among them is a press of its own. program_tests/alt_keys.tests covers Alt.
 import ./app { Mode }
 import ./cuts
 import ./film { Film }
