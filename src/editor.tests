@@ -1,6 +1,4 @@
-import ./helpers { family_tapes, title }
-
-fn Editor.script(self) -> Text { @film.text_between(0, @film.items.size) }
+import ./helpers { family_tapes, script, title }
 
 fn beach_editor() -> Editor {
   var editor = Editor.new(Film { ..Film.new(family_tapes()), items: cuts.passage(0, 0, 10) })
@@ -17,7 +15,7 @@ test "sentences that are added one by one leave out the pause between them" {
     editor.add_to_film()
   }
 
-  expect editor.script() == "We met um at the pier. It was raining."
+  expect script(editor.film) == "We met um at the pier. It was raining."
     and editor.film.cuts().size == 2
 }
 
@@ -26,7 +24,7 @@ test "sentences that are selected together keep it" {
   editor.select_sentence()
   editor.select_sentence()
   editor.add_to_film()
-  expect editor.script() == "We met um at the pier. [1.6s] It was raining."
+  expect script(editor.film) == "We met um at the pier. [1.6s] It was raining."
 }
 
 test "without punctuation, a sentence lies between long pauses" {
@@ -34,7 +32,7 @@ test "without punctuation, a sentence lies between long pauses" {
   editor.move_to(3)
   editor.select_sentence()
   editor.add_to_film()
-  expect editor.script() == "c [1.6s] d"
+  expect script(editor.film) == "c [1.6s] d"
 }
 
 fn Editor.sentence_from(edit self, index: Size) -> (Size, Size) {
@@ -79,7 +77,8 @@ test "a new edit ends the chance to redo" {
   editor.move_to(3)
   editor.delete_backward()
   editor.redo()
-  expect editor.script().starts_with("We met at") and editor.notice == "There's nothing to redo."
+  expect script(editor.film).starts_with("We met at")
+    and editor.notice == "There's nothing to redo."
 }
 
 type Action = delete | cut | duplicate | paste
@@ -97,7 +96,7 @@ test "edits match a plain list of words, and can all be undone and redone" (
   steps: List<(Action, u8, u8)>,
 ) {
   var editor = beach_editor()
-  var words: List<Text> = editor.script().words().map(word => "{word}"), held = List<Text>()
+  var words: List<Text> = script(editor.film).words().map(word => "{word}"), held = List<Text>()
 
   // A copy and a paste can double the text, so a longer run could fill the memory.
   for (action, start, length) in steps.first_items(24) {
@@ -113,13 +112,13 @@ test "edits match a plain list of words, and can all be undone and redone" (
     if action is :cut | :duplicate { held = copy words[from..to] }
     if action is :cut | :delete { words.remove_range(from, to) }
     if action is :paste and not held.is_empty() { words = words[..from] + held + words[to..] }
-    expect editor.script() == words.join(" ")
+    expect script(editor.film) == words.join(" ")
   }
 
   for _ in steps { editor.undo() }
   expect editor.film == beach_editor().film
   for _ in steps { editor.redo() }
-  expect editor.script() == words.join(" ")
+  expect script(editor.film) == words.join(" ")
 }
 
 // "met" is a word's own spelling, and the others are left blank or need tidying.

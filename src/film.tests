@@ -1,4 +1,4 @@
-import ./helpers { family_tapes, title }
+import ./helpers { family_tapes, script, title }
 
 const pier = Place { tape: 0, token: 5 }
 
@@ -6,14 +6,12 @@ fn beach_film() -> Film {
   Film { ..Film.new(family_tapes()), items: cuts.passage(0, 3, 9) }
 }
 
-fn Film.script(self) -> Text { @text_between(0, @items.size) }
-
 test "a splice replaces items, and returns its own undo" {
   var film = beach_film()
   undo = film.apply(:splice(Splice { from: 3, to: 5, items: [title("1994")] }))
-  expect film.script() == "at the pier. 1994 was"
+  expect script(film) == "at the pier. 1994 was"
   _ = film.apply(undo)
-  expect film.script() == "at the pier. [1.6s] It was"
+  expect script(film) == "at the pier. [1.6s] It was"
 }
 
 test "a correction shows wherever its word is used, and a blank one keeps its footage" {
@@ -21,7 +19,7 @@ test "a correction shows wherever its word is used, and a blank one keeps its fo
   film.items.push(:footage(pier))
   before = film.cuts()
   _ = film.apply(:correct(pier, "old pier."))
-  expect film.script() == "at the old pier. [1.6s] It was old pier."
+  expect script(film) == "at the old pier. [1.6s] It was old pier."
   _ = film.apply(:correct(pier, ""))
-  expect film.script() == "at the _ [1.6s] It was _" and film.cuts() == before
+  expect script(film) == "at the _ [1.6s] It was _" and film.cuts() == before
 }

@@ -1,5 +1,5 @@
 import ./cut_sheet
-import ./helpers { Utterance, family_tapes, spoken_tape, timed_tape, times_of }
+import ./helpers { Utterance, family_tapes, script, spoken_tape, timed_tape, times_of }
 
 type TapeNumber = Int where 0 <= it < 2
 type TokenNumber = Int where 0 <= it < 4
@@ -38,7 +38,7 @@ test "a film that's already on disk opens, with or without a fingerprint of its 
     `"corrections": [{"tape": "tape", "token": 2, "text": "met."}]}`,
   ].join("")
   film = decode(contents, [timed_tape([(1000, 1400), (2200, 2600)])])
-  expect film.text_between(0, film.items.size) == "1994 [0.8s] met."
+  expect script(film) == "1994 [0.8s] met."
   expect film.items[0] == :card(Card { text: "1994", seconds: 3 })
   expect film.holds.is_empty()
 }

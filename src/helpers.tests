@@ -1,9 +1,13 @@
 import ./card { Card }
 import ./cuts { Item }
+import ./film { Film }
 import ./tape { Tape, Word }
 import ./timecode { Millis }
 
 pub fn title(text: Str) -> Item { :card(Card { text }) }
+
+// Returns the whole of the film's text.
+pub fn script(film: Film) -> Text { film.text_between(0, film.items.size) }
 
 pub fn timed_tape(times: [(Millis, Millis)]) -> Tape {
   Tape.new("tape", times.map(((start, end)) => Word { text: "word", start, end }))

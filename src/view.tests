@@ -1,46 +1,16 @@
-// A Session runs the view with no terminal. Keys are sent with `uses_alt: false`, so that an Esc
-// among them is a press of its own. program_tests/alt_keys.tests covers Alt.
+import extra/term_ui as ui
 import ./app { Mode }
 import ./cuts
 import ./film { Film }
 import ./film_file
-import ./helpers { family_tapes, title }
+import ./helpers { family_tapes, script, title }
 import ./keyboard {
   backspace, ctrl_u, delete, down, end, escape, home, left, page_down, page_up, paste, right,
   shift_tab, up,
 }
+import ./screen_tests/driver { Screen, press, whole_beach }
 import ./tape { Tape, Word }
 import ./timecode { Rate }
-
-// Puts all of the first tape in the film, and goes to the film's first word.
-const whole_beach = "ss\r\t" + home
-
-data Screen { app: App, frame: tui.Frame }
-
-fn press(
-  keys: Str,
-  size: (Int, Int) = (80, 24),
-  take tapes: List<Tape> = family_tapes(),
-) -> Screen {
-  var app = App { editor: Editor.new(Film.new(tapes)) }, session = ui.Session.new(size)
-  session.send_keys(keys, uses_alt: false)
-  frame = session.render((edit provider) => with ui.View = edit provider { show(edit app) })
-  Screen { app, frame }
-}
-
-fn Screen.shows(self, text: Str) -> Bool { @frame.text().contains(text) }
-
-fn Screen.film_rows(self) -> List<Text> {
-  @frame.text().lines().filter_map(line => "{(try line.split_text("│").get(3)).trim()}")
-}
-
-fn Screen.script(self) -> Text {
-  @app.editor.film.text_between(0, @app.editor.film.items.size)
-}
-
-fn Screen.clip_lengths(self) -> List<Size> {
-  @app.editor.film.cuts().map(cut => cut.frame_count(@app.editor.film.settings.rate))
-}
 
 test "a sentence is selected on the tape, and added to the film as a clip" {
   expect press("").shows("Nothing yet.")
@@ -49,7 +19,7 @@ test "a sentence is selected on the tape, and added to the film as a clip" {
 }
 
 test "at the end of the film, s selects the last sentence" {
-  expect press("ss\r\tsd").script() == "We met um at the pier. [1.6s]"
+  expect script(press("ss\r\tsd").film()) == "We met um at the pier. [1.6s]"
 }
 
 test "the running time follows each edit" {
@@ -59,7 +29,7 @@ test "the running time follows each edit" {
 }
 
 test "a passage is moved by cutting and pasting" {
-  expect press("{whole_beach} {right}x{down}p").script()
+  expect script(press("{whole_beach} {right}x{down}p").film())
     == "um at the pier. [1.6s] It was raining. We met"
 }
 
@@ -74,7 +44,7 @@ test "a screen of any size can be drawn" (columns: u8, rows: u8) {
 test "typed words make a title card, even if they were also spoken" {
   screen = press("tWe met\r")
   expect screen.shows("1 title card") and screen.shows("(0 frames, 0 clips, 1 title card)")
-  expect press("{whole_beach}{right}tquite so\r").script().starts_with("We quite so met")
+  expect script(press("{whole_beach}{right}tquite so\r").film()).starts_with("We quite so met")
 }
 
 test "a card shows its length, which the header adds to the running time" {
@@ -87,23 +57,23 @@ test "a card shows its length, which the header adds to the running time" {
 }
 
 test "a card can be reworded, blanked or abandoned" {
-  expect press("t1994\r\t{home}\r{backspace}5\r").script() == "1995"
-  expect press("t1994\r\t{home}\r{ctrl_u}\r").script() == ""
-  expect press("t1994{escape}").script() == "" and press("t  \r").script() == ""
+  expect script(press("t1994\r\t{home}\r{backspace}5\r").film()) == "1995"
+  expect script(press("t1994\r\t{home}\r{ctrl_u}\r").film()) == ""
+  expect script(press("t1994{escape}").film()) == "" and script(press("t  \r").film()) == ""
 }
 
 test "a card that's opened and left as it was keeps what could be redone" {
   three_clips = "tTitle\rs\rs\ro{down}\rs\r"
   opened = "{three_clips}uuu\t{home}\r"
-  expect press("{opened}{each("", " ")}\rrrr").script() == press(three_clips).script()
-  expect press("{opened}\ru").script() == ""
+  expect script(press("{opened}{each("", " ")}\rrrr").film()) == script(press(three_clips).film())
+  expect script(press("{opened}\ru").film()) == ""
   expect press("{opened}s\rr").shows("There's nothing to redo.")
 }
 
 test "so does pasting words over the very same words" {
   pasted = "s\rs\ru\t{home} {end}y{home} {end}p"
-  expect press("{pasted}r").script() == "We met um at the pier. It was raining."
-  expect press("{pasted}u").script() == ""
+  expect script(press("{pasted}r").film()) == "We met um at the pier. It was raining."
+  expect script(press("{pasted}u").film()) == ""
 }
 
 test "a paste or a card that changes nothing still moves the cursor on, and ends the selection" {
@@ -113,12 +83,12 @@ test "a paste or a card that changes nothing still moves the cursor on, and ends
 }
 
 test "Down doesn't move a card's new words onto something else" {
-  expect press("t1994\r\t{home}\r!{down}\r").script() == "1994!"
-  expect press("t1994\rt2006\r\t{home}\r!{down}\r").script() == "1994! 2006"
+  expect script(press("t1994\r\t{home}\r!{down}\r").film()) == "1994!"
+  expect script(press("t1994\rt2006\r\t{home}\r!{down}\r").film()) == "1994! 2006"
 }
 
 test "text that's pasted from outside is offered as a card" {
-  expect press(paste("Dad\rand Mum") + "\r").app.editor.film.items == [title("Dad and Mum")]
+  expect press(paste("Dad\rand Mum") + "\r").film().items == [title("Dad and Mum")]
 }
 
 // Types a card, and puts the cursor on it.
@@ -164,7 +134,7 @@ test "Esc cancels a length, and L off a card says why it does nothing" {
 test "a correction shows in both panes, moves to the next word, and can be undone" {
   screen = press("{whole_beach}c{ctrl_u}They\r!\r{escape}")
   expect screen.frame.text().count("They met! um") == 2 and screen.shows("(235 frames, 1 clip,")
-  expect press("{whole_beach}c{ctrl_u}They\r!\r{escape}u").script().starts_with("They met um")
+  expect script(press("{whole_beach}c{ctrl_u}They\r!\r{escape}u").film()).starts_with("They met um")
 }
 
 test "correcting steps over a pause, and a draft never lands on another word" {
@@ -189,16 +159,15 @@ test "no keys change the cut while correcting" (choices: List<u8>) {
     down,
   ]
   typed = choices.map(choice => keys[choice % keys.size]).join("")
-  expect press("{whole_beach}c{typed}").app.editor.film.cuts()
-    == press(whole_beach).app.editor.film.cuts()
+  expect press("{whole_beach}c{typed}").film().cuts() == press(whole_beach).film().cuts()
 }
 
 test "another tape is reached from the list, by a search or from a word in the film" {
-  expect press("o{down}\rs\r").script() == "To Ann and Joe!"
+  expect script(press("o{down}\rs\r").film()) == "To Ann and Joe!"
   expect press("o{down}{escape}").shows("Tape: beach")
-  expect press("/met\rns\r").script() == "They met at last."
+  expect script(press("/met\rns\r").film()) == "They met at last."
   expect press("/zebra\r").shows(`No tape has "zebra".`)
-  expect press("s\ro{down}\r\t/pier\rg{right}\r").script() == "We met um at the pier. [1.6s]"
+  expect script(press("s\ro{down}\r\t/pier\rg{right}\r").film()) == "We met um at the pier. [1.6s]"
 }
 
 test "the padding and the frame rate can be changed" {
@@ -209,7 +178,7 @@ test "the padding and the frame rate can be changed" {
 
 test "at every rate, a clip's heading has the times that are on the sheet" {
   screen = press("{whole_beach}{right}{right}d{"F".repeat(each(0..Rate.all.size))}")
-  listed = cut_sheet.write(screen.app.editor.film).lines().filter(line => line.contains("beach"))
+  listed = cut_sheet.write(screen.film()).lines().filter(line => line.contains("beach"))
   expect listed.size == 2
   for line in listed {
     [number, name, start, _, stop, ..] = line.words().list()[..] else panic("{line}")
@@ -268,6 +237,10 @@ fn with_pause(keys: Str) -> Screen {
   press("\r\r\r\t{home}{keys}", tapes: [Tape.new("tape", words)])
 }
 
+fn clip_lengths(screen: Screen) -> List<Size> {
+  screen.film().cuts().map(cut => cut.frame_count(screen.film().settings.rate))
+}
+
 const without_pause = right + "d" + home
 const first_word_alone = right + "dd" + home
 
@@ -298,13 +271,13 @@ test "a hold keeps its seconds at another padding and rate" {
 
 test "a hold goes with its word wherever that's used, and is no part of a correction" {
   twice = "{first_word_alone}H2\rd\t{home}\r{home}\r\t{home}"
-  expect with_pause(twice).clip_lengths() == [80, 80] and with_pause("{twice}c").app.draft == "a"
+  expect clip_lengths(with_pause(twice)) == [80, 80] and with_pause("{twice}c").app.draft == "a"
 
   corrected = "{twice}c{ctrl_u}Ann\r{escape}"
   cleared = "{corrected}{home}{each("", right)}H0\r"
-  expect with_pause(cleared).clip_lengths() == [35, 35] and not with_pause(cleared).shows("(+")
+  expect clip_lengths(with_pause(cleared)) == [35, 35] and not with_pause(cleared).shows("(+")
   for screen in [with_pause(corrected), with_pause("{cleared}u")] {
-    expect screen.clip_lengths() == [80, 80] and screen.frame.text().count("Ann(+2s)") == 2
+    expect clip_lengths(screen) == [80, 80] and screen.frame.text().count("Ann(+2s)") == 2
   }
 }
 
@@ -357,7 +330,7 @@ test "a clip that's too short and spoken over shows both warnings, on the screen
   expect parted.shows("(15 frames, 2 clips")
   expect parted.film_rows()[1..4]
     == ["b", "! too short to fill a frame", "! a deleted word is spoken over it"]
-  expect cut_sheet.write(parted.app.editor.film).lines()[5..12] == [
+  expect cut_sheet.write(parted.film()).lines()[5..12] == [
     "   1  old  00:00:02:01 to 00:00:02:01  0 frames",
     "      by the clock, 0:00:02.040 to 0:00:02.040",
     "      in the film at 00:00:00:00",
@@ -366,7 +339,7 @@ test "a clip that's too short and spoken over shows both warnings, on the screen
     "      CHECK: a deleted word is spoken over it",
     "",
   ]
-  expect not edl.write(parted.app.editor.film).contains("CHECK")
+  expect not edl.write(parted.film()).contains("CHECK")
 }
 
 test "a card changes the running time only if the screen and the sheet show a clip spoken over" (
@@ -382,10 +355,10 @@ test "a card changes the running time only if the screen and the sheet show a cl
   ]
   from = each(0..2)
   keys = "{right.repeat(from)} {end}\r\t{home}"
-  running_time = cuts.running_time(press(keys, tapes: tapes).app.editor.film.cuts())
+  running_time = cuts.running_time(press(keys, tapes: tapes).film().cuts())
   for at in 1..times.size - from {
     screen = press("{keys}{right.repeat(at)}tx\r", tapes: tapes)
-    film = screen.app.editor.film
+    film = screen.film()
     warnings = screen.film_rows().filter_map(row => "{try row.strip_prefix("! ")}")
     expect warnings == cut_sheet.write(film)
       .lines()
@@ -404,7 +377,7 @@ test "Down reaches every word of a long tape, however it's punctuated" {
   tapes = [helpers.spoken_tape("long", speech)]
   count = tapes[0].tokens.size
   screen = press(" {down.repeat(count - 1)}\r", (40, 10), tapes)
-  expect screen.app.editor.film.items == cuts.passage(0, 0, count)
+  expect screen.film().items == cuts.passage(0, 0, count)
 }
 
 test "the list of keys fits a small terminal" {
@@ -421,16 +394,6 @@ test "after any keys, the film can be saved, reopened and undone" (choices: List
   expect film_file.decode(film_file.encode(editor.film), family_tapes()) == editor.film
   for _ in choices { editor.undo() }
   expect editor.film == Film.new(family_tapes())
-}
-
-// A session that's kept between keys, so that each can be looked at by itself.
-type Sitting { app: App, session: ui.Session }
-
-// Returns the text on the screen afterward.
-fn Sitting.press(edit self, keys: Str) -> Text {
-  @session.send_keys(keys, uses_alt: false)
-  edit app = @app
-  @session.render((edit provider) => with ui.View = edit provider { show(edit app) }).text()
 }
 
 // The keys of a gesture are parted by bars. A few finish a prompt, which lone keys seldom would.
@@ -507,8 +470,8 @@ test "after each key, the film is the version that it should be, and its length 
 ) {
   set_time_limit(120s)
   film = Film { ..Film.new(family_tapes()), items: cuts.passage(0, 0, 10) }
-  var sitting = Sitting { app: App { editor: Editor.new(film) }, session: ui.Session.new((80, 10)) }
-  _ = sitting.press("\t{home}")
+  var screen = Screen.new(film, (80, 10))
+  screen.press("\t{home}")
 
   var keys = List<Text>(), past = List<Film>(), future = List<Film>()
   for choice in choices.first_items(24) {
@@ -516,9 +479,9 @@ test "after each key, the film is the version that it should be, and its length 
   }
 
   for key in keys {
-    (mode, before) = (sitting.app.mode, copy sitting.app.editor.film)
-    screen = sitting.press(key)
-    after = sitting.app.editor.film
+    (mode, before) = (screen.app.mode, copy screen.film())
+    screen.press(key)
+    after = screen.film()
     if mode is :editing and key == "u" {
       if not past.is_empty() { future.push(before) }
       expect after == (past.pop() else before)
@@ -536,22 +499,22 @@ test "after each key, the film is the version that it should be, and its length 
     }
 
     // A dialog may cover the header.
-    if sitting.app.mode is not :choosing_tape(_) | :help {
-      expect screen.contains(cut_sheet.write(after).lines()[0])
+    if screen.app.mode is not :choosing_tape(_) | :help {
+      expect screen.shows(cut_sheet.write(after).lines()[0])
     }
   }
 
   // Whatever is left of the history leads back one version at a time.
   for earlier in reverse past {
-    sitting.app.editor.undo()
-    expect sitting.app.editor.film == earlier
+    screen.app.editor.undo()
+    expect screen.film() == earlier
   }
 }
 
 test "a tape with no words can be browsed" {
   screen =
     press("s\rss yc\r{escape}/a\r{down}{right}\tsdxpg", tapes: [helpers.spoken_tape("blank", "")])
-  expect screen.shows("No words on this tape.") and screen.script() == ""
+  expect screen.shows("No words on this tape.") and script(screen.film()) == ""
 }
 
 test "the header and the hints fit 80 columns" {
