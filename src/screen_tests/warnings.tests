@@ -1,0 +1,70 @@
+// The flags on clips that are spoken over or too short.
+import ../cut_sheet
+import ../cuts
+import ../edl
+import ../film
+import ../helpers
+import ../keyboard { end, home, right }
+import ../tape { Tape, Word }
+import ./driver { press }
+
+test "a clip is flagged on the screen for as long as a deleted word is spoken over it" {
+  tapes = [helpers.timed_tape([(0, 1000), (800, 1500)])]
+  expect press("\r", tapes: tapes).shows("! a deleted word is spoken over it")
+  expect not press("\r\r", tapes: tapes).shows("spoken over")
+}
+
+test "a clip that's too short and spoken over shows both warnings, on the screen and the sheet" {
+  words: List<Word> = [
+    Word { text: "a", start: 1000, end: 2050 },
+    Word { text: "b", start: 2010, end: 2030 },
+    Word { text: "c", start: 2600, end: 3000 },
+  ]
+  keys = "{right}\r\r\t{home}{right}"
+  whole = press(keys, tapes: [Tape.new("old", words)])
+  expect whole.shows("(24 frames, 1 clip") and whole.shows("! a deleted word is spoken over it")
+
+  parted = press("{keys}t1994\r", tapes: [Tape.new("old", words)])
+  expect parted.shows("(15 frames, 2 clips")
+  expect parted.film_rows()[1..4]
+    == ["b", "! too short to fill a frame", "! a deleted word is spoken over it"]
+  expect cut_sheet.write(parted.film()).lines()[5..12] == [
+    "   1  old  00:00:02:01 to 00:00:02:01  0 frames",
+    "      by the clock, 0:00:02.040 to 0:00:02.040",
+    "      in the film at 00:00:00:00",
+    `      "b"`,
+    "      CHECK: too short to fill a frame",
+    "      CHECK: a deleted word is spoken over it",
+    "",
+  ]
+  expect not edl.write(parted.film()).contains("CHECK")
+}
+
+test "a card changes the running time only if the screen and the sheet show a clip spoken over" (
+  times: [(u8, u8); 4],
+) {
+  set_time_limit(120s)
+
+  // These words are crowded into half a second, so that many are brief and many overlap.
+  tapes = [
+    helpers.timed_tape(
+      times.map(((start, length)) => (1000 + Int(start), 1000 + Int(start) + length))
+    ),
+  ]
+  from = each(0..2)
+  keys = "{right.repeat(from)} {end}\r\t{home}"
+  running_time = cuts.running_time(press(keys, tapes: tapes).film().cuts())
+  for at in 1..times.size - from {
+    screen = press("{keys}{right.repeat(at)}tx\r", tapes: tapes)
+    film = screen.film()
+    warnings = screen.film_rows().filter_map(row => "{try row.strip_prefix("! ")}")
+    expect warnings == cut_sheet.write(film)
+      .lines()
+      .filter_map(line => "{try line.strip_prefix("      CHECK: ")}")
+    expect warnings.count(warning => warning.contains("spoken over"))
+      == film.cuts().count(cut => cut.shot is :clip(played) and played.has_crosstalk)
+    if cuts.running_time(film.cuts()) != running_time {
+      expect warnings.has("a deleted word is spoken over it")
+    }
+  }
+}
