@@ -1,3 +1,4 @@
+// These are examples. read_back.tests has drawn films, at every rate.
 import ./card { Card }
 import ./clip { Settings }
 import ./cuts { Item }
@@ -70,7 +71,7 @@ test "a clip that would stop at 24 hours empties the timeline" {
   expect problem(film, film.cuts()) == "clip 1 reaches 24 hours by the timecode of tape"
 }
 
-test "so does a film that would last 24 hours" {
+test "a film that would last 24 hours empties the timeline" {
   ten_minutes = Item.card(Card { text: "a", seconds: 600 })
   var film = Film { ..Film.new([timed_tape([])]), items: List.filled(144, ten_minutes) }
   expect write(film) == heading
