@@ -27,6 +27,12 @@ test "the sheet lists each card and clip, under their total" {
     """
 }
 
+test "a clip of eleven words is quoted whole" {
+  tapes = [helpers.steady_tape("tape", "a b c d e f g h i j k")]
+  sheet = write(Film { ..Film.new(tapes), items: cuts.passage(0, 0, 11) })
+  expect sheet.contains("(280 frames, 1 clip,") and sheet.ends_with("\"a b c d e f g h i j k\"\n")
+}
+
 test "a clip that can't be cut cleanly is marked" {
   tapes = [timed_tape([(0, 1010), (1010, 1030), (1030, 2000), (1900, 2500)])]
   sheet = write(Film { ..Film.new(tapes), items: cuts.passage(0, 1, 2) + cuts.passage(0, 3, 4) })

@@ -13,6 +13,21 @@ pub fn timed_tape(times: [(Millis, Millis)]) -> Tape {
   Tape.new("tape", times.map(((start, end)) => Word { text: "word", start, end }))
 }
 
+// Each word is its text, its start and its end.
+pub fn tape_of(name: Str, words: [(Str, Millis, Millis)]) -> Tape {
+  Tape.new(name, words.map(((text, start, end)) => Word { text, start, end }))
+}
+
+// The words take a second each, with no gaps, from 1 s on.
+pub fn steady_tape(name: Str, speech: Str) -> Tape {
+  var words = List<Word>()
+  for index, text in speech.words().list() {
+    words.push(Word { text, start: (index + 1) * 1000, end: (index + 2) * 1000 })
+  }
+
+  Tape.new(name, words)
+}
+
 // Each word takes the first 400 ms of its own second, and a dash is a second of silence.
 pub fn spoken_tape(name: Str, speech: Str) -> Tape {
   var words = List<Word>()

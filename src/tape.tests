@@ -1,8 +1,7 @@
-import ./helpers { Utterance, timed_tape, times_of }
+import ./helpers { Utterance, tape_of, timed_tape, times_of }
 
 fn sounds(words: [(Str, Millis, Millis)]) -> List<Sound> {
-  tape = Tape.new("tape", words.map(((text, start, end)) => Word { text, start, end }))
-  tape.tokens.map(token => token.sound)
+  tape_of("tape", words).tokens.map(token => token.sound)
 }
 
 test "a long silence between two words is a pause, and one before the first word isn't" {

@@ -123,6 +123,22 @@ test "the warning names the first tape in the film, and goes once the transcript
   })
 }
 
+test "a second transcript is warned of, before the loss of one that has only a correction"
+    with scenarios {
+  with_tapes(two_tapes, () => {
+    app = start()
+    press(app, "cx\r{escape}", "? all keys")
+    press(app, add_from_two, "1 two")
+    remove_file("tapes/one.csv")
+    write_file("tapes/two.json", `{"words":[]}`)
+    press(app, "+", "The film won't reopen: the transcript of two has a second one beside it.")
+    expect screen(app).contains("Move the new one out of the folder, or rename it.")
+
+    remove_file("tapes/two.json")
+    press(app, "+", "The film won't reopen: the transcript of one has gone.")
+  })
+}
+
 test "a failed save doesn't hide the warning" with scenarios {
   with_tapes(two_tapes, () => {
     app = start()

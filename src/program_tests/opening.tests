@@ -1,6 +1,6 @@
 // Starting the program, and the folders that it refuses.
 import server/scenarios { read_file, run_command, wait, write_file }
-import ./machine { arguments, press, quit, start, with_tapes }
+import ./machine { arguments, one_word, press, quit, start, with_tapes }
 
 test "the transcripts are read, and other files aren't" with scenarios {
   with_tapes(() => {
@@ -9,6 +9,20 @@ test "the transcripts are read, and other files aren't" with scenarios {
     app = start()
     press(app, "s\r", "1 beach 00:00:00:20-00:00:02:15")
     expect quit(app) == 0
+  })
+}
+
+test "a folder with only hidden transcripts and other files has no tapes" with scenarios {
+  with_tapes([("t/notes.txt", "shopping list"), ("t/.old.csv", one_word)], () => {
+    ending = run_command("t film")
+    expect ending.exit_code == 1
+    expect ending.stderr == "papercut: there are no .csv or .json transcripts in t\n"
+  })
+}
+
+test "a tape is named by all but its file's extension, which may be in capitals" with scenarios {
+  with_tapes([("tapes/Old.Tape.CSV", one_word)], () => {
+    press(start(), "\r", "1 Old.Tape 00:00:00:20-00:00:02:00")
   })
 }
 

@@ -1,6 +1,6 @@
 // Finding, selecting and moving words, and changing the settings.
 import extra/term_ui as ui
-import ../helpers { script }
+import ../helpers { script, steady_tape, tape_of }
 import ../keyboard { backspace, down, end, escape, home, right }
 import ./driver { press, whole_beach }
 
@@ -37,10 +37,36 @@ test "another tape is reached from the list, by a search or from a word in the f
   expect script(press("s\ro{down}\r\t/pier\rg{right}\r").film()) == "We met um at the pier. [1.6s]"
 }
 
+test "N searches backward, an empty search repeats the last, and the film is searched by itself" {
+  var screen = press("/a\rN\r", tapes: [steady_tape("one", "x a x a x a")])
+  expect screen.shows("1 one 00:00:06:00-00:00:07:00")
+  screen.press("{home}/\r\r")
+  expect screen.shows("2 one 00:00:02:00-00:00:03:00")
+  screen.press("\t/x\r")
+  expect screen.shows(`The film doesn't have "x". Press Tab and n to search the tapes.`)
+}
+
 test "the padding and the frame rate can be changed" {
   expect press("s\r-----").shows("(135 frames") and press("s\r-----").shows("padding 0 ms")
   expect press("s\r++").shows("(143 frames")
   expect press("s\rF").shows("00:00:05;18 (168 frames") and press("s\rFu").shows("(140 frames")
+}
+
+test "a paste of nothing says so, and undo and redo name each kind of change" {
+  var screen = press("\tp", tapes: [tape_of("one", [("a", 1000, 2000)])])
+  expect screen.shows("Nothing has been cut or copied yet.")
+
+  screen.press("\tcx\r{escape}+T01:00:00:00\r")
+  for (key, notice) in [
+    ("u", "Undid a starting timecode."),
+    ("u", "Undid a setting."),
+    ("u", "Undid a correction."),
+    ("u", "There's nothing to undo."),
+    ("r", "Redid a correction."),
+  ] {
+    screen.press(key)
+    expect screen.shows(notice)
+  }
 }
 
 test "a card that's opened and left as it was keeps what could be redone" {

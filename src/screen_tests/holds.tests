@@ -1,7 +1,7 @@
 // Holding a shot after a word.
 import extra/term_ui as ui
+import ../helpers { tape_of }
 import ../keyboard { ctrl_u, down, end, escape, home, right }
-import ../tape { Tape, Word }
 import ./driver { Screen, press }
 
 const without_pause = right + "d" + home
@@ -9,11 +9,8 @@ const first_word_alone = right + "dd" + home
 
 // Both words and the pause between them are in the film, and the cursor is on the first.
 fn with_pause(keys: Str) -> Screen {
-  words: List<Word> = [
-    Word { text: "a", start: 1000, end: 2000 },
-    Word { text: "b", start: 5000, end: 6000 },
-  ]
-  press("\r\r\r\t{home}{keys}", tapes: [Tape.new("tape", words)])
+  tapes = [tape_of("tape", [("a", 1000, 2000), ("b", 5000, 6000)])]
+  press("\r\r\r\t{home}{keys}", tapes: tapes)
 }
 
 fn clip_lengths(screen: Screen) -> List<Size> {
@@ -38,6 +35,12 @@ test "a hold in the middle of a clip is shown, in the film only, and does nothin
   screen = with_pause("H2\r")
   expect screen.shows("(130 frames, 1 clip") and screen.shows("a(+2s) [3.0s] b")
   expect screen.frame.text().count("(+") == 1
+}
+
+test "a deleted word that's wholly inside the held one takes away its hold and its padding" {
+  tapes = [tape_of("tape", [("Joe!", 1000, 2000), ("mm", 1400, 1600), ("Right", 10_000, 11_000)])]
+  expect press("\r\t{home}H2.5\r", tapes: tapes).film_rows()[..3]
+    == ["1 tape 00:00:00:20-00:00:02:00", "Joe!(+2.5s)", "! a deleted word is spoken over it"]
 }
 
 test "a hold keeps its seconds at another padding and rate" {

@@ -3,28 +3,23 @@ import ../cut_sheet
 import ../cuts
 import ../edl
 import ../film
-import ../helpers
+import ../helpers { tape_of, timed_tape }
 import ../keyboard { end, home, right }
-import ../tape { Tape, Word }
 import ./driver { press }
 
 test "a clip is flagged on the screen for as long as a deleted word is spoken over it" {
-  tapes = [helpers.timed_tape([(0, 1000), (800, 1500)])]
+  tapes = [timed_tape([(0, 1000), (800, 1500)])]
   expect press("\r", tapes: tapes).shows("! a deleted word is spoken over it")
   expect not press("\r\r", tapes: tapes).shows("spoken over")
 }
 
 test "a clip that's too short and spoken over shows both warnings, on the screen and the sheet" {
-  words: List<Word> = [
-    Word { text: "a", start: 1000, end: 2050 },
-    Word { text: "b", start: 2010, end: 2030 },
-    Word { text: "c", start: 2600, end: 3000 },
-  ]
+  tapes = [tape_of("old", [("a", 1000, 2050), ("b", 2010, 2030), ("c", 2600, 3000)])]
   keys = "{right}\r\r\t{home}{right}"
-  whole = press(keys, tapes: [Tape.new("old", words)])
+  whole = press(keys, tapes: tapes)
   expect whole.shows("(24 frames, 1 clip") and whole.shows("! a deleted word is spoken over it")
 
-  parted = press("{keys}t1994\r", tapes: [Tape.new("old", words)])
+  parted = press("{keys}t1994\r", tapes: tapes)
   expect parted.shows("(15 frames, 2 clips")
   expect parted.film_rows()[1..4]
     == ["b", "! too short to fill a frame", "! a deleted word is spoken over it"]
@@ -47,9 +42,7 @@ test "a card changes the running time only if the screen and the sheet show a cl
 
   // These words are crowded into half a second, so that many are brief and many overlap.
   tapes = [
-    helpers.timed_tape(
-      times.map(((start, length)) => (1000 + Int(start), 1000 + Int(start) + length))
-    ),
+    timed_tape(times.map(((start, length)) => (1000 + Int(start), 1000 + Int(start) + length))),
   ]
   from = each(0..2)
   keys = "{right.repeat(from)} {end}\r\t{home}"
