@@ -5,6 +5,18 @@ fn refusal(format: Format, text: Str) -> Text {
   "accepted"
 }
 
+const word_a = `{"word":"a","start":1,"end":2}`
+const word_b = `{"word":"b","start":3.1,"end":4}`
+
+// The words at the top are out of order.
+const top_list = "\"words\":[" + word_b + "," + word_a + "],"
+
+// Returns a file with b and a at the top, and a segment for each of these lists of entries.
+fn with_both_lists(segments: [[Str]]) -> Text {
+  written = segments.map(entries => "\{\"text\":\"a\",\"words\":[{entries.join(",")}]}")
+  "\{{top_list}\"segments\":[{written.join(",")}]}"
+}
+
 test "CSV columns are found by name" {
   expect parse(:csv, "start,end,word\n1.24,62.5,\"Hello,\"\n") == hello()
   expect parse(:csv, "\u{feff}Word\tWho\tEnd\t Start\r\nHello,\tAnn\t0:01:02.5\t0:01.24\r\n")
@@ -66,34 +78,48 @@ test "JSON with no list of words isn't taken for a silent tape" {
   expect refusal(:json, each(`{}`, `[]`, `{"text":""}`, `{"segments":[{}]}`)) != "accepted"
 }
 
-fn with_both_lists(segment_word: Str) -> Text {
-  [
-    `{"words":[{"word":"b","start":3.1,"end":4},{"word":"a","start":1,"end":2}],"segments":[`,
-    `{"text":"a","words":[{"word":"a","start":1,"end":2}]},{"words":[X]}]}`,
-  ].join("").replace("X", segment_word)
+test "the more that a file has at its top, the less it needs of its segments" {
+  (segments, may_have_no_top, may_have_empty_top) = each(
+    (`[{"words":[]}]`, true, true),
+    ("null", false, true),
+    (`[{}]`, false, true),
+    (`[{"words":null}]`, false, true),
+    ("7", false, false),
+    ("[7]", false, false),
+    (`[{"words":7}]`, false, false),
+    (`[{"text":7,"words":[]}]`, false, false),
+    (`[{"text":"Hello","words":[]}]`, false, false),
+  )
+  (top, is_accepted) = each(
+    ("", may_have_no_top),
+    (`"words":null,`, may_have_no_top),
+    (`"words":[],`, may_have_empty_top),
+    (top_list[..], true),
+  )
+  expect (refusal(:json, "\{{top}\"segments\":{segments}}") == "accepted") == is_accepted
+}
+
+test "a word whose times are both NaN is reported only once the segments have no other mistake" {
+  (nan, unlisted) = (`{"word":"a","start":NaN,"end":NaN}`, `{"word":"x","start":2,"end":3}`)
+  expect refusal(:json, with_both_lists([[nan], [unlisted, `{"start":1}`]])).contains("top lacks")
+  expect refusal(:json, with_both_lists([[nan]]))
+    == `segment 1, word 1: "segments[0].words[0].start": is a string, so read it with text`
 }
 
 test "a word that's timed in a segment but missing from the top is refused" {
-  expect refusal(:json, with_both_lists(`{"word":" secret","start":2,"end":3}`))
+  expect refusal(:json, with_both_lists([[word_a], [`{"word":" secret","start":2,"end":3}`]]))
     == `segment 2 has a word that the list at the top lacks: "secret"`
 }
 
 test "segments may repeat the words at the top, with other spellings or times" {
-  segment_word = each(
+  entry = each(
     "",
     `{"word":"b","start":3.1,"end":4}`,
     `{"word":"Bee.","start":3,"end":4.1}`,
     `{"word":"b"}`,
     `{"word":"...","start":2,"end":3}`,
   )
-  expect parse(:json, with_both_lists(segment_word)).map(word => word.text) == ["b", "a"]
-}
-
-fn with_secret(entry: Str) -> Text {
-  [
-    `{"words":[{"word":"a","start":1,"end":2},{"word":"b","start":5,"end":6}],`,
-    `"segments":[{"words":[{"word":"a","start":1,"end":2},X,{"word":"b","start":5,"end":6}]}]}`,
-  ].join("").replace("X", entry)
+  expect parse(:json, with_both_lists([[word_a], [entry]])).map(word => word.text) == ["b", "a"]
 }
 
 test "a segment's badly written word is refused, even with words at the top" {
@@ -105,7 +131,7 @@ test "a segment's badly written word is refused, even with words at the top" {
     `{"word":"secret","start":NaN,"end":NaN}`,
     `{"text":"secret","start":2.1,"end":2.5}`,
   )
-  expect refusal(:json, with_secret(entry)).starts_with("segment 1")
+  expect refusal(:json, with_both_lists([[word_a, entry, word_b]])).starts_with("segment 1")
 }
 
 test "a segment's word is passed over if it has no times, or a listed word covers its middle" {
@@ -114,7 +140,8 @@ test "a segment's word is passed over if it has no times, or a listed word cover
     `{"word":"secret","start":null,"end":null}`,
     `{"word":"secret","start":1.6,"end":2.4}`,
   )
-  expect parse(:json, with_secret(entry)).map(word => word.text) == ["a", "b"]
+  expect parse(:json, with_both_lists([[word_a, entry, word_b]])).map(word => word.text)
+    == ["b", "a"]
 }
 
 // Each member of the entry is left out, or written in one of these ways. A word at the top is being
@@ -140,7 +167,7 @@ test "a segment's entry is refused unless it's well written or has no time, howe
         members = [("word", word), ("start", start), ("end", end)]
           .filter(((_, value)) => not value.is_empty())
           .map(((name, value)) => "\"{name}\": {value}")
-        text = with_secret("\{{members.join(", ")}}")
+        text = with_both_lists([[word_a, "\{{members.join(", ")}}", word_b]])
         is_untimed = start is "" | "null" and end is "" | "null"
         is_good = word.starts_with("\"")
           and start is "1.2" | "1.8"
@@ -154,10 +181,7 @@ test "a segment's entry is refused unless it's well written or has no time, howe
         }
 
         // With nothing at the top, an entry needs its times too.
-        alone = refusal(
-          :json,
-          text.replace(`{"words":[{"word":"a","start":1,"end":2},{"word":"b",`, `{"other":[{`),
-        )
+        alone = refusal(:json, text.replace(top_list, ""))
         expect if is_good { alone == "accepted" } else { alone.starts_with("segment 1, word 2: ") }
       }
     }
