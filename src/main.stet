@@ -10,7 +10,7 @@ import extra/term_ui as ui
 import ./app { App }
 import ./editor { Editor }
 import ./film_file
-import ./storage
+import ./storage { FilmFolder, TapeWatch }
 import ./view
 
 // Cuts a film by editing the transcripts of its tapes.
@@ -26,29 +26,33 @@ const time_to_stop = 5s
 const save_interval = 500ms
 
 // Nothing counts as saved at first, since a crash may have left the two lists behind the film.
-type State { app: App, seen: storage.Seen, saved_revision: Size? = none }
+type State {
+  app: App,
+  film_folder: FilmFolder,
+  tape_watch: TapeWatch,
+  saved_revision: Size? = none,
+}
 
-fn save_changes(folder: Path, edit state: State) {
+fn save_changes(edit state: State) {
   if state.saved_revision == state.app.editor.revision { return }
-  storage.save(folder, state.app.editor.film, edit state.seen)
+  state.film_folder.save(state.app.editor.film)
   state.saved_revision = state.app.editor.revision
   state.app.save_problem = none
 }
 
-fn autosave(tapes: Path, folder: Path, edit state: State) {
+fn autosave(edit state: State) {
   if state.saved_revision != state.app.editor.revision and ui.every("save", save_interval) {
-    save_changes(folder, edit state) catch e { state.app.save_problem = "{e}" }
-    state.app.reopening_warning =
-      storage.reopening_warning(tapes, state.app.editor.film, edit state.seen)
+    save_changes(edit state) catch e { state.app.save_problem = "{e}" }
+    state.app.reopening_warning = state.tape_watch.reopening_warning(state.app.editor.film)
   }
 }
 
-fn run_on_screen(tapes: Path, folder: Path, edit state: State) -> ui.Ending {
+fn run_on_screen(edit state: State) -> ui.Ending {
   options = ui.Options { uses_mouse: false }
   (ending, received) = terminal.full_screen(time_to_stop, screen => with ScreenIo = screen.io() {
     ui.run(edit state, options, (edit draft, edit provider) => with ui.View = edit provider {
       view.show(edit draft.app)
-      autosave(tapes, folder, edit draft)
+      autosave(edit draft)
     })
   })
 
@@ -59,21 +63,21 @@ fn run_on_screen(tapes: Path, folder: Path, edit state: State) -> ui.Ending {
 
 fn main() -> u8 {
   options = cli.read<Options>("papercut") catch e { return cli.report(e) }
-  (tapes, folder) = (options.tapes.path(), options.film.path())
-  (film, seen, _lock) = storage.open(tapes, folder) catch e {
+  (tapes_path, film_path) = (options.tapes.path(), options.film.path())
+  (film, film_folder, tape_watch, _lock) = storage.open(tapes_path, film_path) catch e {
     return match e {
       storage.CantOpen(problem) => io.report(1, "papercut: {system.unquoted_line(problem.message)}")
       io.Error(problem) => io.report(1, "papercut: {problem}")
     }
   }
 
-  var state = State { app: App { editor: Editor.new(film) }, seen }
-  ending = run_on_screen(tapes, folder, edit state) catch e {
+  var state = State { app: App { editor: Editor.new(film) }, film_folder, tape_watch }
+  ending = run_on_screen(edit state) catch e {
     return io.report(1, "papercut: can't use the terminal: {e}")
   }
 
-  exit_code = finish(folder, ending, edit state)
-  if storage.parting_warning(tapes, state.app.editor.film, edit state.seen) is some(warning) {
+  exit_code = finish(ending, edit state)
+  if state.tape_watch.parting_warning(state.app.editor.film) is some(warning) {
     Console.print(warning)
   }
 
@@ -81,15 +85,16 @@ fn main() -> u8 {
 }
 
 // Makes the last save, and returns the exit code.
-fn finish(folder: Path, ending: ui.Ending, edit state: State) -> u8 {
-  save_changes(folder, edit state) catch e {
+fn finish(ending: ui.Ending, edit state: State) -> u8 {
+  save_changes(edit state) catch e {
     Console.print(film_file.encode(state.app.editor.film))
     return io.report(1, "papercut: can't save, so film.json is printed above: {e}")
   }
 
   match ending {
     :quit => {
-      Console.print("The list of cuts is in {folder.display().trim_suffix("/")}/cuts.txt")
+      shown = state.film_folder.path.display()
+      Console.print("The list of cuts is in {shown.trim_suffix("/")}/cuts.txt")
       0
     }
     :interrupted => 130  // as a shell reports Ctrl-C
