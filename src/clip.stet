@@ -21,7 +21,7 @@ pub fn frames(tape: Tape, from: Size, to: Size, hold: Millis, settings: Settings
   claim plays_kept_words(result, tape, from, to, settings.rate)
   claim adds_only_padding(result, tape, from, to, hold, settings)
   claim hold == 0 or plays_its_hold(result, tape, from, to, hold, settings.rate)
-  claim is_talked_over(tape, from, to)
+  claim overlaps_deleted_word(tape, from, to)
     or not plays_deleted_word(result, tape, from, to, settings.rate)
 
   rate = settings.rate
@@ -32,7 +32,7 @@ pub fn frames(tape: Tape, from: Size, to: Size, hold: Millis, settings: Settings
   padded_start = rate.round_down(max(kept_start - settings.padding, 0))
   padded_stop = rate.round_up(kept_end + end_padding(hold, settings))
   start = max(padded_start, rate.round_up(silence_begins(tape, from)))
-  latest_stop = if is_spoken_over(tape, from, kept_end) {
+  latest_stop = if earlier_word_outlasts(tape, from, kept_end) {
     rate.round_down(kept_end)
   } else if tape.tokens.get(to) is some(next) {
     rate.round_down(max(silence_ends(next, hold), kept_end))
@@ -139,7 +139,7 @@ pub spec fn plays_deleted_word(clip: Frames, tape: Tape, from: Int, to: Int, rat
 }
 
 // Of a deleted word and a kept one, the later begins before the earlier has ended.
-pub spec fn is_talked_over(tape: Tape, from: Int, to: Int) -> Bool {
+pub spec fn overlaps_deleted_word(tape: Tape, from: Int, to: Int) -> Bool {
   any index, deleted in tape.tokens {
     deleted.sound is :word(_) and any kept in tape.tokens[from..to] {
       kept.sound is :word(_)
@@ -149,17 +149,18 @@ pub spec fn is_talked_over(tape: Tape, from: Int, to: Int) -> Bool {
 }
 
 // Returns whether a deleted word overlaps the tokens `from..to`, so that no cut could remove it.
-pub fn has_crosstalk(tape: Tape, from: Size, to: Size) -> Bool {
+// This is the "spoken over" warning.
+pub fn is_spoken_over(tape: Tape, from: Size, to: Size) -> Bool {
   require from < to <= tape.tokens.size
 
-  claim result == is_talked_over(tape, from, to)
+  claim result == overlaps_deleted_word(tape, from, to)
 
-  is_spoken_over(tape, from, tape.tokens[from].start)
+  earlier_word_outlasts(tape, from, tape.tokens[from].start)
     or tape.tokens.get(to) is some(next) and next.start < latest_end(tape.tokens[from..to])
 }
 
 // Returns whether a word before the token `from` is still being spoken at this time.
-fn is_spoken_over(tape: Tape, from: Size, time: Millis) -> Bool {
+fn earlier_word_outlasts(tape: Tape, from: Size, time: Millis) -> Bool {
   tape.tokens[from].heard_until > time
 }
 
@@ -216,7 +217,7 @@ pub fn Unbroken.part(
 ) -> Frames {
   require @from <= from < to <= @to <= tape.tokens.size
   proved require plays_kept_words(@frames, tape, @from, @to, settings.rate)
-  proved require from == @from and to == @to or not is_talked_over(tape, from, to)
+  proved require from == @from and to == @to or not overlaps_deleted_word(tape, from, to)
   proved require @can_cut(start, tape, from, settings.rate)
 
   claim is_share(result, self, tape, from, to, settings.rate)
@@ -283,7 +284,7 @@ pub proof fn cuts_are_in_order(
   settings: Settings,
 ) {
   require whole.from <= from < to <= whole.to <= tape.tokens.size
-  require from == whole.from or not is_talked_over(tape, from, to)
+  require from == whole.from or not overlaps_deleted_word(tape, from, to)
 
   claim whole.cut_before(tape, from, 0, settings) <= whole.cut_before(tape, to, 0, settings)
 }

@@ -42,21 +42,21 @@ test "a pause by itself plays its silence and no more" {
 test "a word that's spoken over is kept whole, and flagged" {
   expect second_token([(0, 3000), (1000, 1400)]) == (25, 35)
   expect second_token([(0, 400), (1000, 1400), (1200, 2000)]) == (20, 35)
-  expect has_crosstalk(timed_tape([(0, 3000), (1000, 1400)]), 1, 2)
-  expect has_crosstalk(timed_tape([(0, 3000), (1000, 1400)]), 0, 1)
-  expect not has_crosstalk(timed_tape([(0, 1000), (1000, 1400), (1400, 1500)]), 1, 2)
+  expect is_spoken_over(timed_tape([(0, 3000), (1000, 1400)]), 1, 2)
+  expect is_spoken_over(timed_tape([(0, 3000), (1000, 1400)]), 0, 1)
+  expect not is_spoken_over(timed_tape([(0, 1000), (1000, 1400), (1400, 1500)]), 1, 2)
 }
 
 test "the flag is set by a long word from further back, and not by a deleted pause" {
-  expect has_crosstalk(timed_tape([(0, 3000), (500, 600), (1000, 1400)]), 2, 3)
-  expect has_crosstalk(timed_tape([(0, 3000), (500, 600), (1000, 1400)]), 0, 2)
-  expect not has_crosstalk(timed_tape([(0, 3000), (500, 600), (4000, 4400)]), 0, 2)
-  expect not has_crosstalk(timed_tape([(0, 3000), (500, 600), (4000, 4400)]), 3, 4)
+  expect is_spoken_over(timed_tape([(0, 3000), (500, 600), (1000, 1400)]), 2, 3)
+  expect is_spoken_over(timed_tape([(0, 3000), (500, 600), (1000, 1400)]), 0, 2)
+  expect not is_spoken_over(timed_tape([(0, 3000), (500, 600), (4000, 4400)]), 0, 2)
+  expect not is_spoken_over(timed_tape([(0, 3000), (500, 600), (4000, 4400)]), 3, 4)
 }
 
 test "an overlap is flagged even if rounding to a frame happens to cut it off" {
   times: [(Millis, Millis); 3] = [(0, 400), (1000, 1410), (1405, 2000)]
-  expect second_token(times) == (20, 35) and has_crosstalk(timed_tape(times), 1, 2)
+  expect second_token(times) == (20, 35) and is_spoken_over(timed_tape(times), 1, 2)
 }
 
 test "a hold stands in for the padding at a clip's end, whether it's longer or shorter" {

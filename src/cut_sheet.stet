@@ -71,7 +71,7 @@ fn summary(list: [Cut], rate: Rate) -> Text {
 pub fn warnings(clip: Clip) -> List<Text> {
   var found = List<Text>()
   if clip.frames.count() == 0 { found.push("too short to fill a frame") }
-  if clip.has_crosstalk { found.push("a deleted word is spoken over it") }
+  if clip.is_spoken_over { found.push("a deleted word is spoken over it") }
   found
 }
 

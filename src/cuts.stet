@@ -29,7 +29,7 @@ fn hold_before(holds: Holds, tape: Size, to: Size) -> Millis {
 }
 
 // `unbroken` is the clip together with those that it meets across title cards, if there are any.
-pub data Clip { tape: Size, frames: Frames, has_crosstalk: Bool, unbroken: Unbroken }
+pub data Clip { tape: Size, frames: Frames, is_spoken_over: Bool, unbroken: Unbroken }
 pub type Shot = clip(Clip) | card(Card)
 
 // What's shown for the film's items `from..to`.
@@ -77,9 +77,9 @@ spec fn is_faithful(
         and played.tape == first.tape
         and clip.is_share(played.frames, played.unbroken, source, first.token, to, settings.rate)
         and is_part_of(cut, played.unbroken, items, tapes, holds, settings)
-        and is_clean(played.unbroken, played.has_crosstalk, first.tape, tapes, holds, settings)
-        and played.has_crosstalk == clip.is_talked_over(source, first.token, to)
-        and (not played.has_crosstalk
+        and is_clean(played.unbroken, played.is_spoken_over, first.tape, tapes, holds, settings)
+        and played.is_spoken_over == clip.overlaps_deleted_word(source, first.token, to)
+        and (not played.is_spoken_over
           or played.unbroken.from == first.token and played.unbroken.to == to)
     }
   }
@@ -140,7 +140,7 @@ spec fn are_joined(all: [Run], earlier: Int, later: Int, items: [Item], tapes: [
 spec fn is_clear(first: Place, count: Int, tapes: [Tape]) -> Bool {
   tapes.get(first.tape) is some(source)
     and first.token + count <= source.tokens.size
-    and not clip.is_talked_over(source, first.token, first.token + count)
+    and not clip.overlaps_deleted_word(source, first.token, first.token + count)
 }
 
 // No run before this position is joined to one from there on.
@@ -265,7 +265,7 @@ fn cut_for(
       and to <= unbroken.to <= source.tokens.size
       and is_clean(
         unbroken,
-        clip.is_talked_over(source, first.token, to),
+        clip.overlaps_deleted_word(source, first.token, to),
         first.tape,
         tapes,
         holds,
@@ -292,7 +292,7 @@ fn cut_for(
       :clip(Clip {
         tape: first.tape,
         frames: unbroken.part(source, first.token, to, start, hold, settings),
-        has_crosstalk: clip.has_crosstalk(source, first.token, to),
+        is_spoken_over: clip.is_spoken_over(source, first.token, to),
         unbroken,
       })
     }
@@ -319,8 +319,8 @@ fn chain_end(all: [Run], from: Size, first: Place, items: [Item], tapes: [Tape])
 
     :footage(next) = items[all[index].from] else continue
     if next != Place { ..first, token: to }
-        or clip.has_crosstalk(source, to - all[last].size(), to)
-        or clip.has_crosstalk(source, to, to + all[index].size()) {
+        or clip.is_spoken_over(source, to - all[last].size(), to)
+        or clip.is_spoken_over(source, to, to + all[index].size()) {
       break
     }
 

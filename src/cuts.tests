@@ -48,7 +48,7 @@ fn clips_of(times: [(Millis, Millis)], text: Str, held: [(Size, Length)] = []) -
   list(items, [timed_tape(times)], holds, Settings {})
     .map(each => match each.shot {
       :clip(played) => "{played.frames.start}-{played.frames.stop}"
-        + if played.has_crosstalk { " flagged" } else { "" }
+        + if played.is_spoken_over { " flagged" } else { "" }
       :card(_) => "|"
     })
     .join(" ")
@@ -189,7 +189,7 @@ test "a card never changes the frames that are played, unless a clip beside it i
     after = list(items[..at] + [title("new")] + items[at..], [tape, tape], holds, settings)
     card = after.partition_point(each => each.from < at)
     beside = clips_in(after[..card]).last_items(1) + clips_in(after[card..]).first_items(1)
-    if not beside.any(each => each.has_crosstalk) {
+    if not beside.any(each => each.is_spoken_over) {
       expect frames_played(after) == frames_played(before)
       expect running_time(after) == running_time(before)
     }
@@ -228,7 +228,7 @@ test "clips meet where the model says, and are otherwise cut and flagged as they
     while end < alone.size
         and alone[end].tape == alone[first].tape
         and alone[end].unbroken.from == alone[end - 1].unbroken.to
-        and not (alone[end].has_crosstalk or alone[end - 1].has_crosstalk) {
+        and not (alone[end].is_spoken_over or alone[end - 1].is_spoken_over) {
       end += 1
     }
 
@@ -251,5 +251,5 @@ test "clips meet where the model says, and are otherwise cut and flagged as they
   }
 
   expect clips_in(cuts).map(each => (Int(each.frames.start), Int(each.frames.stop))) == expected
-  expect clips_in(cuts).map(each => each.has_crosstalk) == alone.map(each => each.has_crosstalk)
+  expect clips_in(cuts).map(each => each.is_spoken_over) == alone.map(each => each.is_spoken_over)
 }

@@ -181,7 +181,7 @@ test "at every rate, the sheet reads back as the proved cuts, and adds up to its
     expect heading[1] == film.tapes.value[played.tape].name and listed == played.frames
     var checks = List<Text>()
     if listed.start == listed.stop { checks.push("CHECK: too short to fill a frame") }
-    if played.has_crosstalk { checks.push("CHECK: a deleted word is spoken over it") }
+    if played.is_spoken_over { checks.push("CHECK: a deleted word is spoken over it") }
     expect lines[4..].map(line => "{line.trim()}") == checks
 
     total += listed.stop - listed.start

@@ -55,7 +55,7 @@ test "a card changes the running time only if the screen and the sheet show a cl
       .lines()
       .filter_map(line => "{try line.strip_prefix("      CHECK: ")}")
     expect warnings.count(warning => warning.contains("spoken over"))
-      == film.cuts().count(cut => cut.shot is :clip(played) and played.has_crosstalk)
+      == film.cuts().count(cut => cut.shot is :clip(played) and played.is_spoken_over)
     if cuts.running_time(film.cuts()) != running_time {
       expect warnings.has("a deleted word is spoken over it")
     }
