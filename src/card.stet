@@ -1,8 +1,6 @@
 // A title card: the words that were typed, and how long they're shown.
+import ./length { Length, format_length }
 import ./timecode { Rate }
-
-pub type Seconds = Decimal(3)
-pub type Length = Seconds where 0 <= it <= 600
 
 pub data Card { text: Text, seconds: Length = 3 }
 
@@ -17,13 +15,3 @@ pub fn Card.frame_count(self, rate: Rate) -> Size {
 }
 
 pub fn Card.length_text(self) -> Text { "{format_length(@seconds)} s" }
-
-pub fn format_length(seconds: Length) -> Text { seconds.text().without_trailing_zeros() }
-
-// Reads plain digits, with no sign or exponent, and three decimals at most.
-pub fn parse_length(text: Str) -> Length? {
-  (_, decimals) = text.cut('.')
-  if decimals is some(digits) and digits.size > 3 { return none }
-  if not text.bytes.all(byte => byte is '0'..='9' | '.') { return none }
-  Length.of(try Seconds.read(text))
-}

@@ -1,8 +1,9 @@
 // Turns the film's text into its list of cuts.
 part card_lengths
 
-import ./card { Card, Length }
+import ./card { Card }
 import ./clip { Frames, Settings, Unbroken }
+import ./length { Length }
 import ./tape { Tape }
 import ./timecode { Millis, Rate }
 

@@ -1,4 +1,5 @@
 import ./helpers { Utterance, family_tapes, timed_tape, times_of, title }
+import ./length { Length, Seconds }
 import ./tape { Token }
 import ./timecode { Millis, Rate }
 
@@ -150,7 +151,7 @@ fn drawn_tape(speech: [Utterance], scale: Int) -> Tape {
 
 // Each is a drawn token of either tape, and a hold that may be longer than any drawn pause.
 fn drawn_holds(held: [(u8, u8)], tape: Tape) -> Holds {
-  step: card.Seconds = 0.005
+  step: Seconds = 0.005
   var holds: Holds = Map()
   for (which, length) in held {
     place = Place { tape: which % 2, token: which / 2 % tape.tokens.size }

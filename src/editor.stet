@@ -1,9 +1,10 @@
 // What the user can do to a film: move about, select, cut, paste and undo. It knows nothing about
 // keys or the screen.
-import ./card { Card, Length }
+import ./card { Card }
 import ./clip { Settings }
 import ./cuts { Cut, Item, Place }
 import ./film { Change, Film, Splice, are_on_tapes, turns_into }
+import ./length { Length }
 import ./prose
 import ./search { Direction }
 import ./tape { Tape, Token }

@@ -1,7 +1,7 @@
 // The film as its maker has written it, and the changes that can be made to it.
-import ./card { Length }
 import ./clip { Settings }
 import ./cuts { Cut, Holds, Item, Place }
+import ./length { Length }
 import ./tape { Tape, Token }
 import ./timecode { Start }
 

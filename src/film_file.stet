@@ -2,10 +2,11 @@
 import codec
 import json { Json }
 import sha256
-import ./card { Card, Length }
+import ./card { Card }
 import ./clip { Settings }
-import ./cuts { Item, Place }
+import ./cuts { Place }
 import ./film { Film }
+import ./length { Length }
 import ./prose
 import ./tape { Tape }
 import ./timecode { Millis, Rate, Start }

@@ -2,12 +2,12 @@
 import extra/term_ui as ui
 import extra/tui { Frame, Run, Style }
 import ./app { Mode }
-import ./card { format_length }
 import ./cut_sheet
 import ./cuts { Cut, Item }
 import ./editor { Editor, Pane }
 import ./film { Film }
 import ./layout { Paragraph, Row }
+import ./length { format_length }
 import ./prose
 import ./tape { Token }
 import ./timecode

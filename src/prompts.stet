@@ -2,7 +2,7 @@
 import extra/term_ui as ui
 import extra/tui { Color, Style }
 import ./app { App }
-import ./card { Length }
+import ./length { Length, format_length, parse_length }
 
 pub fn title_card(edit app: App) {
   if not ask(edit app, "TITLE CARD", :magenta, "Type its words, and press Enter.") { return }
@@ -31,10 +31,10 @@ pub fn hold(edit app: App) {
 
 // Returns none until a good answer is entered.
 fn ask_for_length(edit app: App, name: Str, color: Color, present: Length) -> Length? {
-  title = "{name}, now {card.format_length(present)} s"
+  title = "{name}, now {format_length(present)} s"
   if not ask(edit app, title, color, "Type seconds, from 0 to 600.") { return none }
 
-  seconds = card.parse_length(app.draft.trim()) else {
+  seconds = parse_length(app.draft.trim()) else {
     app.editor.notice =
       "A length must be from 0 to 600 seconds, in digits with three decimals at most."
     return none

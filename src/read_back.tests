@@ -1,11 +1,12 @@
 // Writes cuts.txt and film.edl for drawn films, and reads both back as a video editor would.
-import ./card { Card, Length }
+import ./card { Card }
 import ./clip { Frames, Settings }
 import ./cut_sheet
 import ./cuts { Cut }
 import ./edl
 import ./film { Film }
 import ./helpers { Utterance, times_of }
+import ./length { Length }
 import ./tape { Tape, Word }
 import ./timecode { Rate }
 

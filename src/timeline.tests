@@ -1,6 +1,7 @@
-import ./card { Card, Length }
+import ./card { Card }
 import ./cut_sheet
 import ./helpers { timed_tape }
+import ./length { Length }
 
 fn with_card_between(seconds: Length) -> Film {
   items =
