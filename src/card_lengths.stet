@@ -15,7 +15,7 @@ pub proof fn cards_leave_the_clips_alone(
       and runs(b) returns _
       and list(a, tapes, holds, settings) returns x
       and list(b, tapes, holds, settings) returns y {
-    have_same_clips(x, y) and clip_frames(x) == clip_frames(y)
+    have_same_clips(x, y) and totals.clip_frames(x) == totals.clip_frames(y)
   }
 
   if runs(a) returns _

@@ -2,6 +2,7 @@
 import ./cuts { Clip, Cut }
 import ./film { Film }
 import ./timecode { Rate }
+import ./totals
 
 // A long clip is quoted by this many words from each end, which is where the cuts are made.
 const quoted_words = 5
@@ -18,7 +19,7 @@ pub fn write(film: Film) -> Text {
   }
 
   var sheet = """
-    {totals(list, rate).join("\n")}
+    {total_lines(list, rate).join("\n")}
     Times are hours:minutes:seconds:frames at {rate.title} fps, from {origin}.
     A clip plays up to its stop time, and doesn't include that frame.
 
@@ -44,10 +45,10 @@ pub fn write(film: Film) -> Text {
 }
 
 // Returns the lines that head both the sheet and the screen.
-pub fn totals(list: [Cut], rate: Rate) -> List<Text> {
+pub fn total_lines(list: [Cut], rate: Rate) -> List<Text> {
   var lines: List<Text> = ["Running time {summary(list, rate)}"]
   if list.any(cut => cut.shot is :card(_)) {
-    length = cuts.length_with_cards(list, rate)
+    length = totals.length_with_cards(list, rate)
     lines.push("With cards {rate.timecode(length)} ({in_frames(length)})")
   }
 
@@ -57,7 +58,7 @@ pub fn totals(list: [Cut], rate: Rate) -> List<Text> {
 pub fn in_frames(count: Size) -> Text { count.with_noun("frame", "frames") }
 
 fn summary(list: [Cut], rate: Rate) -> Text {
-  total = cuts.running_time(list)
+  total = totals.running_time(list)
   clips = list.count(cut => cut.shot is :clip(_))
   counts = [
     in_frames(total),

@@ -3,15 +3,11 @@ part card_lengths
 
 import ./card { Card }
 import ./clip { Frames, Settings, Unbroken }
+import ./item { Item, Place }
 import ./length { Length }
 import ./tape { Tape }
 import ./timecode { Millis, Rate }
-
-// A word or a pause, by the position of its tape and its position on that tape.
-pub data Place { tape: Size, token: Size }
-
-// One piece of the film's text. What was typed has no Place, so it has no way to name any footage.
-pub type Item = footage(Place) | card(Card)
+import ./totals
 
 // How long a shot lingers after each of these words. Any other has a hold of zero, which is none.
 pub type Holds = Map<Place, Length>
@@ -410,42 +406,4 @@ spec fn is_whole(run: Run, items: [Item]) -> Bool {
 
 spec fn are_consecutive(first: Item, second: Item) -> Bool {
   first is :footage(a) and second is :footage(b) and a.tape == b.tape and a.token + 1 == b.token
-}
-
-// Returns the length of the film's clips in frames.
-pub fn running_time(cuts: [Cut]) -> Size {
-  claim result == clip_frames(cuts)
-
-  var total: Size = 0
-  for cut in cuts {
-    if cut.shot is :clip(played) { total += played.frames.count() }
-  }
-
-  total
-}
-
-pub fn length_with_cards(cuts: [Cut], rate: Rate) -> Size {
-  claim result == clip_frames(cuts) + card_frames(cuts, rate)
-
-  running_time(cuts)
-    + cuts.sum(cut => if cut.shot is :card(shown) { shown.frame_count(rate) } else { 0 })
-}
-
-pub spec fn clip_frames(cuts: [Cut]) -> Int {
-  cuts.sum(cut => if cut.shot is :clip(played) {
-    played.frames.stop - played.frames.start
-  } else {
-    0
-  })
-}
-
-pub spec fn card_frames(cuts: [Cut], rate: Rate) -> Int {
-  cuts.sum(cut => if cut.shot is :card(shown) { shown.frame_count(rate) } else { 0 })
-}
-
-// Returns the items for the tokens `from..to` of one tape.
-pub fn passage(tape: Size, from: Size, to: Size) -> List<Item> {
-  require from <= to
-
-  List.filled_by(to - from, offset => Item.footage(Place { tape, token: from + offset }))
 }

@@ -1,7 +1,9 @@
 import ./helpers { Utterance, family_tapes, timed_tape, times_of, title }
+import ./item { passage }
 import ./length { Length, Seconds }
 import ./tape { Token }
 import ./timecode { Millis, Rate }
+import ./totals { running_time }
 
 fn cut(items: [Item]) -> List<Cut> { list(items, family_tapes(), Map(), Settings {}) }
 

@@ -1,7 +1,7 @@
 // The boxes that open over the two panes.
 import extra/term_ui as ui
 import ./app { App }
-import ./cuts { Place }
+import ./item { Place }
 import ./timecode
 
 const tape_columns = [

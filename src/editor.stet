@@ -2,8 +2,9 @@
 // keys or the screen.
 import ./card { Card }
 import ./clip { Settings }
-import ./cuts { Cut, Item, Place }
+import ./cuts { Cut }
 import ./film { Change, Film, Splice, are_on_tapes, turns_into }
+import ./item { Item, Place, passage }
 import ./length { Length }
 import ./prose
 import ./search { Direction }
@@ -187,7 +188,7 @@ fn Editor.take_selection(edit self) -> List<Item> {
   (from, to) = @selection()
   @anchor = none
   match @focus {
-    :tape => cuts.passage(@tape_cursor.tape, from, to)
+    :tape => passage(@tape_cursor.tape, from, to)
     :film => copy @film.items[from..to]
   }
 }

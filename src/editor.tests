@@ -1,7 +1,7 @@
 import ./helpers { family_tapes, script, title }
 
 fn beach_editor() -> Editor {
-  var editor = Editor.new(Film { ..Film.new(family_tapes()), items: cuts.passage(0, 0, 10) })
+  var editor = Editor.new(Film { ..Film.new(family_tapes()), items: passage(0, 0, 10) })
   editor.switch_pane()
   editor.move_to(0)
   editor

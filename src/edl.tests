@@ -1,8 +1,8 @@
 // These are examples. read_back.tests has drawn films, at every rate.
 import ./card { Card }
 import ./clip { Settings }
-import ./cuts { Item }
 import ./helpers { timed_tape, title }
+import ./item { Item, passage }
 import ./timecode { Rate }
 
 const heading = "TITLE: papercut\nFCM: NON-DROP FRAME\n"
@@ -10,7 +10,7 @@ const heading = "TITLE: papercut\nFCM: NON-DROP FRAME\n"
 fn one_word(start: Str, rate: Rate = :fps_25) -> Film {
   Film {
     ..Film.new([timed_tape([(1000, 2000)])]),
-    items: cuts.passage(0, 0, 1),
+    items: passage(0, 0, 1),
     settings: Settings { rate },
     starts: Map.of_pairs([("tape", rate.parse_start(start))]),
   }
@@ -40,7 +40,7 @@ test "at 29.97 fps, every timecode is drop-frame" {
 test "a clip of no frames is on the sheet, but has no event" {
   film = Film {
     ..Film.new([timed_tape([(1000, 2010), (2010, 2030), (2030, 3000)])]),
-    items: cuts.passage(0, 0, 1) + [title("1994")] + cuts.passage(0, 1, 2),
+    items: passage(0, 0, 1) + [title("1994")] + passage(0, 1, 2),
   }
 
   expect cut_sheet.write(film).count("in the film at") == 3
@@ -49,10 +49,7 @@ test "a clip of no frames is on the sheet, but has no event" {
 }
 
 test "a clip that's spoken over has its warning as a second comment" {
-  film = Film {
-    ..Film.new([timed_tape([(1000, 2400), (2000, 3000)])]),
-    items: cuts.passage(0, 0, 1),
-  }
+  film = Film { ..Film.new([timed_tape([(1000, 2400), (2000, 3000)])]), items: passage(0, 0, 1) }
 
   expect write(film)
     .ends_with("* FROM CLIP NAME: tape\n* CHECK: a deleted word is spoken over it\n")
@@ -85,7 +82,7 @@ test "a clip past 24 hours does no harm if it has no frames" {
   film = Film {
     ..one_word("23:59:59:00"),
     tapes: Frozen.of([timed_tape([(1000, 2010), (2010, 2030), (2030, 3000)])]),
-    items: cuts.passage(0, 1, 2) + [title("1994")],
+    items: passage(0, 1, 2) + [title("1994")],
   }
 
   expect write(film).starts_with("{heading}\n001  BL")

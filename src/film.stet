@@ -1,6 +1,7 @@
 // The film as its maker has written it, and the changes that can be made to it.
 import ./clip { Settings }
-import ./cuts { Cut, Holds, Item, Place }
+import ./cuts { Cut, Holds }
+import ./item { Item, Place }
 import ./length { Length }
 import ./tape { Tape, Token }
 import ./timecode { Start }

@@ -1,10 +1,9 @@
 import ./helpers { family_tapes, script, title }
+import ./item { passage }
 
 const pier = Place { tape: 0, token: 5 }
 
-fn beach_film() -> Film {
-  Film { ..Film.new(family_tapes()), items: cuts.passage(0, 3, 9) }
-}
+fn beach_film() -> Film { Film { ..Film.new(family_tapes()), items: passage(0, 3, 9) } }
 
 test "a splice replaces items, and returns its own undo" {
   var film = beach_film()

@@ -4,8 +4,8 @@ import json { Json }
 import sha256
 import ./card { Card }
 import ./clip { Settings }
-import ./cuts { Place }
 import ./film { Film }
+import ./item { Place, passage }
 import ./length { Length }
 import ./prose
 import ./tape { Tape }
@@ -100,9 +100,9 @@ pub fn decode(contents: [u8], take tapes: List<Tape>) -> Film {
     match piece {
       :card(text) => film.items.push(:card(Card { text: prose.tidy(text) }))
       :timed_card(typed) => film.items.push(:card(Card { ..typed, text: prose.tidy(typed.text) }))
-      :passage(passage) => {
-        last = find_place(film, positions, passage.tape, passage.to - 1)
-        film.items.append(cuts.passage(last.tape, passage.from, passage.to))
+      :passage(kept) => {
+        last = find_place(film, positions, kept.tape, kept.to - 1)
+        film.items.append(passage(last.tape, kept.from, kept.to))
       }
     }
   }

@@ -56,9 +56,7 @@ test "a saved film's clips meet at its cards" {
     and sheet.contains("00:00:01:15 to 00:00:02:15")
 }
 
-fn toast() -> Film {
-  Film { ..Film.new(family_tapes()), items: cuts.passage(1, 0, 4) }
-}
+fn toast() -> Film { Film { ..Film.new(family_tapes()), items: passage(1, 0, 4) } }
 
 fn refusal(contents: Str, tapes: List<Tape>) -> Text {
   _ = decode(contents, tapes) catch e { return e.reason }
@@ -77,7 +75,7 @@ test "a film isn't opened on transcripts other than its own" {
 }
 
 test "moving any one time by a millisecond, or adding or losing a word, is noticed" {
-  film = Film { ..Film.new([timed_tape([(10, 400), (500, 900)])]), items: cuts.passage(0, 0, 1) }
+  film = Film { ..Film.new([timed_tape([(10, 400), (500, 900)])]), items: passage(0, 0, 1) }
   changed: List<List<(Millis, Millis)>> = [
     [(11, 400), (500, 900)],
     [(10, 401), (500, 900)],
@@ -93,7 +91,7 @@ test "moving any one time by a millisecond, or adding or losing a word, is notic
 
 test "a word that's taken out of a transcript is noticed, though it leaves a pause of its length" {
   tapes = [timed_tape([(1000, 1400), (1400, 2200), (2200, 2600)])]
-  film = Film { ..Film.new(tapes), items: cuts.passage(0, 0, 1) + cuts.passage(0, 2, 3) }
+  film = Film { ..Film.new(tapes), items: passage(0, 0, 1) + passage(0, 2, 3) }
   expect refusal(encode(film), [timed_tape([(1000, 1400), (2200, 2600)])]).contains("have changed")
 }
 
@@ -116,7 +114,7 @@ test "a film opens only while its tape has the same words at the same times" (
   speech: [Utterance; 4],
 ) {
   times = times_of(speech)
-  saved = encode(Film { ..Film.new([timed_tape(times)]), items: cuts.passage(0, 0, 1) })
+  saved = encode(Film { ..Film.new([timed_tape(times)]), items: passage(0, 0, 1) })
   expect refusal(saved, [timed_tape(times)]) == "accepted"
   for revised in revisions(times) {
     expect refusal(saved, [timed_tape(revised)]).contains("have changed")

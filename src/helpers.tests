@@ -1,6 +1,6 @@
 import ./card { Card }
-import ./cuts { Item }
 import ./film { Film }
+import ./item { Item }
 import ./tape { Tape, Word }
 import ./timecode { Millis }
 

@@ -3,9 +3,10 @@ import extra/term_ui as ui
 import extra/tui { Frame, Run, Style }
 import ./app { Mode }
 import ./cut_sheet
-import ./cuts { Cut, Item }
+import ./cuts { Cut }
 import ./editor { Editor, Pane }
 import ./film { Film }
+import ./item { Item, passage }
 import ./layout { Paragraph, Row }
 import ./length { format_length }
 import ./prose
@@ -84,7 +85,7 @@ fn tape_paragraphs(editor: Editor, height: Size) -> List<Paragraph> {
     paragraphs.push(Paragraph {
       heading: [Run { text: timecode.clock(tokens[from].start), style: muted }],
       first: from,
-      texts: cuts.passage(editor.tape_cursor.tape, from, to).map(item => editor.film.text_of(item)),
+      texts: passage(editor.tape_cursor.tape, from, to).map(item => editor.film.text_of(item)),
     })
   }
 

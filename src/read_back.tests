@@ -6,6 +6,7 @@ import ./cuts { Cut }
 import ./edl
 import ./film { Film }
 import ./helpers { Utterance, times_of }
+import ./item { passage }
 import ./length { Length }
 import ./tape { Tape, Word }
 import ./timecode { Rate }
@@ -135,7 +136,7 @@ fn drawn_film(speech: [Utterance], minutes: (u8, u8), pieces: [Piece], padding: 
         tape = if is_wedding { 1 } else { 0 }
         count = tapes[tape].tokens.size
         from = start % count
-        film.items.append(cuts.passage(tape, from, from + 1 + length % (count - from)))
+        film.items.append(passage(tape, from, from + 1 + length % (count - from)))
       }
     }
   }

@@ -1,7 +1,7 @@
 // Finds a phrase in the corrected text, whatever its case, punctuation and pauses.
 import unicode
-import ./cuts { Item, Place }
 import ./film { Film }
+import ./item { Item, Place, passage }
 
 pub type Direction = forward | backward
 
@@ -17,7 +17,7 @@ pub fn in_tapes(film: Film, cursor: Place, phrase: Str, direction: Direction) ->
   for turn in 0..=tapes.size {
     step = if direction is :forward { turn } else { -turn }
     tape = (cursor.tape + step).floor_mod(tapes.size)
-    for token in matches(film, cuts.passage(tape, 0, tapes[tape].tokens.size), phrase, direction) {
+    for token in matches(film, passage(tape, 0, tapes[tape].tokens.size), phrase, direction) {
       if turn > 0 or is_past(token, cursor.token, direction) { return Place { tape, token } }
     }
   }

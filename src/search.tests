@@ -38,7 +38,7 @@ test "a search goes round all the tapes, either way" {
 }
 
 test "corrections and title cards are searched" {
-  var film = Film { ..Film.new(family_tapes()), items: cuts.passage(1, 0, 4) }
+  var film = Film { ..Film.new(family_tapes()), items: passage(1, 0, 4) }
   film.items.push(title("For Zoë"))
   film.corrections[Place { tape: 1, token: 3 }] = "dear Zoë!"
   expect in_film(film, 0, "ZOË", :forward) == 3 and in_film(film, 3, "zoë", :forward) == 4

@@ -3,6 +3,7 @@ import ./clip { Frames }
 import ./cuts { Cut }
 import ./film { Film }
 import ./timecode { Rate }
+import ./totals
 
 // `cut` is a position in the list of cuts. `source` counts from timecode zero, and not from the
 // tape's first frame.
@@ -18,7 +19,7 @@ pub fn events(film: Film, list: [Cut]) -> List<Event> {
 
   claim has_no_gap_or_overlap(result)
   claim (result.last()?.in_film.stop else 0)
-    == cuts.clip_frames(list) + cuts.card_frames(list, film.settings.rate)
+    == totals.clip_frames(list) + totals.card_frames(list, film.settings.rate)
 
   // This runs for every key, so each tape's start is looked up just once.
   first_frames = List.filled_by(film.tapes.value.size, tape => film.first_frame(tape))
@@ -27,7 +28,7 @@ pub fn events(film: Film, list: [Cut]) -> List<Event> {
   for index, cut in list {
     invariant now == (found.last()?.in_film.stop else 0)
     invariant now
-      == cuts.clip_frames(list[..index]) + cuts.card_frames(list[..index], film.settings.rate)
+      == totals.clip_frames(list[..index]) + totals.card_frames(list[..index], film.settings.rate)
 
     length = cut.frame_count(film.settings.rate)
     if length == 0 { continue }

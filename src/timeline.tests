@@ -1,11 +1,12 @@
 import ./card { Card }
 import ./cut_sheet
 import ./helpers { timed_tape }
+import ./item { Item, passage }
 import ./length { Length }
+import ./totals
 
 fn with_card_between(seconds: Length) -> Film {
-  items =
-    cuts.passage(0, 0, 1) + [cuts.Item.card(Card { text: "card", seconds })] + cuts.passage(0, 1, 2)
+  items = passage(0, 0, 1) + [Item.card(Card { text: "card", seconds })] + passage(0, 1, 2)
   Film { ..Film.new([timed_tape([(1000, 2000), (2200, 3000)])]), items }
 }
 
@@ -19,7 +20,7 @@ test "a card makes room between two clips, and leaves the running time alone" {
   film = with_card_between(1.5)
   expect times_in(film)
     == ["00:00:00:00 00:00:01:08", "00:00:01:08 00:00:02:21", "00:00:02:21 00:00:03:18"]
-  expect cuts.running_time(film.cuts()) == 55
+  expect totals.running_time(film.cuts()) == 55
 }
 
 test "a card of no length has no event, but the sheet says where it is" {

@@ -48,7 +48,7 @@ pub fn show(edit app: App) {
 
 fn header(editor: Editor) {
   list = editor.film.cuts()
-  for line in cut_sheet.totals(list, editor.film.settings.rate) {
+  for line in cut_sheet.total_lines(list, editor.film.settings.rate) {
     ui.label(" {line}", style: Style { bold: true })
   }
 

@@ -1,8 +1,8 @@
 // What the screen shows at each size, and for tapes that are long or empty.
 import extra/tui { Style }
 import ../cut_sheet
-import ../cuts
 import ../helpers { script, tape_of }
+import ../item { passage }
 import ../keyboard { down, escape, right }
 import ../timecode { Rate }
 import ./driver { Screen, press, whole_beach }
@@ -61,7 +61,7 @@ test "Down reaches every word of a long tape, however it's punctuated" {
   tapes = [helpers.spoken_tape("long", speech)]
   count = tapes[0].tokens.size
   screen = press(" {down.repeat(count - 1)}\r", (40, 10), tapes)
-  expect screen.film().items == cuts.passage(0, 0, count)
+  expect screen.film().items == passage(0, 0, count)
 }
 
 test "a tape with no words can be browsed" {

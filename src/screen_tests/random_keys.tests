@@ -1,10 +1,10 @@
 // Whatever keys are pressed, the film changes only as it may, and can be saved and undone.
 import ../app { Mode }
 import ../cut_sheet
-import ../cuts
 import ../film { Film }
 import ../film_file
 import ../helpers { family_tapes }
+import ../item { Item, passage }
 import ../keyboard {
   backspace, ctrl_u, delete, down, end, escape, home, left, page_down, page_up, paste, right, up,
 }
@@ -58,7 +58,7 @@ const gestures: List<Text> = [
   paste("ud"),
 ]
 
-fn footage(film: Film) -> List<cuts.Item> { film.items.filter(item => item is :footage(_)) }
+fn footage(film: Film) -> List<Item> { film.items.filter(item => item is :footage(_)) }
 
 // Returns whether a key other than undo and redo may turn one film into the other.
 fn may_change(mode: Mode, key: Str, before: Film, after: Film) -> Bool {
@@ -94,7 +94,7 @@ test "after each key, the film is the version that it should be, and its length 
   choices: List<u8>,
 ) {
   set_time_limit(120s)
-  film = Film { ..Film.new(family_tapes()), items: cuts.passage(0, 0, 10) }
+  film = Film { ..Film.new(family_tapes()), items: passage(0, 0, 10) }
   var screen = Screen.new(film, (80, 10))
   screen.press("\t{home}")
 

@@ -1,10 +1,10 @@
 // The flags on clips that are spoken over or too short.
 import ../cut_sheet
-import ../cuts
 import ../edl
 import ../film
 import ../helpers { tape_of, timed_tape }
 import ../keyboard { end, home, right }
+import ../totals
 import ./driver { press }
 
 test "a clip is flagged on the screen for as long as a deleted word is spoken over it" {
@@ -46,7 +46,7 @@ test "a card changes the running time only if the screen and the sheet show a cl
   ]
   from = each(0..2)
   keys = "{right.repeat(from)} {end}\r\t{home}"
-  running_time = cuts.running_time(press(keys, tapes: tapes).film().cuts())
+  running_time = totals.running_time(press(keys, tapes: tapes).film().cuts())
   for at in 1..times.size - from {
     screen = press("{keys}{right.repeat(at)}tx\r", tapes: tapes)
     film = screen.film()
@@ -56,7 +56,7 @@ test "a card changes the running time only if the screen and the sheet show a cl
       .filter_map(line => "{try line.strip_prefix("      CHECK: ")}")
     expect warnings.count(warning => warning.contains("spoken over"))
       == film.cuts().count(cut => cut.shot is :clip(played) and played.is_spoken_over)
-    if cuts.running_time(film.cuts()) != running_time {
+    if totals.running_time(film.cuts()) != running_time {
       expect warnings.has("a deleted word is spoken over it")
     }
   }
