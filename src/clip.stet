@@ -1,5 +1,6 @@
 // Finds the frames that a stretch of one tape plays. From the clip's point of view, every other
 // word on that tape is deleted. Title cards may then part the clip, without changing its frames.
+import ./hold { Hold }
 import ./tape { Tape, Token }
 import ./timecode { Millis, Rate }
 
@@ -12,15 +13,15 @@ pub data Frames { start: Size, stop: Size } where start <= stop
 pub fn Frames.count(self) -> Size { @stop - @start }
 
 // Returns the frames for the tokens `from..to`. There are none if a very short word has no whole
-// frame to itself between its neighbors. `hold` is the padding at the end, unless it's zero.
-pub fn frames(tape: Tape, from: Size, to: Size, hold: Millis, settings: Settings) -> Frames {
+// frame to itself between its neighbors. A hold takes the place of the padding at the end.
+pub fn frames(tape: Tape, from: Size, to: Size, hold: Hold?, settings: Settings) -> Frames {
   require from < to <= tape.tokens.size
 
   claim spares_deleted_words(result, tape, from, to, settings.rate)
   claim spares_half_of_pauses(result, tape, from, to, hold, settings.rate)
   claim plays_kept_words(result, tape, from, to, settings.rate)
   claim adds_only_padding(result, tape, from, to, hold, settings)
-  claim hold == 0 or plays_its_hold(result, tape, from, to, hold, settings.rate)
+  claim plays_its_hold(result, tape, from, to, hold, settings.rate)
   claim overlaps_deleted_word(tape, from, to)
     or not plays_deleted_word(result, tape, from, to, settings.rate)
 
@@ -36,7 +37,7 @@ pub fn frames(tape: Tape, from: Size, to: Size, hold: Millis, settings: Settings
     rate.round_down(kept_end)
   } else if tape.tokens.get(to) is some(next) {
     rate.round_down(max(silence_ends(next, hold), kept_end))
-  } else if hold > 0 {
+  } else if hold is not none {
     padded_stop
   } else {
     rate.round_up(kept_end)  // This is the last frame that the tape is known to have.
@@ -68,7 +69,7 @@ pub spec fn spares_half_of_pauses(
   tape: Tape,
   from: Int,
   to: Int,
-  hold: Int,
+  hold: Hold?,
   rate: Rate,
 ) -> Bool {
   clip.start == clip.stop or every index, deleted in tape.tokens {
@@ -76,7 +77,7 @@ pub spec fn spares_half_of_pauses(
       true
     } else if index < from {
       rate.begins_from(2 * clip.start, deleted.start + deleted.end)
-    } else if hold > 0 {
+    } else if hold is not none {
       index < to or rate.begins_by(clip.stop, deleted.end)
     } else {
       index < to or rate.begins_by(2 * clip.stop, deleted.start + deleted.end)
@@ -90,26 +91,30 @@ pub spec fn adds_only_padding(
   tape: Tape,
   from: Int,
   to: Int,
-  hold: Int,
+  hold: Hold?,
   settings: Settings,
 ) -> Bool {
   (rate, padding) = (settings.rate, settings.padding)
   not rate.begins_by(clip.start + 1, tape.tokens[from].start - padding)
     and any kept in tape.tokens[from..to] {
-      not rate.begins_from(clip.stop - 1, kept.end + if hold == 0 { padding } else { hold })
+      not rate.begins_from(
+        clip.stop - 1,
+        kept.end + if hold is some(held) { held.units } else { padding },
+      )
     }
 }
 
-// The clip lasts until its hold is over, or one more frame would reach a deleted word.
+// A clip that has a hold lasts until it's over, or one more frame would reach a deleted word.
 pub spec fn plays_its_hold(
   clip: Frames,
   tape: Tape,
   from: Int,
   to: Int,
-  hold: Int,
+  hold: Hold?,
   rate: Rate,
 ) -> Bool {
-  (every kept in tape.tokens[from..to] { rate.begins_from(clip.stop, kept.end + hold) })
+  held = hold else return true
+  (every kept in tape.tokens[from..to] { rate.begins_from(clip.stop, kept.end + held.units) })
     or any index, deleted in tape.tokens {
       if deleted.sound is :pause {
         index >= to and not rate.begins_by(clip.stop + 1, deleted.end)
@@ -185,15 +190,13 @@ fn silence_begins(tape: Tape, from: Size) -> Millis {
   }
 }
 
-fn end_padding(hold: Millis, settings: Settings) -> Millis {
-  if hold > 0 { hold } else { settings.padding }
-}
+fn end_padding(hold: Hold?, settings: Settings) -> Millis { hold?.units else settings.padding }
 
 // Returns how far padding may reach toward the token that follows a clip.
-fn silence_ends(next: Token, hold: Millis) -> Millis {
+fn silence_ends(next: Token, hold: Hold?) -> Millis {
   match next.sound {
     :word(_) => next.start
-    :pause if hold > 0 => next.end
+    :pause if hold is not none => next.end
     :pause => next.start + share_of_pause(next.start, next.end)
   }
 }
@@ -212,7 +215,7 @@ pub fn Unbroken.part(
   from: Size,
   to: Size,
   start: Size,
-  hold: Millis,
+  hold: Hold?,
   settings: Settings,
 ) -> Frames {
   require @from <= from < to <= @to <= tape.tokens.size
@@ -263,13 +266,7 @@ pub spec fn is_share(
 
 // Returns the frame at which a part that begins with this token starts, and the one before stops.
 // `hold` is that of the part before.
-pub fn Unbroken.cut_before(
-  self,
-  tape: Tape,
-  token: Size,
-  hold: Millis,
-  settings: Settings,
-) -> Size {
+pub fn Unbroken.cut_before(self, tape: Tape, token: Size, hold: Hold?, settings: Settings) -> Size {
   if token == @from { return @frames.start }
   if token == @to { return @frames.stop }
   meeting_point(tape, token, hold, settings).clamp(@frames.start, @frames.stop)
@@ -286,18 +283,18 @@ pub proof fn cuts_are_in_order(
   require whole.from <= from < to <= whole.to <= tape.tokens.size
   require from == whole.from or not overlaps_deleted_word(tape, from, to)
 
-  claim whole.cut_before(tape, from, 0, settings) <= whole.cut_before(tape, to, 0, settings)
+  claim whole.cut_before(tape, from, none, settings) <= whole.cut_before(tape, to, none, settings)
 }
 
 // Returns the frame at which two clips meet, if there's a card before this token. Beside a pause,
 // a word keeps the padding or hold that it would have if the pause were deleted.
-fn meeting_point(tape: Tape, token: Size, hold: Millis, settings: Settings) -> Size {
+fn meeting_point(tape: Tape, token: Size, hold: Hold?, settings: Settings) -> Size {
   (rate, next) = (settings.rate, tape.tokens[token])
   if next.sound is :pause {
     padded_stop = rate.round_up(next.start + end_padding(hold, settings))
     min(padded_stop, rate.round_down(silence_ends(next, hold)))
   } else if tape.tokens[token - 1].sound is :pause {
-    frames(tape, token, token + 1, 0, settings).start
+    frames(tape, token, token + 1, none, settings).start
   } else {
     rate.round_middle(next.heard_until, next.start)
   }

@@ -1,7 +1,8 @@
 import ./helpers { Utterance, timed_tape, times_of }
+import ./length { Seconds }
 
 // By default a frame is 40 ms, and the padding is five frames.
-fn second_token(times: [(Millis, Millis)], hold: Millis = 0) -> (Int, Int) {
+fn second_token(times: [(Millis, Millis)], hold: Hold? = none) -> (Int, Int) {
   clip = frames(timed_tape(times), 1, 2, hold, Settings {})
   (clip.start, clip.stop)
 }
@@ -20,19 +21,21 @@ test "a frame that's shared with a deleted word is left out" {
 }
 
 test "padding stays between the start of the tape and its last word" {
-  expect frames(timed_tape([(100, 410)]), 0, 1, 0, Settings {}) == Frames { start: 0, stop: 11 }
+  expect frames(timed_tape([(100, 410)]), 0, 1, none, Settings {}) == Frames { start: 0, stop: 11 }
 }
 
 test "the two sides of a deleted pause don't overlap, however much padding there is" {
   tape = timed_tape([(0, 400), (1400, 2000)])
   settings = Settings { padding: 5000 }
-  expect frames(tape, 0, 1, 0, settings).stop == 22 and frames(tape, 2, 3, 0, settings).start == 23
+  expect frames(tape, 0, 1, none, settings).stop == 22
+    and frames(tape, 2, 3, none, settings).start == 23
 }
 
 test "neither side gets more than half of a pause that's an odd number of milliseconds" {
   tape = timed_tape([(0, 400), (1441, 2000)])  // Frame 23 begins at 920 ms, just before the middle.
   settings = Settings { padding: 5000 }
-  expect frames(tape, 0, 1, 0, settings).stop == 23 and frames(tape, 2, 3, 0, settings).start == 24
+  expect frames(tape, 0, 1, none, settings).stop == 23
+    and frames(tape, 2, 3, none, settings).start == 24
 }
 
 test "a pause by itself plays its silence and no more" {
@@ -60,25 +63,25 @@ test "an overlap is flagged even if rounding to a frame happens to cut it off" {
 }
 
 test "a hold stands in for the padding at a clip's end, whether it's longer or shorter" {
-  expect second_token([(0, 400), (1000, 1400), (2000, 2400)], 500) == (20, 48)
-  expect second_token([(0, 400), (1000, 1400), (2000, 2400)], 1) == (20, 36)
+  expect second_token([(0, 400), (1000, 1400), (2000, 2400)], 0.5) == (20, 48)
+  expect second_token([(0, 400), (1000, 1400), (2000, 2400)], 0.001) == (20, 36)
 }
 
 test "a hold goes past the middle of a deleted pause, and past the tape's last word" {
-  expect second_token([(0, 400), (1000, 1400), (4400, 5000)], 2000) == (20, 85)
-  expect second_token([(0, 400), (1000, 1400)], 600_000) == (20, 15_035)
+  expect second_token([(0, 400), (1000, 1400), (4400, 5000)], 2) == (20, 85)
+  expect second_token([(0, 400), (1000, 1400)], 600) == (20, 15_035)
 }
 
 test "a hold never reaches a deleted word" {
-  expect second_token([(0, 400), (1000, 1400), (1490, 2400)], 5000) == (20, 37)
-  expect second_token([(0, 400), (1000, 1400), (4430, 5000)], 5000) == (20, 110)
-  expect second_token([(0, 400), (1000, 1400), (1200, 2000)], 5000) == (20, 35)
-  expect second_token([(0, 3000), (1000, 1400)], 5000) == (25, 35)
-  expect second_token([(0, 3000), (1000, 1400), (9000, 9400)], 5000) == (25, 35)
+  expect second_token([(0, 400), (1000, 1400), (1490, 2400)], 5) == (20, 37)
+  expect second_token([(0, 400), (1000, 1400), (4430, 5000)], 5) == (20, 110)
+  expect second_token([(0, 400), (1000, 1400), (1200, 2000)], 5) == (20, 35)
+  expect second_token([(0, 3000), (1000, 1400)], 5) == (25, 35)
+  expect second_token([(0, 3000), (1000, 1400), (9000, 9400)], 5) == (25, 35)
 }
 
 test "a hold counts from when all of the clip's words have ended" {
-  expect frames(timed_tape([(0, 3000), (1000, 1400)]), 0, 2, 1000, Settings {}).stop == 100
+  expect frames(timed_tape([(0, 3000), (1000, 1400)]), 0, 2, 1, Settings {}).stop == 100
 }
 
 // The model asks of each frame in turn whether it's wanted, and whether it's clear of deleted
@@ -94,7 +97,7 @@ test "a clip is every wanted frame that no deleted word touches" (
     now += Int(gap) + length + 1
   }
 
-  clip = frames(timed_tape(times), 1, 3, 0, Settings { rate, padding: Int(padding) })
+  clip = frames(timed_tape(times), 1, 3, none, Settings { rate, padding: Int(padding) })
   for frame in 0..150 {
     (begins, ends) = (frame * rate.millis, (frame + 1) * rate.millis)
     is_wanted =
@@ -148,11 +151,12 @@ test "with overlapping words and pauses, every passage has the model's frames" (
 ) {
   tape = timed_tape(times_of(speech, 100))
   settings = Settings { rate, padding: Int(padding) * each(1, 7) }
+  millisecond: Seconds = 0.001
   hold = Int(held) * each(0, 7)
   last_frame = 600  // This is 10 s at the fastest rate, which is past any such tape and padding.
   for from in 0..tape.tokens.size {
     for to in from + 1..=tape.tokens.size {
-      clip = frames(tape, from, to, hold, settings)
+      clip = frames(tape, from, to, Hold.of(millisecond * hold), settings)
       expect clip.stop <= last_frame
       for frame in 0..=last_frame {
         expect (clip.start <= frame < clip.stop)

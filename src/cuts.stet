@@ -3,26 +3,21 @@ part card_lengths
 
 import ./card { Card }
 import ./clip { Frames, Settings, Unbroken }
+import ./hold { Hold, Holds, hold_on }
 import ./item { Item, Place }
-import ./length { Length }
 import ./tape { Tape }
-import ./timecode { Millis, Rate }
+import ./timecode { Rate }
 import ./totals
 
-// How long a shot lingers after each of these words. Any other has a hold of zero, which is none.
-pub type Holds = Map<Place, Length>
-
 // Returns the hold of a clip that has this tape's tokens up to `to`.
-fn hold_before(holds: Holds, tape: Size, to: Size) -> Millis {
+fn hold_before(holds: Holds, tape: Size, to: Size) -> Hold? {
   require to > 0
 
   claim every last: Place {
-    if last.tape == tape and last.token + 1 == to {
-      if holds.get(last) is some(seconds) { result == seconds.units } else { result == 0 }
-    }
+    if last.tape == tape and last.token + 1 == to { result == hold_on(holds, last) }
   }
 
-  holds.get(Place { tape, token: to - 1 })?.units else 0
+  hold_on(holds, Place { tape, token: to - 1 })
 }
 
 // `unbroken` is the clip together with those that it meets across title cards, if there are any.
@@ -99,7 +94,7 @@ spec fn is_clean(
     and clip.spares_deleted_words(frames, source, from, to, settings.rate)
     and clip.spares_half_of_pauses(frames, source, from, to, hold, settings.rate)
     and clip.adds_only_padding(frames, source, from, to, hold, settings)
-    and (hold == 0 or clip.plays_its_hold(frames, source, from, to, hold, settings.rate))
+    and clip.plays_its_hold(frames, source, from, to, hold, settings.rate)
     and (is_flagged or not clip.plays_deleted_word(frames, source, from, to, settings.rate))
 }
 
@@ -228,7 +223,7 @@ spec fn is_part_of(
     played.unbroken == unbroken
       and played.frames.stop == max(played.frames.start, stop)
       and (not holds.is_empty()
-        or played.frames.start == unbroken.cut_before(source, first.token, 0, settings)
+        or played.frames.start == unbroken.cut_before(source, first.token, none, settings)
           and played.frames.stop == stop)
   } else {
     true
@@ -270,7 +265,8 @@ fn cut_for(
       )
       and (unbroken.from == first.token and unbroken.to == to or is_clear(first, run.size(), tapes))
       and unbroken.can_cut(start, source, first.token, settings.rate)
-      and (not holds.is_empty() or start == unbroken.cut_before(source, first.token, 0, settings))
+      and (not holds.is_empty()
+        or start == unbroken.cut_before(source, first.token, none, settings))
   }
 
   claim result.from == run.from and result.to == run.to

@@ -236,7 +236,7 @@ test "clips meet where the model says, and are otherwise cut and flagged as they
     }
 
     last = Place { tape: alone[first].tape, token: alone[end - 1].unbroken.to - 1 }
-    hold = holds.get(last)?.units else 0
+    hold = Hold.of(holds.get(last) else 0)
     whole = clip.frames(tape, alone[first].unbroken.from, last.token + 1, hold, settings)
     var start: Int = whole.start
     for index in first + 1..end {

@@ -4,6 +4,7 @@ import ./card { Card }
 import ./clip { Settings }
 import ./cuts { Cut }
 import ./film { Change, Film, Splice, are_on_tapes, turns_into }
+import ./hold { Hold }
 import ./item { Item, Place, passage }
 import ./length { Length }
 import ./prose
@@ -353,26 +354,24 @@ spec fn has_corrected(before: Film, after: Film, place: Place, text: Str) -> Boo
     }
 }
 
-// Only a spoken word in the film has a hold, which may be zero.
-pub fn Editor.hold_at_cursor(self) -> Length? {
+// Only a spoken word in the film can be given a hold.
+pub fn Editor.word_to_hold(self) -> Place? {
   some(:footage(place)) = @item(:film, @film_cursor) else return none
-  if @focus is :film and @film.word(place) is not none { @film.hold(place) } else { none }
+  if @focus is :film and @film.word(place) is not none { place } else { none }
 }
 
-pub fn Editor.set_hold(edit self, seconds: Length) {
-  require @hold_at_cursor() is not none
+pub fn Editor.set_hold(edit self, hold: Hold?) {
+  require @word_to_hold() is not none
 
   claim (old @film).items[old @film_cursor] is :footage(pointed) and every other: Place {
-    @film.hold(other) == if other == pointed { seconds } else { (old @film).hold(other) }
+    @film.hold(other) == if other == pointed { hold } else { (old @film).hold(other) }
   }
 
   claim @film == Film { ..old @film, holds: @film.holds }
   claim if @film.cuts() returns now and (old @film).cuts() returns was { have_same_words(now, was) }
 
-  :footage(place) = @film.items[@film_cursor] else panic("the cursor is on a word")
-  if seconds != @film.hold(place) {
-    @perform(:set_hold(place, if seconds == 0 { none } else { seconds }))
-  }
+  place = @word_to_hold() else panic("the cursor is on a word")
+  if hold != @film.hold(place) { @perform(:set_hold(place, hold)) }
 }
 
 spec fn have_same_words(a: [Cut], b: [Cut]) -> Bool {

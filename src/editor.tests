@@ -246,7 +246,7 @@ fn take_step(edit editor: Editor, edit model: Versions, step: Step) {
       editor.point_at(:film, index)
       some(:footage(place)) = items.get(index) else return
       if family_tapes()[0].tokens[place.token].sound is :pause { return }
-      editor.set_hold(seconds)
+      editor.set_hold(Hold.of(seconds))
       var next = copy model.now
       next.holds[place] = seconds
       if seconds == 0 { _ = next.holds.swap_remove(place) }

@@ -1,6 +1,7 @@
 // The film as its maker has written it, and the changes that can be made to it.
 import ./clip { Settings }
-import ./cuts { Cut, Holds }
+import ./cuts { Cut }
+import ./hold { Hold, Holds, hold_on }
 import ./item { Item, Place }
 import ./length { Length }
 import ./tape { Tape, Token }
@@ -21,7 +22,7 @@ pub data Film {
 // Replaces the items `from..to`.
 pub data Splice { from: Size, to: Size, items: List<Item> = [] }
 
-// A correction of none brings back the transcript's own word, and a hold or start of none is zero.
+// A none takes away the word's correction, its hold or the tape's starting timecode.
 pub type Change =
   | splice(Splice)
   | correct(Place, Text?)
@@ -44,7 +45,7 @@ pub spec fn are_on_tapes(items: [Item], tapes: [Tape]) -> Bool {
 
 pub fn Film.cuts(self) -> List<Cut> { cuts.list(@items, @tapes.value, @holds, @settings) }
 
-pub fn Film.hold(self, place: Place) -> Length { @holds.get(place) else 0 }
+pub fn Film.hold(self, place: Place) -> Hold? { hold_on(@holds, place) }
 
 // Returns how many frames after timecode zero this tape begins.
 pub fn Film.first_frame(self, tape: Size) -> Size {

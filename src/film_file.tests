@@ -140,6 +140,16 @@ test "holds follow their tape too, and never land on a transcript that was made 
     .contains("have changed")
 }
 
+test "a zero that was written by hand is no hold, but stays in the file" {
+  joe = Place { tape: 1, token: 3 }
+  var film = toast()
+  film.holds[joe] = 2.5
+  edited = encode(film).replace("2.500", "0.000")
+  reopened = decode(edited, family_tapes())
+  expect reopened.hold(joe) is none and reopened.cuts() == toast().cuts()
+  expect encode(reopened) == edited
+}
+
 test "a hold that's impossible, or isn't on a word, is refused" {
   var film = toast()
   film.holds[Place { tape: 0, token: 5 }] = 2.5

@@ -148,8 +148,8 @@ fn film_paragraphs(editor: Editor, columns: Size, height: Size) -> List<Paragrap
 
 fn text_with_hold(film: Film, item: Item) -> Text {
   var text = film.text_of(item)
-  if item is :footage(place) and film.hold(place) > 0 {
-    text.add("(+{format_length(film.hold(place))}s)")
+  if item is :footage(place) and film.hold(place) is some(held) {
+    text.add("(+{format_length(held)}s)")
   }
 
   text

@@ -2,6 +2,7 @@
 import extra/term_ui as ui
 import extra/tui { Color, Style }
 import ./app { App }
+import ./hold { Hold }
 import ./length { Length, format_length, parse_length }
 
 pub fn title_card(edit app: App) {
@@ -22,10 +23,12 @@ pub fn card_length(edit app: App) {
   app.begin(:editing)
 }
 
+// At the prompt, zero stands for no hold.
 pub fn hold(edit app: App) {
-  present = app.editor.hold_at_cursor() else panic("the cursor stays on the word")
+  word = app.editor.word_to_hold() else panic("the cursor stays on the word")
+  present: Length = app.editor.film.hold(word) else 0
   seconds = ask_for_length(edit app, "HOLD", :cyan, present) else return
-  app.editor.set_hold(seconds)
+  app.editor.set_hold(Hold.of(seconds))
   app.begin(:editing)
 }
 

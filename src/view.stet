@@ -151,7 +151,7 @@ fn card_keys(edit app: App) {
 
 fn hold_key(edit app: App) {
   if not ui.is_pressed(:char('H')) { return }
-  if app.editor.hold_at_cursor() is none {
+  if app.editor.word_to_hold() is none {
     app.editor.notice = "Only a spoken word can have a hold. Move to one in the film first."
   } else {
     app.begin(:setting_hold)
