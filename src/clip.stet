@@ -95,13 +95,9 @@ pub spec fn adds_only_padding(
   settings: Settings,
 ) -> Bool {
   (rate, padding) = (settings.rate, settings.padding)
+  tail = if hold is some(held) { held.units } else { padding }
   not rate.begins_by(clip.start + 1, tape.tokens[from].start - padding)
-    and any kept in tape.tokens[from..to] {
-      not rate.begins_from(
-        clip.stop - 1,
-        kept.end + if hold is some(held) { held.units } else { padding },
-      )
-    }
+    and any kept in tape.tokens[from..to] { not rate.begins_from(clip.stop - 1, kept.end + tail) }
 }
 
 // A clip that has a hold lasts until it's over, or one more frame would reach a deleted word.
@@ -204,7 +200,7 @@ fn silence_ends(next: Token, hold: Hold?) -> Millis {
 // The film's padding gets half of a deleted pause on each side, so that it never repeats a frame.
 fn share_of_pause(start: Millis, end: Millis) -> Millis { (end - start) / 2 }
 
-// The tokens `from..to`, and the frames that they play as one clip.
+// The tokens `from..to`, and the frames that they play as one clip, with no cards among them.
 pub data Unbroken { from: Size, to: Size, frames: Frames }
 
 // Returns the share of the frames that goes to the tokens `from..to`, which cards have parted from

@@ -1,11 +1,19 @@
 import ./helpers { Utterance, family_tapes, timed_tape, times_of, title }
-import ./item { passage }
+import ./hold { Hold }
+import ./item { Place, passage }
 import ./length { Length, Seconds }
 import ./tape { Token }
 import ./timecode { Millis, Rate }
 import ./totals { running_time }
 
-fn cut(items: [Item]) -> List<Cut> { list(items, family_tapes(), Map(), Settings {}) }
+fn cut(
+  items: [Item],
+  tapes: [Tape] = family_tapes(),
+  holds: Holds = Map(),
+  settings: Settings = Settings {},
+) -> List<Cut> {
+  list(Material { items, tapes, holds, settings })
+}
 
 fn shots(items: [Item]) -> List<Text> {
   cut(items).map(each => match each.shot {
@@ -48,7 +56,7 @@ fn clips_of(times: [(Millis, Millis)], text: Str, held: [(Size, Length)] = []) -
   })
 
   holds = Map.of(held, ((token, seconds)) => (Place { tape: 0, token }, seconds))
-  list(items, [timed_tape(times)], holds, Settings {})
+  cut(items, [timed_tape(times)], holds, Settings {})
     .map(each => match each.shot {
       :clip(played) => "{played.frames.start}-{played.frames.stop}"
         + if played.is_spoken_over { " flagged" } else { "" }
@@ -187,9 +195,9 @@ test "a card never changes the frames that are played, unless a clip beside it i
   settings = Settings { rate, padding: Int(padding) * each(1, 7) }
   items = drawn_film(steps, tape.tokens.size)
   holds = drawn_holds(held[..each(0, 6)], tape)
-  before = list(items, [tape, tape], holds, settings)
+  before = cut(items, [tape, tape], holds, settings)
   for at in 0..=items.size {
-    after = list(items[..at] + [title("new")] + items[at..], [tape, tape], holds, settings)
+    after = cut(items[..at] + [title("new")] + items[at..], [tape, tape], holds, settings)
     card = after.partition_point(each => each.from < at)
     beside = clips_in(after[..card]).last_items(1) + clips_in(after[card..]).first_items(1)
     if not beside.any(each => each.is_spoken_over) {
@@ -222,8 +230,8 @@ test "clips meet where the model says, and are otherwise cut and flagged as they
   (tapes, settings) = ([tape, tape], Settings { rate, padding: Int(padding) * each(1, 7) })
   items = drawn_film(steps, tape.tokens.size)
   holds = drawn_holds(held[..each(0, 6)], tape)
-  cuts = list(items, tapes, holds, settings).filter(each => each.shot is :clip(_))
-  alone = cuts.flat_map(each => clips_in(list(items[each.from..each.to], tapes, holds, settings)))
+  cuts = cut(items, tapes, holds, settings).filter(each => each.shot is :clip(_))
+  alone = cuts.flat_map(each => clips_in(cut(items[each.from..each.to], tapes, holds, settings)))
 
   var expected = List<(Int, Int)>(), first = 0
   while first < alone.size {

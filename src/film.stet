@@ -1,6 +1,6 @@
 // The film as its maker has written it, and the changes that can be made to it.
 import ./clip { Settings }
-import ./cuts { Cut }
+import ./cuts { Cut, Material }
 import ./hold { Hold, Holds, hold_on }
 import ./item { Item, Place }
 import ./length { Length }
@@ -43,7 +43,9 @@ pub spec fn are_on_tapes(items: [Item], tapes: [Tape]) -> Bool {
   }
 }
 
-pub fn Film.cuts(self) -> List<Cut> { cuts.list(@items, @tapes.value, @holds, @settings) }
+pub fn Film.cuts(self) -> List<Cut> {
+  cuts.list(Material { items: @items, tapes: @tapes.value, holds: @holds, settings: @settings })
+}
 
 pub fn Film.hold(self, place: Place) -> Hold? { hold_on(@holds, place) }
 

@@ -8,6 +8,7 @@ import ./film { Film }
 import ./item { Place, passage }
 import ./length { Length }
 import ./prose
+import ./run { runs }
 import ./tape { Tape }
 import ./timecode { Millis, Rate, Start }
 
@@ -39,13 +40,11 @@ pub data Unusable { reason: Text }
 pub fn encode(film: Film) -> Text {
   tapes = film.tapes.value
   var pieces = List<Piece>(), corrections = List<Correction>()
-  for cut in film.cuts() {
-    match film.items[cut.from] {
-      :card(typed) => pieces.push(:timed_card(typed))
-      :footage(first) => {
-        to = first.token + cut.to - cut.from
-        pieces.push(:passage(Passage { tape: tapes[first.tape].name, from: first.token, to }))
-      }
+  for run in runs(film.items) {
+    if run.footage is some(kept) {
+      pieces.push(:passage(Passage { tape: tapes[kept.tape].name, from: kept.from, to: kept.to }))
+    } else {
+      pieces.push(:timed_card(run.card(film.items)))
     }
   }
 
@@ -76,8 +75,8 @@ pub fn encode(film: Film) -> Text {
 // Returns the tapes that the film can't be opened without, in the order that it first uses them.
 pub fn used_tapes(film: Film) -> List<Size> {
   var used = Set<Size>()
-  for cut in film.cuts() {
-    if cut.shot is :clip(played) { used.add(played.tape) }
+  for run in runs(film.items) {
+    if run.footage is some(kept) { used.add(kept.tape) }
   }
 
   for place, _ in film.corrections { used.add(place.tape) }
