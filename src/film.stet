@@ -64,6 +64,7 @@ pub fn Film.timecode_on(self, tape: Size, frame: Size) -> Text {
 pub fn Film.apply(edit self, change: Change) -> Change {
   claim turns_into(old self, change, self)
   claim turns_into(self, result, old self)
+  claim if change is :correct(_, _) { @cuts() == (old self).cuts() }
 
   match change {
     :splice(splice) => {
@@ -113,25 +114,12 @@ pub spec fn turns_into(before: Film, change: Change, after: Film) -> Bool {
   }
 }
 
-// These two state rules about `apply` for the prover. The program never calls them.
-pub fn correcting_keeps_the_cut(before: Film, place: Place, text: Text?) -> Bool {
-  claim result
+// `apply` claims that the change it returns turns the film `after` back into the one `before`. So
+// applying that change gives the very same film, and no other.
+pub proof fn undoing_restores_the_film(before: Film, after: Film, undo: Change, undone: Film) {
+  require turns_into(after, undo, before), turns_into(after, undo, undone)
 
-  var after = copy before
-  _ = after.apply(:correct(place, text))
-
-  // Without this step, the proof needs a long search.
-  prove identical(after, Film { ..before, corrections: after.corrections })
-  after.cuts() == before.cuts()
-}
-
-pub fn undoing_restores_the_film(before: Film, change: Change) -> Bool {
-  claim result
-
-  var after = copy before
-  undo = after.apply(change)
-  _ = after.apply(undo)
-  after == before
+  claim undone == before
 }
 
 pub fn Film.token(self, place: Place) -> read Token { @tapes.value[place.tape].tokens[place.token] }
