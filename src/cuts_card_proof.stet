@@ -110,12 +110,5 @@ proof fn same_frames(x: [Cut], y: [Cut], all: [Run], a: Material, b: Material, c
     if x[index].shot is :clip(p) and y[index].shot is :clip(q) { p.frames == q.frames }
   }
 
-  if count > 0 {
-    at = count - 1
-    same_frames(x, y, all, a, b, at)
-    if x[at].shot is :clip(p) and y[at].shot is :clip(q) {
-      prove p.frames.start == q.frames.start
-      prove p.frames == q.frames
-    }
-  }
+  if count > 0 { same_frames(x, y, all, a, b, count - 1) }
 }
