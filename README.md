@@ -60,7 +60,8 @@ film, and `r` redoes them. On the tape, the words that the film uses are green.
   delete it like a word.
 - **Padding** is the silence that a clip keeps at each end, where there's room. It never reaches a
   deleted word. A new film has 200 ms of it, which `+` and `-` change.
-- **The frame rate** of a new film is 25 fps. Press `F` until it matches your recordings.
+- **The frame rate** of a new film is 25 fps. Press `F` until it matches your recordings. Timecodes
+  at 29.97 and 59.94 fps are drop-frame.
 - **A title card** is made of words that you type, so it has no footage, and adds nothing to the
   running time. One in the middle of a clip parts it into two clips that meet.
 - **A correction** mends a misheard word wherever it appears, and never changes the cut. Press `c`,
@@ -87,7 +88,8 @@ to 600 seconds, such as `2.5`. The film then shows `Joe!(+2.5s)`. Zero takes the
   of the pause plays before the card. Between two words, it does nothing.
 
 ### Taking the film to a video editor
-`film.edl` is a CMX 3600 edit decision list, with an event for each clip or card that has any frames.
+`film.edl` is a CMX 3600 edit decision list, with an event for each clip or card that has any
+frames.
 
 1. Press `F` until the film has your recordings' frame rate. **Every recording must have the film's
    rate,** so convert any that doesn't.
@@ -129,7 +131,7 @@ one. Move that file out of the folder if the film doesn't use it, or else mend i
 **A film won't open if a transcript that it uses is missing, or was made again,** so that it has new
 times, or has gained or lost a word. New spellings are fine. Put the old one back, and keep a copy
 before you transcribe a tape again. To use the new one too, give it another file name, which makes
-it another tape. A hold or a correction makes its tape used, even if it's on a word that you deleted.
+it another tape. A hold or a correction makes its tape used, even if you've deleted its word.
 
 An open window keeps the words that it read when it started. At each save and at quitting, it warns
 you if the film wouldn't reopen because a transcript that it uses has changed, become unreadable or
