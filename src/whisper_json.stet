@@ -78,9 +78,8 @@ fn refuse_unlisted_words(file: json.Node, at_top: [Word]) {
       begun = listed[..listed.partition_point(each => each.start <= middle)]
       is_listed = begun.find_last_where(each => each.end >= middle) is not none
       if not is_listed and prose.has_letter_or_digit(word.text) {
-        fail Unreadable {
-          reason: "segment {segment.number} has a word that the list at the top lacks: \"{word.text}\"",
-        }
+        mistake = "a word that the list at the top lacks: \"{word.text}\""
+        fail Unreadable { reason: "segment {segment.number} has {mistake}" }
       }
     })
   }
