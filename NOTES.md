@@ -19,8 +19,8 @@ These go by the times in the transcripts. README.md lists the known limits under
 8. The timeline plays exactly the frames in my list of cuts, in order, with no gap or overlap, and
    lasts the running time plus the cards. Or it's empty, and I'm told why.
 9. Speech in a transcript is on its tape, or I'm told why the transcript can't be read. The limits
-   are that a text isn't compared with its words, which would be a guess, and that a file whose name
-   begins with a dot isn't taken for a transcript.
+   are that a text isn't compared with its words, that a word in a segment counts as listed if any
+   word at the top covers its middle, and that a file whose name begins with a dot is passed over.
 10. Any edit can be undone. A command that changes nothing leaves undo and redo as they were.
 11. A film reopens exactly as I left it, or not at all. If a transcript's change would stop it from
     reopening, I'm told by the time I quit.
